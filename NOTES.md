@@ -1,0 +1,44 @@
+# Notes
+
+## Open questions
+SPEC.md leaves these open. Each has the answer that the app gives today.
+
+- **When has a runner left a square?** At the time on their clock as they begin the step, and not when it ends. So no tunnel ever lies in the next mover's future.
+- **Does the eighth second count?** Yes. A square left at 10 s is cheap from 10 s through 18 s.
+- **Do the checkpoints have an order?** The host chooses: 1, 2, 3, which is the default, or any order.
+- **Can runners share a square?** Yes, so nobody is ever boxed in. Someone standing on a square makes it neither cheaper nor dearer.
+- **Who wins on equal times?** They share the place. Seat order only decides who moves next.
+- **What if someone stops playing?** Real time never matters, so there's no timeout. The host can take out the runner whose turn it is, and everyone sees that they did. A host could abuse that. If it's the host who has gone, the others can only drop out.
+
+## Rules that must always hold
+### Who may see and do what
+- A visitor can read how to play, join and sign in, and sees no race.
+- Anyone who is signed in can host a race.
+- Only a race's runners can see it, or its invitation code. Staff and admins manage accounts, and have no more say in a race than anyone else.
+- Someone who has the code sees the race's name, course and runners until it starts, and can take a free seat.
+- Nobody is given a seat by someone else, and nobody has two seats in a race.
+- Only the host lays out the course, orders the seats, adds bees, removes others, and starts or cancels the race.
+- Nobody moves for another person.
+
+### The race
+- A course has a start and three checkpoints, on four different squares of its grid.
+- Once a race has started, its course and seats never change, and it's never deleted.
+- A move is never changed or taken back.
+- Only the unfinished runner with the lowest time may move. Of those who tie, it's the one in the earliest seat.
+- A step goes one square up, down, left or right, and stays on the grid.
+- A step takes one second if another runner left that square within the previous eight game seconds, and otherwise five. Your own tunnel is never cheap for you.
+- A runner's time is the sum of their own steps. Real waiting time never matters.
+- A runner finishes on reaching the last of the three checkpoints, and the lowest finishing time wins.
+- A step is made once, even if it's sent twice, and is refused if anyone has stepped since the screen was drawn.
+
+## Other rules that a user would notice
+- A race has two to six runners, and its host is one of them. Everyone starts on the same square.
+- A runner can't pass or wait on their turn.
+- Finishing or dropping out takes a runner off the grid, and opens no tunnel on the square where they stood.
+- A runner can drop out at any time, and then gets no place. The last one left still has to finish to win.
+- The honey sets at 600 game seconds. A runner whose clock gets there without finishing is out, so every race has an end.
+- Places are given once nobody is still running.
+- Someone whom the host removes before the start can't join that race again.
+- Choosing another size of grid puts the start and the checkpoints back in that size's usual places.
+- Bees are runners that the server moves, at once and by the same rules.
+- The first runner to ask for a rematch hosts it, with the same course and bees. The others each choose whether to join.
