@@ -1,0 +1,15 @@
+import test_tabs { css }
+import server/scenarios { anonymous }
+import ./account { joined }
+import ./main { play }
+
+test "a race is listed for its host, and for nobody else" with scenarios, test_tabs {
+  play(() => {
+    tab = joined("ann").open_tab("/")
+    tab.type("Name of the race", "Derby")
+    tab.click("Host a race")
+    expect tab.texts(css("main li")) == ["Derby"]
+    expect joined("bo").send(Server.races.mine()).is_empty()
+    expect anonymous().send(Server.races.mine()) fails e and e.kind is :signed_out
+  })
+}
