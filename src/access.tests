@@ -12,6 +12,9 @@ test "each route keeps users apart" with scenarios {
   access_test.run(play, set_up_users, [
     :shared("/_calls/account/join"),
     :shared("/_calls/reset/*"),
+    // A code is meant to work for whoever is given it.
+    :shared_input("POST /_calls/invitations/preview", "code"),
+    :shared_input("POST /_calls/invitations/accept", "code"),
   ])
 }
 

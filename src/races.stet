@@ -1,9 +1,13 @@
 // Hosting a race, and reading the ones that you're in.
-import server/backend { Tx, User }
+import server/backend { After, Tx, User }
+import ../share/course { Course, usual_course }
 import ./access
-import ./state { Race, State }
+import ./account
+import ./invitations
+import ./race { Player, Race }
+import ./state { State }
 
-pub type Title = state.Title
+pub type Title = race.Title
 
 pub data ListedRace { key id: Text, title: Text }
 
@@ -11,8 +15,55 @@ export query mine(user: User, db: State) -> List<ListedRace> {
   access.own_races(db, user).map(((id, race)) => ListedRace { id, title: race.title })
 }
 
-export mutation host(user: User, edit db: State, edit tx: Tx, title: Title) -> Text {
-  id = tx.new_id()
-  db.races.insert(id, Race { title, host_id: user.id, created: tx.now })
-  id
+pub data Entrant { player: Player, name: Text, is_host: Bool }
+
+// In seat order.
+pub fn entrants_of(db: State, race: Race) -> List<Entrant> {
+  race.players.map(player => Entrant {
+    player,
+    name: match player {
+      :person(id) => account.name_of(db, id)
+      :bee(name) => name
+    },
+    is_host: player == :person(race.host_id),
+  })
+}
+
+pub data ShownRace {
+  id: Text,
+  title: Text,
+  course: Course,
+  entrants: List<Entrant>,
+  my_seat: Int,
+  is_host: Bool,
+  code: Text?,
+}
+
+export query one(user: User, db: State, id: Text) -> ShownRace {
+  (race, my_seat) = access.as_runner(db, user, id)
+  ShownRace {
+    id,
+    title: race.title,
+    course: race.course,
+    entrants: entrants_of(db, race),
+    my_seat,
+    is_host: access.is_host(user, race),
+    code: access.invitation_code(db, user, id),
+  }
+}
+
+// Returns the new race's id.
+export mutation host(_: User, title: Title) -> After<NewRace, Text> {
+  After(NewRace { title, code: invitations.new_code() })
+}
+
+data NewRace { title: Title, code: Text }
+
+NewRace is backend.Change {
+  fn save(self, user: User, edit db: State, edit tx: Tx) -> Text {
+    id = tx.new_id()
+    db.races.insert(id, Race(@title, user.id, tx.now, usual_course(:jar)))
+    invitations.add(edit db, id, @code)
+    id
+  }
 }

@@ -1,29 +1,47 @@
 // What the server saves, and the rules that it follows. Rows are held in memory, and each change is
 // synced to a log on disk before the reply is sent.
+import sha256
 import server/members
+import server/private_rows { Private }
 import server/saved_state
 import server/store
+import ./race { Race }
+import ./race_rules
 import ./roles { Role }
 
 // A form shows the message that follows each `where`.
 pub type UserName = Text
   where not it.is_blank() and it.char_count() <= 100, "Enter a name of up to 100 characters."
 
-pub type Title = Text
-  where not it.is_blank() and it.char_count() <= 60, "Give the race a name of up to 60 characters."
-
-pub data Race { title: Title, host_id: Text, created: Moment }
-
 pub data RaceIndexes { runner: store.Index<Text> }
 
 pub RaceIndexes is store.Indexes<Text, Race> {
-  fn add_keys(edit self, _id: Text, race: Race) { @runner.add(race.host_id) }
+  fn add_keys(edit self, _id: Text, race: Race) {
+    for player in race.players {
+      if player is :person(id) { @runner.add(id) }
+    }
+  }
+}
+
+// A code is all that it takes to get a seat, so these rows are private. Their owner is the race.
+pub data Invitation { code: Text }
+
+pub data InvitationIndexes { code_hash: store.Index<[u8; 32]> }
+
+pub InvitationIndexes is store.Indexes<Text, Private<Invitation>> {
+  fn add_keys(edit self, _race_id: Text, stored: Private<Invitation>) {
+    hash = sha256.sha256(stored.read_for_index(@code_hash).code)
+    @code_hash.add_unique(hash)
+  }
 }
 
 pub type State {
   // By user id. Show these to others, and not email addresses.
   pub names: store.Table<Text, UserName> = store.Table(),
   pub races: store.Table<Text, Race, store.InMemory, RaceIndexes> = store.Table(),  // by id
+  // By race id.
+  pub invitations: store.Table<Text, Private<Invitation>, store.InMemory, InvitationIndexes> =
+    store.Table(),
 }
 
 pub State is store.Tables
@@ -50,7 +68,7 @@ pub State is saved_state.Stored {
   // nothing is saved. To add a rule, copy one of these, and test it in state.tests.
   fn rules(before: State, after: State, edit tx: saved_state.Tx) {
     // A new table won't compile until it's listed here. Give it a rule, or write `name: _`.
-    State { names, races } = after
+    State { names, races, invitations: _ } = after
 
     only_own_name = names.all_changes(before.names, (member_id, _, _) => member_id == tx.user_id)
     tx.guard_rule(
@@ -61,5 +79,17 @@ pub State is saved_state.Stored {
     is_host = races.all_new_values(before.races, race => race.host_id, id => id == tx.user_id)
     kept_hosts = tx.keeps_rule("nobody is made a host by someone else", is_host)
     proved require kept_hosts
+
+    seats_are_chosen = races.all_changes(before.races, (_, old_race, new_race) => {
+      race_rules.seats_only_self(tx.user_id, old_race, new_race)
+    })
+
+    tx.guard_rule("nobody is given a seat by someone else", seats_are_chosen)
+
+    host_decides = races.all_changes(before.races, (_, old_race, new_race) => {
+      race_rules.only_host_arranges(tx.user_id, old_race, new_race)
+    })
+
+    tx.guard_rule("only the host arranges, starts or cancels a race", host_decides)
   }
 }

@@ -1,9 +1,30 @@
 // These tests break each rule in `State.rules` on purpose. The mutations never do, so nothing else
 // would notice if a rule were weakened or removed.
 
-// Returns whether the rules let `user_id` make this edit.
-fn is_allowed(user_id: Str, role: Int = 0, make_edit: fn(edit State)) -> Bool {
-  before = State {}
+import ../share/course { usual_course }
+import ./race { Player }
+
+// Ann is the host, and Bo and Cy have joined.
+fn derby() -> Race {
+  players: List<Player> = [:person("ann"), :person("bo"), :person("cy")]
+  Race {
+    title: "Derby",
+    host_id: "ann",
+    created: Moment.epoch(),
+    course: usual_course(:jar),
+    players,
+  }
+}
+
+// Returns whether the rules let `user_id` make this edit, starting from a State that has one race.
+fn is_allowed(
+  user_id: Str,
+  role: Int = 0,
+  saved: Race = derby(),
+  make_edit: fn(edit State),
+) -> Bool {
+  var before = State {}
+  before.races.insert("1", saved)
   var after = copy before, tx = saved_state.fake_tx(user_id, Moment.epoch(), role)
   make_edit(edit after)
   saved_state.run_rules(before, after, edit tx)
@@ -16,8 +37,29 @@ test "only staff can set someone else's name" {
   expect is_allowed("bo", Role.staff.rank(), current => current.names.put("ann", "Ann"))
 }
 
+fn may_save(user_id: Str, changed: Race, over: Race = derby()) -> Bool {
+  is_allowed(user_id, saved: over, current => current.races.put("1", changed))
+}
+
 test "nobody is made a host by someone else" {
-  race = Race { title: "Derby", host_id: "ann", created: Moment.epoch() }
-  expect is_allowed("ann", current => current.races.put("1", race))
-  expect not is_allowed("bo", current => current.races.put("1", race))
+  expect not may_save("ann", Race { ..derby(), host_id: "bo" })
+}
+
+test "nobody is given a seat by someone else" {
+  with_di = Race { ..derby(), players: derby().players + [:person("di")] }
+  expect may_save("di", with_di) and not may_save("ann", with_di)
+  expect not is_allowed("ann", current => current.races.put("2", derby()))
+}
+
+test "only the host arranges, starts or cancels a race" {
+  changed = each(
+    Race { ..derby(), course: usual_course(:pot) },
+    Race { ..derby(), players: derby().players.reversed() },
+    Race { ..derby(), players: [:person("ann"), :person("bo")] },
+  )
+  expect may_save("ann", changed) and not may_save("bo", changed)
+  expect not may_save("bo", Race { ..derby(), host_id: "bo" })
+  expect may_save("bo", Race { ..derby(), players: [:person("ann"), :person("cy")] })
+  expect is_allowed("ann", current => current.races.remove("1"))
+  expect not is_allowed("bo", current => current.races.remove("1"))
 }

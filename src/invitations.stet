@@ -1,0 +1,58 @@
+// Getting a seat in a race, by its code.
+import calls
+import server/backend { User }
+import server/private_rows { Private }
+import ../share/course { Course }
+import ./access
+import ./race { Race }
+import ./races { Entrant }
+import ./state { Invitation, State }
+
+// People read codes out to each other, so there's no 0, O, 1 or I.
+const code_letters = "23456789ABCDEFGHJKLMNPQRSTUVWXYZ"
+const code_size = 10
+
+pub fn new_code() -> Text {
+  var code = ""
+  for _ in 0..code_size { code.push(code_letters[Random.below(code_letters.size)]) }
+  code
+}
+
+pub fn add(edit db: State, race_id: Str, code: Str) {
+  db.invitations.insert(race_id, Private(race_id, Invitation { code }))
+}
+
+pub data Preview {
+  race_id: Text,
+  title: Text,
+  course: Course,
+  entrants: List<Entrant>,
+  has_seat: Bool,
+  refusal: Text?,
+}
+
+export query preview(user: User, db: State, code: Text) -> Preview {
+  (race_id, race) = access.by_code(db, code)
+  Preview {
+    race_id,
+    title: race.title,
+    course: race.course,
+    entrants: races.entrants_of(db, race),
+    has_seat: access.seat_of(user, race) is not none,
+    refusal: access.joining_refusal(user, race),
+  }
+}
+
+// Returns the race's id.
+export mutation accept(user: User, edit db: State, code: Text) -> Text {
+  (id, race) = access.by_code(db, code)
+  take_seat(edit db, user, id, race)
+  id
+}
+
+// Does nothing if the user already has a seat.
+pub fn take_seat(edit db: State, user: User, id: Str, race: Race) {
+  if access.seat_of(user, race) is not none { return }
+  if access.joining_refusal(user, race) is some(reason) { fail calls.forbidden(reason) }
+  db.races.put(id, Race { ..race, players: race.players + [:person(user.id)] })
+}

@@ -1,0 +1,29 @@
+// A race, as it's saved.
+import ../share/course { Course }
+import ../share/seats { max_runners }
+
+pub type Title = Text
+  where not it.is_blank() and it.char_count() <= 60, "Give the race a name of up to 60 characters."
+
+// A bee is a runner that the server moves.
+pub type Player = person(id: Text) | bee(name: Text)
+
+pub data Race {
+  title: Title,
+  host_id: Text,
+  created: Moment,
+  course: Course,
+  players: List<Player>,  // in seat order
+} where are_seated(players, host_id)
+
+fn are_seated(players: [Player], host_id: Str) -> Bool {
+  players.size <= max_runners
+    and players.has(:person(host_id))
+    and players.all(player => players.count(other => other == player) == 1)
+}
+
+pub fn Race.new(title: Title, host_id: Str, created: Moment, course: Course) -> Race {
+  Race { title, host_id, created, course, players: [:person(host_id)] }
+}
+
+pub fn Race.is_full(self) -> Bool { @players.size == max_runners }

@@ -1,0 +1,26 @@
+// How a saved race may change. State.rules asks these about every change. A race is none before
+// it's added, and after it's removed.
+import ./race { Player, Race }
+
+pub fn seats_only_self(user_id: Str, old_race: Race?, new_race: Race?) -> Bool {
+  after = new_race else return true
+  after.players.all(player => {
+    player is :bee(_)
+      or player == :person(user_id)
+      or (old_race is some(before) and before.players.has(player))
+  })
+}
+
+// Anyone else may only take or give up their own seat.
+pub fn only_host_arranges(user_id: Str, old_race: Race?, new_race: Race?) -> Bool {
+  before = old_race else return true
+  if before.host_id == user_id { return true }
+  after = new_race else return false
+  after.host_id == before.host_id
+    and after.course == before.course
+    and others(after, user_id) == others(before, user_id)
+}
+
+fn others(race: Race, user_id: Str) -> List<Player> {
+  race.players.filter(player => player != :person(user_id))
+}
