@@ -29,6 +29,23 @@ spec fn has_seat(db: State, user: User, id: Str) -> Bool {
   db.races.row(id) is some(race) and race.players.has(:person(user.id))
 }
 
+pub fn as_host(db: State, user: User, id: Str) -> Race {
+  claim if succeeds { result.host_id == user.id }
+
+  (race, _) = as_runner(db, user, id)
+  if not is_host(user, race) { fail calls.forbidden("Only the host can do that.") }
+  race
+}
+
+// Returns a race whose course and seats the user may still change.
+pub fn to_arrange(db: State, user: User, id: Str) -> Race {
+  race = as_host(db, user, id)
+  if race.is_started { fail calls.forbidden(already_started) }
+  race
+}
+
+const already_started = "That race has already started."
+
 pub fn invitation_code(db: State, user: User, id: Str) -> Text? {
   claim if result is not none { has_seat(db, user, id) }
 
@@ -37,19 +54,23 @@ pub fn invitation_code(db: State, user: User, id: Str) -> Text? {
   stored.read(private_rows.read_as(id))?.code
 }
 
-// Returns the race that a code invites people to, and its id.
-pub fn by_code(db: State, typed: Str) -> (Text, Race) {
+// Returns the race that a code invites the user to, and its id.
+pub fn by_code(db: State, user: User, typed: Str) -> (Text, Race) {
   hash = sha256.sha256(typed.trim().upper_ascii())
   if db.invitations.find(it => it.code_hash, hash) is some((id, _))
       and db.races.get(id) is some(race) {
+    check_welcome(user, race)
     return (id, race)
   }
 
   fail calls.not_found("No race has that code. Check it with your host.")
 }
 
-// Why someone who has been invited can't take a seat, or none if they can.
-pub fn joining_refusal(_user: User, race: Race) -> Text? {
-  if race.is_full() { return "Every seat in this race is taken." }
-  none
+fn check_welcome(user: User, race: Race) {
+  if seat_of(user, race) is not none { return }
+  if race.removed_ids.has(user.id) {
+    fail calls.forbidden("The host has removed you from that race.")
+  }
+
+  if race.is_started { fail calls.forbidden(already_started) }
 }

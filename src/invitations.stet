@@ -28,24 +28,24 @@ pub data Preview {
   course: Course,
   entrants: List<Entrant>,
   has_seat: Bool,
-  refusal: Text?,
+  is_full: Bool,
 }
 
 export query preview(user: User, db: State, code: Text) -> Preview {
-  (race_id, race) = access.by_code(db, code)
+  (race_id, race) = access.by_code(db, user, code)
   Preview {
     race_id,
     title: race.title,
     course: race.course,
     entrants: races.entrants_of(db, race),
     has_seat: access.seat_of(user, race) is not none,
-    refusal: access.joining_refusal(user, race),
+    is_full: race.is_full(),
   }
 }
 
 // Returns the race's id.
 export mutation accept(user: User, edit db: State, code: Text) -> Text {
-  (id, race) = access.by_code(db, code)
+  (id, race) = access.by_code(db, user, code)
   take_seat(edit db, user, id, race)
   id
 }
@@ -53,6 +53,6 @@ export mutation accept(user: User, edit db: State, code: Text) -> Text {
 // Does nothing if the user already has a seat.
 pub fn take_seat(edit db: State, user: User, id: Str, race: Race) {
   if access.seat_of(user, race) is not none { return }
-  if access.joining_refusal(user, race) is some(reason) { fail calls.forbidden(reason) }
+  if race.is_full() { fail calls.invalid("Every seat in this race is taken.") }
   db.races.put(id, Race { ..race, players: race.players + [:person(user.id)] })
 }

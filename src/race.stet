@@ -13,7 +13,9 @@ pub data Race {
   host_id: Text,
   created: Moment,
   course: Course,
-  players: List<Player>,  // in seat order
+  players: List<Player>,         // in seat order
+  removed_ids: List<Text> = [],  // the people whom the host has removed
+  is_started: Bool = false,
 } where are_seated(players, host_id)
 
 fn are_seated(players: [Player], host_id: Str) -> Bool {
@@ -27,3 +29,7 @@ pub fn Race.new(title: Title, host_id: Str, created: Moment, course: Course) -> 
 }
 
 pub fn Race.is_full(self) -> Bool { @players.size == max_runners }
+
+pub fn Race.without(self, player: Player) -> Race {
+  Race { ..self, players: @players.filter(other => other != player) }
+}

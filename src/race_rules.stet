@@ -17,10 +17,18 @@ pub fn only_host_arranges(user_id: Str, old_race: Race?, new_race: Race?) -> Boo
   if before.host_id == user_id { return true }
   after = new_race else return false
   after.host_id == before.host_id
+    and after.is_started == before.is_started
     and after.course == before.course
     and others(after, user_id) == others(before, user_id)
 }
 
 fn others(race: Race, user_id: Str) -> List<Player> {
   race.players.filter(player => player != :person(user_id))
+}
+
+pub fn start_is_final(old_race: Race?, new_race: Race?) -> Bool {
+  before = old_race else return true
+  if not before.is_started { return true }
+  after = new_race else return false
+  after.is_started and after.course == before.course and after.players == before.players
 }

@@ -36,6 +36,7 @@ pub data ShownRace {
   entrants: List<Entrant>,
   my_seat: Int,
   is_host: Bool,
+  is_started: Bool,
   code: Text?,
 }
 
@@ -48,6 +49,7 @@ export query one(user: User, db: State, id: Text) -> ShownRace {
     entrants: entrants_of(db, race),
     my_seat,
     is_host: access.is_host(user, race),
+    is_started: race.is_started,
     code: access.invitation_code(db, user, id),
   }
 }

@@ -91,5 +91,11 @@ pub State is saved_state.Stored {
     })
 
     tx.guard_rule("only the host arranges, starts or cancels a race", host_decides)
+
+    start_is_final = races.all_changes(before.races, (_, old_race, new_race) => {
+      race_rules.start_is_final(old_race, new_race)
+    })
+
+    tx.guard_rule("a race that has started keeps its course and seats", start_is_final)
   }
 }

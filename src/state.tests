@@ -54,6 +54,7 @@ test "nobody is given a seat by someone else" {
 test "only the host arranges, starts or cancels a race" {
   changed = each(
     Race { ..derby(), course: usual_course(:pot) },
+    Race { ..derby(), is_started: true },
     Race { ..derby(), players: derby().players.reversed() },
     Race { ..derby(), players: [:person("ann"), :person("bo")] },
   )
@@ -62,4 +63,13 @@ test "only the host arranges, starts or cancels a race" {
   expect may_save("bo", Race { ..derby(), players: [:person("ann"), :person("cy")] })
   expect is_allowed("ann", current => current.races.remove("1"))
   expect not is_allowed("bo", current => current.races.remove("1"))
+}
+
+test "a race that has started keeps its course and seats" {
+  started = Race { ..derby(), is_started: true }
+  expect may_save("ann", started, over: started)
+  expect not may_save("ann", derby(), over: started)
+  expect not may_save("ann", Race { ..started, course: usual_course(:jar, :free) }, over: started)
+  expect not may_save("ann", Race { ..started, players: started.players.reversed() }, over: started)
+  expect not is_allowed("ann", saved: started, current => current.races.remove("1"))
 }

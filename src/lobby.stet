@@ -1,0 +1,76 @@
+// Getting a race ready: its course, its seats, and the start.
+import calls { Seen }
+import server/backend { User }
+import ../share/course { Course, Grid, Marker, Order, usual_course }
+import ../share/seats { min_runners }
+import ../share/square { Square }
+import ./access
+import ./race { Player, Race }
+import ./state { State }
+
+export mutation place_marker(user: User, edit db: State, id: Text, marker: Marker, square: Square) {
+  race = access.to_arrange(db, user, id)
+  course = race.course.with_marker(marker, square)
+    else fail calls.invalid("Choose a square on the grid that has no other marker.")
+  db.races.put(id, Race { ..race, course })
+}
+
+export mutation set_grid(user: User, edit db: State, id: Text, grid: Grid) {
+  race = access.to_arrange(db, user, id)
+  if grid == race.course.grid { return }
+  db.races.put(id, Race { ..race, course: usual_course(grid, race.course.order) })
+}
+
+export mutation set_order(user: User, edit db: State, id: Text, order: Order) {
+  race = access.to_arrange(db, user, id)
+  db.races.put(id, Race { ..race, course: Course { ..race.course, order } })
+}
+
+export mutation order_seats(user: User, edit db: State, id: Text, players: List<Player>) {
+  race = access.to_arrange(db, user, id)
+  if players.size != race.players.size or not race.players.all(player => players.has(player)) {
+    fail calls.invalid("Someone has joined or left since then. Put the seats in order again.")
+  }
+
+  db.races.put(id, Race { ..race, players })
+}
+
+export mutation remove(user: User, edit db: State, id: Text, player: Player) {
+  var race = access.to_arrange(db, user, id)
+  if player == :person(race.host_id) { fail calls.invalid(host_has_to_stay) }
+  if not race.players.has(player) { return }
+  race = race.without(player)
+  if player is :person(person_id) { race.removed_ids.push(person_id) }
+  db.races.put(id, race)
+}
+
+export mutation leave(user: User, edit db: State, id: Text) {
+  (race, _) = access.as_runner(db, user, id)
+  if race.is_started {
+    fail calls.invalid("The race has started. You can drop out instead.")
+  }
+
+  if access.is_host(user, race) { fail calls.invalid(host_has_to_stay) }
+  db.races.put(id, race.without(:person(user.id)))
+}
+
+const host_has_to_stay = "A host can't leave their race, but can cancel it."
+
+export mutation cancel(user: User, edit db: State, id: Text) {
+  _ = access.to_arrange(db, user, id)
+  db.races.remove(id)
+  db.invitations.remove(id)
+}
+
+// All that the start makes final.
+pub data Lineup { course: Course, players: List<Player> }
+
+export mutation start(user: User, edit db: State, id: Text, seen: Seen<Lineup>) {
+  race = access.to_arrange(db, user, id)
+  seen.check_unchanged(
+    Lineup { course: race.course, players: race.players },
+    message: "The runners or the course have just changed. Have a look, and start again.",
+  )
+  if race.players.size < min_runners { fail calls.invalid("A race needs at least two runners.") }
+  db.races.put(id, Race { ..race, is_started: true })
+}

@@ -1,0 +1,98 @@
+import server/scenarios { TestClient }
+import ../share/square { square }
+import ./account { joined }
+import ./invitations { code_of, derby, names_in }
+import ./main { play }
+import ./races
+
+with scenarios
+
+pub fn lineup_of(runner: TestClient, id: Str) -> Lineup {
+  shown = runner.send(Server.races.one(id))
+  Lineup { course: shown.course, players: shown.entrants.map(it => copy it.player) }
+}
+
+pub fn start_race(host: TestClient, id: Str) {
+  host.send(Server.lobby.start(id, Seen.of(lineup_of(host, id))))
+}
+
+fn host_calls(id: Str, lineup: Lineup) -> List<calls.ExportCall<()>> {
+  [
+    Server.lobby.place_marker(id, :first, square("A1")),
+    Server.lobby.set_grid(id, :pot),
+    Server.lobby.set_order(id, :free),
+    Server.lobby.order_seats(id, lineup.players.reversed()),
+    Server.lobby.remove(id, lineup.players[1]),
+    Server.lobby.start(id, Seen.of(lineup)),
+    Server.lobby.cancel(id),
+  ]
+}
+
+test "only the host arranges a race, and only until it starts" {
+  play(() => {
+    ((ann, bo, id), mal) = (derby(), joined("Mal"))
+    for call in host_calls(id, lineup_of(ann, id)) {
+      expect bo.send(call) fails e and e.message == "Only the host can do that."
+      expect mal.send(call) fails e and e.kind is :not_found
+    }
+
+    code = code_of(ann, id)
+    start_race(ann, id)
+    for call in host_calls(id, lineup_of(ann, id)) {
+      expect ann.send(call) fails e and e.message == "That race has already started."
+    }
+
+    expect bo.send(Server.lobby.leave(id)) fails e and e.message.contains("drop out instead")
+    expect mal.send(Server.invitations.preview(code)) fails e and e.message.contains("started")
+    expect mal.send(Server.invitations.accept(code)) fails e and e.message.contains("started")
+  })
+}
+
+test "someone who leaves can come back, but not someone who was removed" {
+  play(() => {
+    (ann, bo, id) = derby()
+    accepting = Server.invitations.accept(code_of(ann, id))
+    bo.send(Server.lobby.leave(id))
+    expect names_in(ann, id) == ["Ann"] and bo.send(Server.races.mine()).is_empty()
+    _ = bo.send(accepting)
+    ann.send(Server.lobby.remove(id, lineup_of(ann, id).players[1]))
+    expect bo.send(accepting) fails e and e.message == "The host has removed you from that race."
+    expect bo.send(Server.races.one(id)) fails e and e.kind is :not_found
+  })
+}
+
+test "a host can't leave, but can cancel, which ends the code too" {
+  play(() => {
+    (ann, bo, id) = derby()
+    (code, herself) = (code_of(ann, id), copy lineup_of(ann, id).players[0])
+    expect ann.send(Server.lobby.leave(id)) fails e and e.message == host_has_to_stay
+    expect ann.send(Server.lobby.remove(id, herself)) fails e and e.message == host_has_to_stay
+    ann.send(Server.lobby.cancel(id))
+    expect bo.send(Server.races.mine()).is_empty()
+    expect bo.send(Server.invitations.accept(code)) fails e and e.kind is :not_found
+  })
+}
+
+test "a race doesn't start from a screen that's behind, or with one runner" {
+  play(() => {
+    (ann, bo, id) = derby()
+    seen = lineup_of(ann, id)
+    bo.send(Server.lobby.leave(id))
+    expect ann.send(Server.lobby.start(id, Seen.of(seen))) fails e and e.message.contains("changed")
+    expect start_race(ann, id) fails e and e.message == "A race needs at least two runners."
+  })
+}
+
+test "ordering the seats can't drop or repeat a runner" {
+  play(() => {
+    (ann, _, id) = derby()
+    host = copy lineup_of(ann, id).players[0]
+    for count in 0..=2 {
+      expect ann.send(Server.lobby.order_seats(id, List.filled(count, host))) fails e
+        and e.message.contains("joined or left")
+    }
+
+    ann.send(Server.lobby.order_seats(id, lineup_of(ann, id).players.reversed()))
+    expect names_in(ann, id) == ["Bo", "Ann"]
+  })
+}
