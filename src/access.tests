@@ -1,9 +1,13 @@
 import server/access_test { Customer }
-import server/scenarios { anonymous }
+import server/scenarios { TestClient, anonymous }
 import server/two_worlds
 import ./account { joined, signed_in }
+import ./invitations { code_of }
+import ./lobby { lineup_of, start_race }
 import ./main { play }
+import ./moves { run_steps }
 import ./people { invited }
+import ./races
 
 // This fails if a user can see or change what's another's, or use what's only for staff. It finds
 // each export by itself. If the app is meant to share something, list that here.
@@ -25,6 +29,7 @@ test "only staff can tell what a member's email address is" with scenarios {
   set_time_limit(5m)
   two_worlds.run(play, worlds => {
     (admin, (bo, _)) = (signed_in("admin"), invited("bo"))
+    race_together(bo, joined("cy"))
     _ = worlds.secretly_either(
       owner: admin,
       outsiders: [bo, anonymous()],
@@ -47,11 +52,29 @@ fn set_up_users(name: Str) -> Customer {
   expect signed_out.post("/_calls/sign_out", "").status() == 204
   ((clerk, _), (leaver, leaver_id)) =
     (invited("clerk-{name}", :staff), invited("left-{name}", :staff))
+  friend = joined("friend-{name}")
+  race_together(user, friend)
   Customer {
-    people: [user],
+    people: [user, friend],
     staff: [copy admin, copy clerk],  // They may see every user's data.
     staff_only: ["/_calls/people/*"],
     refused: [(signed_out, "/_calls/account/my_name"), (clerk, only_for_admins)],
     leavers: [(leaver, admin.new_call(Server.people.set_disabled(leaver_id, true)))],
   }
+}
+
+// Makes the calls that only work at one stage of a race, which the tests can't find by themselves.
+fn race_together(host: TestClient, friend: TestClient) {
+  id = host.send(Server.races.host("Derby"))
+  accepting = Server.invitations.accept(code_of(host, id))
+  _ = friend.send(accepting)
+  friend.send(Server.lobby.leave(id))
+  _ = friend.send(accepting)
+  host.send(Server.lobby.add_bee(id))
+  host.send(Server.lobby.order_seats(id, lineup_of(host, id).players))
+  host.send(Server.lobby.remove(id, :bee("Bumble")))
+  start_race(host, id)
+  run_steps([host, friend], id, "B7")
+  host.send(Server.moves.take_out(id, 1, 1))
+  host.send(Server.moves.drop_out(id))
 }

@@ -5,6 +5,7 @@ import ../share/course { Course, Grid, Marker, Order, usual_course }
 import ../share/seats { min_runners }
 import ../share/square { Square }
 import ./access
+import ./bees
 import ./race { Player, Race }
 import ./state { State }
 
@@ -33,6 +34,14 @@ export mutation order_seats(user: User, edit db: State, id: Text, players: List<
   }
 
   db.races.put(id, Race { ..race, players })
+}
+
+export mutation add_bee(user: User, edit db: State, id: Text) {
+  race = access.to_arrange(db, user, id)
+  if race.is_full() { fail calls.invalid("Every seat in this race is taken.") }
+  name = bees.names.first_where(it => not race.players.has(:bee(it)))
+    else panic("there's a name for every seat but the host's")
+  db.races.put(id, Race { ..race, players: race.players + [:bee(name)] })
 }
 
 export mutation remove(user: User, edit db: State, id: Text, player: Player) {
@@ -72,5 +81,7 @@ export mutation start(user: User, edit db: State, id: Text, seen: Seen<Lineup>) 
     message: "The runners or the course have just changed. Have a look, and start again.",
   )
   if race.players.size < min_runners { fail calls.invalid("A race needs at least two runners.") }
-  db.races.put(id, Race { ..race, is_started: true })
+  var started = Race { ..race, is_started: true }
+  started.move_bees()
+  db.races.put(id, started)
 }

@@ -22,6 +22,7 @@ fn host_calls(id: Str, lineup: Lineup) -> List<calls.ExportCall<()>> {
     Server.lobby.set_grid(id, :pot),
     Server.lobby.set_order(id, :free),
     Server.lobby.order_seats(id, lineup.players.reversed()),
+    Server.lobby.add_bee(id),
     Server.lobby.remove(id, lineup.players[1]),
     Server.lobby.start(id, Seen.of(lineup)),
     Server.lobby.cancel(id),

@@ -1,6 +1,8 @@
 // A race, as it's saved.
 import ../share/course { Course }
-import ../share/seats { max_runners }
+import ../share/game { Game, Move, replay }
+import ../share/seats { max_runners, min_runners }
+import ./bees
 
 pub type Title = Text
   where not it.is_blank() and it.char_count() <= 60, "Give the race a name of up to 60 characters."
@@ -16,7 +18,10 @@ pub data Race {
   players: List<Player>,         // in seat order
   removed_ids: List<Text> = [],  // the people whom the host has removed
   is_started: Bool = false,
-} where are_seated(players, host_id)
+  moves: List<Move> = [],
+}
+  where are_seated(players, host_id)
+    and (if is_started { players.size >= min_runners } else { moves.is_empty() })
 
 fn are_seated(players: [Player], host_id: Str) -> Bool {
   players.size <= max_runners
@@ -30,6 +35,21 @@ pub fn Race.new(title: Title, host_id: Str, created: Moment, course: Course) -> 
 
 pub fn Race.is_full(self) -> Bool { @players.size == max_runners }
 
-pub fn Race.without(self, player: Player) -> Race {
-  Race { ..self, players: @players.filter(other => other != player) }
+pub fn Race.without(take self, player: Player) -> Race {
+  players = @players.filter(other => other != player)
+  Race { ..self, players }
+}
+
+pub fn Race.game(self) -> Game {
+  replay(@course, @players.size, @moves) else panic("State.rules only lets fair moves be saved")
+}
+
+// Moves for the bees until it's a person's turn, or the race is over.
+pub fn Race.move_bees(edit self) {
+  var game = @game()
+  while game.turn() is some(seat) and @players[seat] is :bee(_) {
+    move = Move { seat, action: :step(bees.choose_step(game, seat)) }
+    game.play(move) catch _ { panic("a bee only chooses a neighboring square") }
+    @moves.push(move)
+  }
 }

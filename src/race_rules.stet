@@ -1,5 +1,6 @@
 // How a saved race may change. State.rules asks these about every change. A race is none before
 // it's added, and after it's removed.
+import ../share/game { Move, replay }
 import ./race { Player, Race }
 
 pub fn seats_only_self(user_id: Str, old_race: Race?, new_race: Race?) -> Bool {
@@ -31,4 +32,32 @@ pub fn start_is_final(old_race: Race?, new_race: Race?) -> Bool {
   if not before.is_started { return true }
   after = new_race else return false
   after.is_started and after.course == before.course and after.players == before.players
+}
+
+pub fn keeps_moves(old_race: Race?, new_race: Race?) -> Bool {
+  before = old_race else return true
+  after = new_race else return before.moves.is_empty()
+  after.moves.size >= before.moves.size and after.moves[..before.moves.size] == before.moves[..]
+}
+
+pub fn has_fair_moves(new_race: Race?) -> Bool {
+  after = new_race else return true
+  replay(after.course, after.players.size, after.moves) is not none
+}
+
+pub fn moves_only_self(user_id: Str, old_race: Race?, new_race: Race?) -> Bool {
+  after = new_race else return true
+  old_count = if old_race is some(before) { before.moves.size } else { 0 }
+  old_count >= after.moves.size
+    or after.moves[old_count..].all(move => may_make(user_id, after, move))
+}
+
+// A bee's step is saved along with whichever runner's move gave it the turn.
+fn may_make(user_id: Str, race: Race, move: Move) -> Bool {
+  player = race.players.get(move.seat) else return false
+  if move.action is :take_out { return race.host_id == user_id }
+  match player {
+    :person(id) => id == user_id
+    :bee(_) => move.action is :step(_) and race.players.has(:person(user_id))
+  }
 }

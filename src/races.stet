@@ -1,6 +1,7 @@
 // Hosting a race, and reading the ones that you're in.
 import server/backend { After, Tx, User }
 import ../share/course { Course, usual_course }
+import ../share/game { Move }
 import ./access
 import ./account
 import ./invitations
@@ -37,6 +38,7 @@ pub data ShownRace {
   my_seat: Int,
   is_host: Bool,
   is_started: Bool,
+  moves: List<Move>,
   code: Text?,
 }
 
@@ -50,6 +52,7 @@ export query one(user: User, db: State, id: Text) -> ShownRace {
     my_seat,
     is_host: access.is_host(user, race),
     is_started: race.is_started,
+    moves: race.moves,
     code: access.invitation_code(db, user, id),
   }
 }

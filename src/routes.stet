@@ -5,6 +5,7 @@ import ./account
 import ./account_mail
 import ./invitations
 import ./lobby
+import ./moves
 import ./people
 import ./races
 import ./reset
@@ -22,6 +23,7 @@ pub fn add(edit router: backend.Router) {
   account.add_routes(edit router)
   invitations.add_routes(edit router)
   lobby.add_routes(edit router)
+  moves.add_routes(edit router)
   people.add_routes(edit router)
   races.add_routes(edit router)
   reset.add_routes(edit router)

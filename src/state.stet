@@ -97,5 +97,21 @@ pub State is saved_state.Stored {
     })
 
     tx.guard_rule("a race that has started keeps its course and seats", start_is_final)
+
+    moves_stay = races.all_changes(before.races, (_, old_race, new_race) => {
+      race_rules.keeps_moves(old_race, new_race)
+    })
+
+    tx.guard_rule("a move is never changed or taken back", moves_stay)
+
+    moves_are_fair =
+      races.all_changes(before.races, (_, _, race) => race_rules.has_fair_moves(race))
+    tx.guard_rule("every move follows the rules of the race", moves_are_fair)
+
+    moves_are_own = races.all_changes(before.races, (_, old_race, new_race) => {
+      race_rules.moves_only_self(tx.user_id, old_race, new_race)
+    })
+
+    tx.guard_rule("nobody moves for another person", moves_are_own)
   }
 }

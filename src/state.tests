@@ -2,6 +2,8 @@
 // would notice if a rule were weakened or removed.
 
 import ../share/course { usual_course }
+import ../share/game { Move }
+import ../share/square { square }
 import ./race { Player }
 
 // Ann is the host, and Bo and Cy have joined.
@@ -72,4 +74,26 @@ test "a race that has started keeps its course and seats" {
   expect not may_save("ann", Race { ..started, course: usual_course(:jar, :free) }, over: started)
   expect not may_save("ann", Race { ..started, players: started.players.reversed() }, over: started)
   expect not is_allowed("ann", saved: started, current => current.races.remove("1"))
+}
+
+fn with_moves(moves: [Move]) -> Race { Race { ..derby(), is_started: true, moves } }
+fn step(seat: Int, label: Str) -> Move { Move { seat, action: :step(square(label)) } }
+
+test "a move is never changed or taken back" {
+  saved = with_moves([step(0, "B7")])
+  expect not may_save("ann", with_moves([]), over: saved)
+  expect not may_save("ann", with_moves([step(0, "A6")]), over: saved)
+}
+
+test "every move follows the rules of the race" {
+  expect may_save("ann", with_moves([step(0, "B7")]), over: with_moves([]))
+  expect not may_save("ann", with_moves([step(0, "C7")]), over: with_moves([]))
+  expect not may_save("bo", with_moves([step(1, "B7")]), over: with_moves([]))
+}
+
+test "nobody moves for another person" {
+  move = Move { seat: 0, action: each(step(0, "B7").action, :drop_out, :take_out) }
+  expect may_save("ann", with_moves([move]), over: with_moves([]))
+  expect not may_save("bo", with_moves([move]), over: with_moves([]))
+  expect not may_save("ann", with_moves([step(0, "B7"), step(1, "B7")]), over: with_moves([]))
 }
