@@ -10,3 +10,27 @@
 .sign-in-again > .row { order: -1 }
 .sign-in-again::backdrop { background: var(--background) }
 fieldset[name=code] { display: contents }
+
+/* The honey is the same in light and dark, so what's drawn on it has fixed colors. */
+:root { --treacle: #42230a; --cream: #fff8e4; --radius: .7rem; --font-heading: ui-serif, Georgia, serif }
+.seat-0 { --seat: #1d5fd0 }
+.seat-1 { --seat: #c81e5b }
+.seat-2 { --seat: #0b7a55 }
+.seat-3 { --seat: #7b35c9 }
+.seat-4 { --seat: #08768f }
+.seat-5 { --seat: #4b5563 }
+
+.token { display: inline-grid; place-items: center; flex: none; width: 2em; height: 2em; border: .14em solid #fff; border-radius: 50%; background: var(--seat); color: #fff; font-weight: 700; line-height: 1; text-transform: uppercase; box-shadow: 0 .08em .25em #0005 }
+.token:not(:has(svg))::before { content: attr(data-initial) }
+.token svg { width: 1.1em; height: 1.1em }
+.runner-name { flex: 1; min-width: 0; overflow-wrap: anywhere; font-weight: 550 }
+.seated { display: flex; flex: 1; align-items: center; gap: .6rem }
+.invitation-code { padding: 0; background: none; font-size: 1.15rem; font-weight: 600; letter-spacing: .08em; user-select: all }
+
+/* A board, with panels beside it or, on a phone, below it. */
+.arena { display: grid; grid-template-columns: minmax(0, 1fr); gap: 1.5rem 2rem; align-items: start }
+@media (min-width: 56rem) { .arena { grid-template-columns: minmax(0, 1fr) 23rem } }
+.banner { padding: .55rem 1rem; border-radius: var(--radius); background: var(--muted); text-align: center; font-weight: 550; max-width: none }
+.pair { display: grid; grid-template-columns: 1fr 1fr; gap: .75rem }
+.pair label { margin: 0 }
+h1 { overflow-wrap: anywhere }

@@ -1,6 +1,8 @@
 import server/access_test { Customer }
 import server/scenarios { TestClient, anonymous }
 import server/two_worlds
+import ../share/course { Marker }
+import ../share/square { Square }
 import ./account { joined, signed_in }
 import ./invitations { code_of }
 import ./lobby { lineup_of, start_race }
@@ -73,6 +75,10 @@ fn race_together(host: TestClient, friend: TestClient) {
   host.send(Server.lobby.add_bee(id))
   host.send(Server.lobby.order_seats(id, lineup_of(host, id).players))
   host.send(Server.lobby.remove(id, :bee("Bumble")))
+  for marker in Marker.all {
+    host.send(Server.lobby.place_marker(id, marker, Square(Int(marker), 6)))
+  }
+
   start_race(host, id)
   run_steps([host, friend], id, "B7")
   host.send(Server.moves.take_out(id, 1, 1))

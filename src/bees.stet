@@ -20,6 +20,7 @@ pub fn choose_step(game: Game, seat: Int) -> Square {
 }
 
 // The fewest steps in which this runner could finish.
+// allow(may-not-terminate): each call reaches one more of the three checkpoints.
 fn steps_left(course: Course, runner: Runner) -> Int {
   var lengths = List<Int>()
   for checkpoint in 0..checkpoint_count {

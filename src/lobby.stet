@@ -1,5 +1,5 @@
 // Getting a race ready: its course, its seats, and the start.
-import calls { Seen }
+import calls
 import server/backend { User }
 import ../share/course { Course, Grid, Marker, Order, usual_course }
 import ../share/seats { min_runners }
@@ -74,12 +74,14 @@ export mutation cancel(user: User, edit db: State, id: Text) {
 // All that the start makes final.
 pub data Lineup { course: Course, players: List<Player> }
 
-export mutation start(user: User, edit db: State, id: Text, seen: Seen<Lineup>) {
+// `seen` is what the host's screen shows. It isn't a calls.Seen, since that would refuse the first
+// press of every host who has watched their friends arrive.
+export mutation start(user: User, edit db: State, id: Text, seen: Lineup) {
   race = access.to_arrange(db, user, id)
-  seen.check_unchanged(
-    Lineup { course: race.course, players: race.players },
-    message: "The runners or the course have just changed. Have a look, and start again.",
-  )
+  if seen.course != race.course or seen.players != race.players {
+    fail calls.invalid("The runners or the course have just changed. Have a look, and start again.")
+  }
+
   if race.players.size < min_runners { fail calls.invalid("A race needs at least two runners.") }
   var started = Race { ..race, is_started: true }
   started.move_bees()

@@ -1,4 +1,5 @@
-import server/scenarios { TestClient }
+import test_tabs { css, role }
+import server/scenarios { TestClient, wait }
 import ../share/square { square }
 import ./account { joined }
 import ./invitations { code_of, derby, names_in }
@@ -13,7 +14,7 @@ pub fn lineup_of(runner: TestClient, id: Str) -> Lineup {
 }
 
 pub fn start_race(host: TestClient, id: Str) {
-  host.send(Server.lobby.start(id, Seen.of(lineup_of(host, id))))
+  host.send(Server.lobby.start(id, lineup_of(host, id)))
 }
 
 fn host_calls(id: Str, lineup: Lineup) -> List<calls.ExportCall<()>> {
@@ -24,7 +25,7 @@ fn host_calls(id: Str, lineup: Lineup) -> List<calls.ExportCall<()>> {
     Server.lobby.order_seats(id, lineup.players.reversed()),
     Server.lobby.add_bee(id),
     Server.lobby.remove(id, lineup.players[1]),
-    Server.lobby.start(id, Seen.of(lineup)),
+    Server.lobby.start(id, lineup),
     Server.lobby.cancel(id),
   ]
 }
@@ -79,7 +80,7 @@ test "a race doesn't start from a screen that's behind, or with one runner" {
     (ann, bo, id) = derby()
     seen = lineup_of(ann, id)
     bo.send(Server.lobby.leave(id))
-    expect ann.send(Server.lobby.start(id, Seen.of(seen))) fails e and e.message.contains("changed")
+    expect ann.send(Server.lobby.start(id, seen)) fails e and e.message.contains("changed")
     expect start_race(ann, id) fails e and e.message == "A race needs at least two runners."
   })
 }
@@ -95,5 +96,62 @@ test "ordering the seats can't drop or repeat a runner" {
 
     ann.send(Server.lobby.order_seats(id, lineup_of(ann, id).players.reversed()))
     expect names_in(ann, id) == ["Bo", "Ann"]
+  })
+}
+
+// ## Through the page
+
+test "a friend sees the course change as the host lays it out" with test_tabs {
+  play(() => {
+    (ann, bo, id) = derby()
+    (host, friend) = (ann.open_tab("/races/{id}"), bo.open_tab("/races/{id}"))
+    host.type("Checkpoints", "free")
+    host.type("Grid", "spoon")
+    for target in ["C1", "Checkpoint 3", "A2", "A5", "E5"] { host.click(target) }
+    wait(2s)
+    for marker in [
+      "Start on E5", "Checkpoint 1 on C1", "Checkpoint 2 on B3", "Checkpoint 3 on A2",
+    ] {
+      expect friend.is_visible(role(:img, marker))
+    }
+
+    place = friend.attribute(css(`.spot:has([aria-label="Checkpoint 1 on C1"])`), "style") else ""
+    expect place.contains("left: 40%") and place.contains("top: 0%")
+    expect friend.is_visible("5 × 5 grid, checkpoints in any order")
+    expect not friend.is_visible("Start the race") and not friend.is_visible("C1")
+  })
+}
+
+test "a friend joins by code, and the host arranges the seats and starts" with test_tabs {
+  play(() => {
+    ann = joined("Ann")
+    id = ann.send(Server.races.host("Derby"))
+    (host, friend) = (ann.open_tab("/races/{id}"), joined("Bo").open_tab("/"))
+    expect host.is_disabled("Start the race")
+    host.click("Add a bee")
+    friend.type("Invitation code", host.texts(css(".invitation-code"))[0])
+    friend.click("Find the race")
+    expect friend.texts(css(".runner-name")) == ["Ann", "Bumble"]
+    friend.click("Take a seat")
+    wait(2s)
+    expect host.texts(css(".runner-name")) == ["Ann", "Bumble", "Bo"] and host.is_visible("3 of 6")
+    host.click("Remove Bumble")
+    host.click("Move Bo")
+    host.press("up")
+    host.press("enter")
+    wait(2s)
+    expect friend.texts(css(".runner-name")) == ["Bo", "Ann"]
+    host.click("Start the race")
+    expect ann.send(Server.races.one(id)).is_started
+  })
+}
+
+test "the copied link leads to the invitation" with test_tabs {
+  play(() => {
+    (ann, _, id) = derby()
+    tab = ann.open_tab("/races/{id}")
+    tab.click("Copy link")
+    link = tab.copied() else ""
+    expect link.starts_with("http") and link.ends_with("/join/{code_of(ann, id)}")
   })
 }

@@ -1,4 +1,5 @@
-// The first screen has your races, and a form to host another.
+// The first screen has your races, and forms to host or join another.
+import router
 import ../../src/races
 import ./layout { Field, Shell }
 
@@ -6,11 +7,42 @@ view HomeScreen() at "/" in Shell {
   live my_races = await Server.races.mine()
 
   <h1>"Your races"</h1>
-  <ul class="list">
-    for race in @my_races { <li>{race.title}</li> }
-  </ul>
-  <form class="card" on.submit={_ = await Server.races.host(form)}>
-    <Field label="Name of the race" name="title" required autocomplete="off"/>
+  <div class="arena">
+    <ul class="list">
+      for race in @my_races { <li><a href="/races/{race.id}">{race.title}</a></li> }
+    </ul>
+    <aside class="stack"><HostForm/><JoinForm/></aside>
+  </div>
+}
+
+view HostForm() {
+  <form
+    class="card"
+    on.submit={
+      id = await Server.races.host(form)
+      router.push("/races/{id}")
+    }
+  >
+    <h2>"Start something sticky"</h2>
+    <Field
+      label="Name of the race"
+      name="title"
+      placeholder="The Sunday Slog"
+      required
+      autocomplete="off"
+    />
     <button class="primary">"Host a race"</button>
+  </form>
+}
+
+type TypedCode = Text where not it.is_blank(), "Enter the code that your host gave you."
+
+view JoinForm() {
+  fn find_race(code: TypedCode) { router.push("/join/{code.trim()}") }
+
+  <form class="card" on.submit={find_race(form)}>
+    <h2>"Been invited?"</h2>
+    <Field label="Invitation code" name="code" required autocomplete="off" data-never-store=""/>
+    <button>"Find the race"</button>
   </form>
 }

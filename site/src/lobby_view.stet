@@ -1,0 +1,125 @@
+// A race that hasn't started.
+import browser
+import icons { Icon }
+import router
+import widgets/dialog
+import widgets/toasts
+import ../../share/seats { max_runners, min_runners }
+import ../../src/lobby { Lineup }
+import ../../src/races { ShownRace }
+import ./board { Board }
+import ./course_editor { CourseEditor, CourseSettings }
+import ./seat_list { SeatEditor, SeatList }
+import ./wording { describe_course }
+
+pub view LobbyView(race: ShownRace) {
+  <header>
+    <hgroup><h1>{race.title}</h1><p>{describe_course(race.course)}</p></hgroup>
+    if race.is_host {
+      <HostButtons race={race}/>
+    } else {
+      <button
+        on.click={
+          await Server.lobby.leave(race.id)
+          router.push("/")
+        }
+      >
+        "Leave"
+      </button>
+    }
+  </header>
+  <div class="arena">
+    if race.is_host {
+      <CourseEditor race_id={race.id} course={race.course}/>
+    } else {
+      <div class="stack">
+        <p class="banner" role="status">"You have a seat. The host will start the race."</p>
+        <Board course={race.course}/>
+      </div>
+    }
+    <aside class="stack">
+      <Runners race={race}/>
+      if race.code is some(code) { <InviteCard code={code}/> }
+      if race.is_host {
+        <section class="card pair">
+          <CourseSettings race_id={race.id} course={race.course}/>
+        </section>
+      }
+    </aside>
+  </div>
+}
+
+view HostButtons(race: ShownRace) {
+  live lineup = Lineup { course: race.course, players: race.entrants.map(it => copy it.player) }
+
+  <div class="row">
+    <button
+      class="ghost"
+      on.click={
+        if await dialog.confirm(
+          "Cancel {race.title}?",
+          accept: "Cancel it",
+          decline: "Keep it",
+          is_destructive: true,
+        ) {
+          await Server.lobby.cancel(race.id)
+          router.push("/")
+        }
+      }
+    >
+      "Cancel the race"
+    </button>
+    <button
+      class="primary"
+      disabled={race.entrants.size < min_runners}
+      on.click={await Server.lobby.start(race.id, @lineup)}
+    >
+      "Start the race"
+    </button>
+  </div>
+}
+
+view Runners(race: ShownRace) {
+  <section class="card stack">
+    <h2>"Runners " <small class="muted">"{race.entrants.size} of {max_runners}"</small></h2>
+    if race.is_host {
+      <SeatEditor race_id={race.id} entrants={race.entrants}/>
+      <small class="muted">
+        if race.entrants.size < min_runners {
+          "You need a rival. Invite a friend, or add a bee, which moves by itself."
+        } else {
+          "On equal times, the higher seat moves first. Drag to reorder."
+        }
+      </small>
+      <button
+        disabled={race.entrants.size == max_runners}
+        on.click={await Server.lobby.add_bee(race.id)}
+      >
+        <Icon name={icons.bug}/>"Add a bee"
+      </button>
+    } else {
+      <SeatList entrants={race.entrants}/>
+    }
+  </section>
+}
+
+view InviteCard(code: Text) {
+  <section class="card stack">
+    <h2>"Invite friends"</h2>
+    <div class="row">
+      <code class="invitation-code">{code}</code>
+      <button
+        class="end"
+        on.click={
+          if await Clipboard.write("{window.origin}/join/{code}") {
+            toasts.show("The link has been copied.", kind: :success)
+          } else {
+            toasts.show("The link couldn't be copied. Send the code instead.", kind: :error)
+          }
+        }
+      >
+        <Icon name={icons.link}/>"Copy link"
+      </button>
+    </div>
+  </section>
+}
