@@ -34,3 +34,6 @@ fieldset[name=code] { display: contents }
 .pair { display: grid; grid-template-columns: 1fr 1fr; gap: .75rem }
 .pair label { margin: 0 }
 h1 { overflow-wrap: anywhere }
+.arena:focus { outline: none }
+.banner.my-turn { background: var(--primary); color: var(--primary-foreground) }
+.hint { text-align: center }

@@ -1,11 +1,22 @@
+// The page works out a race from its moves, with the same rules as the server.
+import ../../share/game { replay }
 import ../../src/races
-import ./board { Board }
 import ./layout { Shell }
 import ./lobby_view { LobbyView }
+import ./race_panels { TurnOrder }
+import ./running_view { RunningView }
 
 view RaceScreen(id: Text) at "/races/{id}" in Shell {
   live race = await Server.races.one(id)
+  live game = replay(@race.course, @race.entrants.size, @race.moves)
+    else panic("the server only saves fair moves")
 
   <title>{@race.title}</title>
-  if @race.is_started { <Board course={@race.course}/> } else { <LobbyView race={@race}/> }
+  if not @race.is_started {
+    <LobbyView race={@race}/>
+  } else if @game.turn() is some(turn) {
+    <RunningView race={@race} game={@game} turn={turn}/>
+  } else {
+    <TurnOrder game={@game} entrants={@race.entrants} viewer={@race.my_seat}/>
+  }
 }

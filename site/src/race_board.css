@@ -1,0 +1,23 @@
+.tunnels { position: absolute; inset: 0; width: 100%; height: 100% }
+.tunnels g { color: #fbd985 }
+.tunnels g.cheap { color: var(--cream) }
+.tunnels line { stroke: currentColor; stroke-linecap: round }
+.tunnels circle { fill: currentColor }
+
+.deadline { position: absolute; z-index: 1; top: 3%; right: 3%; padding: .15em .35em; border-radius: 1em; background: #fbd985; color: var(--treacle); font-size: max(16cqw, 9px); font-weight: 600; line-height: 1 }
+.deadline.cheap { background: #fff; color: #0b6646; box-shadow: 0 0 0 1px #0b664655 }
+
+.piece { display: grid; border-radius: 50%; font-size: 32cqw }
+.piece.crowded { font-size: 25cqw; transform: rotate(var(--angle)) translateX(-22cqw) rotate(calc(-1 * var(--angle))) }
+.piece.packed { font-size: 18cqw; transform: rotate(var(--angle)) translateX(-29cqw) rotate(calc(-1 * var(--angle))) }
+.piece.next { box-shadow: 0 0 0 .14em var(--treacle) }
+
+.step { position: relative; width: 94%; height: 94%; min-height: 0; padding: 0; border: 2px dashed #42230a99; border-radius: 20%; pointer-events: auto; cursor: pointer }
+.step:hover { background: #fff5 }
+.step span { position: absolute; bottom: 3%; left: 50%; translate: -50%; padding: .15em .5em; border-radius: 1em; background: var(--treacle); color: var(--cream); box-shadow: 0 0 0 1px var(--cream); font-size: max(18cqw, 10px); font-weight: 700; line-height: 1 }
+.step.cheap { border: 3px solid #0b7a55 }
+.step.cheap span { background: #0b7a55 }
+
+@media (prefers-reduced-motion: no-preference) {
+  .tunnels circle, .tunnels line { transition: r .9s ease-out, stroke-width .9s ease-out }
+}

@@ -1,0 +1,89 @@
+// The board during a race, with its tunnels and runners.
+import ../../share/course { Grid }
+import ../../share/game { Game, tunnel_seconds }
+import ../../share/square { Square }
+import ../../share/tunnels { Tunnel, open_tunnels }
+import ../../src/races { Entrant }
+import ./board { Board, Spot }
+import ./token { Token }
+
+pub view RaceBoard(game: Game, entrants: List<Entrant>, viewer: Int, children: view() = view() {}) {
+  live tunnels = open_tunnels(game, viewer)
+
+  <Board course={game.course}>
+    view under() {
+      <TunnelDrawing grid={game.course.grid} tunnels={@tunnels}/>
+    }
+    for tunnel in @tunnels {
+      <Spot grid={game.course.grid} square={tunnel.square}>
+        <span class="deadline" class.cheap={tunnel.is_cheap} aria-hidden="true">
+          "{tunnel.open_through}"
+        </span>
+      </Spot>
+    }
+    for seat, runner in game.runners key seat {
+      if runner.is_running() {
+        <Spot grid={game.course.grid} square={runner.square}>
+          <Piece game={game} seat={seat} entrant={entrants[seat]}/>
+        </Spot>
+      }
+    }
+    children()
+  </Board>
+}
+
+// A tunnel narrows as it oozes shut. One unit here is one square.
+view TunnelDrawing(grid: Grid, tunnels: List<Tunnel>) {
+  <svg class="tunnels" viewBox="-0.5 -0.5 {grid.side} {grid.side}" aria-hidden="true">
+    for tunnel in tunnels.sorted_by(it => it.is_cheap) {
+      radius = 0.24 + 0.025 * F64(tunnel.seconds_left)
+      (x, y) = (tunnel.square.column, tunnel.square.row)
+      <g class.cheap={tunnel.is_cheap}>
+        <line
+          x1={x}
+          y1={y}
+          x2={F64(x + tunnel.toward.column) / 2.0}
+          y2={F64(y + tunnel.toward.row) / 2.0}
+          stroke-width={radius}
+        />
+        <circle cx={x} cy={y} r={radius}/>
+      </g>
+    }
+  </svg>
+}
+
+// Runners who share a square stand in a ring.
+view Piece(game: Game, seat: Int, entrant: Entrant) {
+  live square = game.runners[seat].square
+  live crowd = game.runners.count(it => it.is_running() and it.square == @square)
+  live position = game.runners[..seat].count(it => it.is_running() and it.square == @square)
+
+  <span
+    class="piece"
+    class.crowded={@crowd > 1}
+    class.packed={@crowd > 3}
+    class.next={game.turn() == seat}
+    style.--angle="{360 * @position / max(@crowd, 1)}deg"
+    role="img"
+    aria-label="{entrant.name} on {@square.label()}"
+  >
+    <Token entrant={entrant} seat={seat}/>
+  </span>
+}
+
+// A button on each square that the runner can step to, with what it would cost.
+pub view StepButtons(game: Game, seat: Int, on.step: Square) {
+  for square in game.course.grid.neighbors(game.runners[seat].square) key square {
+    seconds = game.cost(seat, square)
+    <Spot grid={game.course.grid} square={square}>
+      <button
+        class="plain step"
+        class.cheap={seconds == tunnel_seconds}
+        aria-label="Step to {square.label()}, {seconds} s"
+        on.click={on.step(square)}
+      >
+        <span>"+{seconds}"</span>
+      </button>
+    </Spot>
+  }
+}

@@ -1,0 +1,8 @@
+.clock { min-width: 3.4rem; font-size: 1.15rem; font-variant-numeric: tabular-nums; text-align: end }
+.checkpoints { display: flex; gap: 2px }
+.checkpoints span { display: grid; place-items: center; width: 1.15rem; height: 1.3rem; clip-path: polygon(50% 0, 100% 25%, 100% 75%, 50% 100%, 0 75%, 0 25%); background: var(--muted); color: var(--muted-foreground); font-size: .7rem; font-weight: 700 }
+.checkpoints .reached { background: #f5ac22; color: var(--treacle) }
+.list li { flex-wrap: nowrap }
+.list li > div { flex: 1; min-width: 0; overflow-wrap: anywhere }
+.tunnel-list li { min-height: 0; padding-block: .4rem }
+.tunnel-list strong { width: 1.75rem }

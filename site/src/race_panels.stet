@@ -1,0 +1,85 @@
+// The lists beside the board.
+import ../../share/game { Game, Runner, Status }
+import ../../share/standings { finishing_order, turn_order }
+import ../../share/tunnels { open_tunnels }
+import ../../src/races { Entrant }
+import ./token { Token }
+
+pub table status_label(status: Status) -> Str {
+  :running     => "Running"
+  :finished    => "Finished"
+  :dropped_out => "Dropped out"
+  :taken_out   => "Taken out by the host"
+  :out_of_time => "Stuck when the honey set"
+}
+
+pub view TurnOrder(game: Game, entrants: List<Entrant>, viewer: Int) {
+  <section class="card stack">
+    <h2>"Turn order"</h2>
+    <ol class="list turn-order">
+      for seat in turn_order(game) + finishing_order(game) key seat {
+        runner = game.runners[seat]
+        <li>
+          <Token entrant={entrants[seat]} seat={seat}/>
+          <div>
+            <span class="runner-name">
+              {entrants[seat].name} if seat == viewer { " (you)" }
+            </span>
+            <small>{latest_news(game, seat)}</small>
+          </div>
+          <Progress runner={runner}/>
+          <strong class="clock">"{runner.seconds} s"</strong>
+        </li>
+      }
+    </ol>
+  </section>
+}
+
+fn latest_news(game: Game, seat: Int) -> Text {
+  status = game.runners[seat].status
+  if status is not :running { return status_label(status) }
+  step = game.steps.last_where(it => it.seat == seat) else return "At the start"
+  "{step.from.label()} to {step.to.label()} in {step.seconds} s"
+}
+
+view Progress(runner: Runner) {
+  <span
+    class="checkpoints"
+    role="img"
+    aria-label="{runner.reached.count(it => it)} of 3 checkpoints"
+  >
+    for at, is_reached in runner.reached key at {
+      <span class.reached={is_reached}>"{at + 1}"</span>
+    }
+  </span>
+}
+
+pub view TunnelList(game: Game, entrants: List<Entrant>, viewer: Int) {
+  live tunnels = open_tunnels(game, viewer)
+
+  <section class="card stack">
+    <h2>"Open tunnels"</h2>
+    if @tunnels.is_empty() {
+      <p class="muted">
+        "None are open. Each square that a runner leaves stays open for 8 game seconds."
+      </p>
+    } else {
+      <ul class="list tunnel-list">
+        for tunnel in @tunnels {
+          owner = if tunnel.left_by == viewer {
+            "Yours"
+          } else {
+            "{entrants[tunnel.left_by].name}'s"
+          }
+          <li>
+            <strong>{tunnel.square.label()}</strong>
+            <div>"{owner}, through {tunnel.open_through} s"</div>
+            <span class="badge" class.success={tunnel.is_cheap}>
+              if tunnel.is_cheap { "Cheap for you" } else { "Not for you" }
+            </span>
+          </li>
+        }
+      </ul>
+    }
+  </section>
+}

@@ -1,0 +1,125 @@
+// A race that's under way.
+import widgets/dialog
+import widgets/shortcuts { Command }
+import ../../share/course { checkpoint_count }
+import ../../share/game { Game }
+import ../../share/square { Direction, Square }
+import ../../src/moves
+import ../../src/races { ShownRace }
+import ./race_board { RaceBoard, StepButtons }
+import ./race_panels { TunnelList, TurnOrder }
+import ./wording { describe_course }
+
+const step_keys: List<Command<Direction>> = [
+  Command { id: Direction.up, label: "Step up", keys: "up" },
+  Command { id: Direction.right, label: "Step right", keys: "right" },
+  Command { id: Direction.down, label: "Step down", keys: "down" },
+  Command { id: Direction.left, label: "Step left", keys: "left" },
+]
+
+// `turn` is the seat that moves next.
+pub view RunningView(race: ShownRace, game: Game, turn: Int) {
+  live me = game.runners[race.my_seat]
+  live is_my_turn = turn == race.my_seat
+  var listener = shortcuts.Listener()
+
+  action step(to: Square) {
+    skip if running
+
+    await Server.moves.step(race.id, to, game.steps.size)
+  }
+
+  if @is_my_turn { <title>"Your move: {race.title}"</title> }
+  <header>
+    <hgroup><h1>{race.title}</h1><p>{describe_course(race.course)}</p></hgroup>
+    <div class="row">
+      if race.is_host and not @is_my_turn {
+        <TakeOutButton race={race} seat={turn} steps_seen={game.steps.size}/>
+      }
+      if @me.is_running() { <DropOutButton race_id={race.id}/> }
+    </div>
+  </header>
+  <div
+    class="arena"
+    tabindex="-1"
+    autofocus
+    on.keydown={
+      direction = @listener.press(event, step_keys) else return
+      if @is_my_turn and @me.square.toward(direction) is some(to) and race.course.grid.has(to) {
+        step(to)
+      }
+    }
+  >
+    <div class="stack">
+      <p class="banner" class.my-turn={@is_my_turn} role="status">
+        if @is_my_turn {
+          "Your move at {@me.seconds} s. Head for {goals(game, turn)}."
+        } else {
+          "Waiting for {race.entrants[turn].name}, at {game.runners[turn].seconds} s."
+        }
+      </p>
+      <RaceBoard game={game} entrants={race.entrants} viewer={race.my_seat}>
+        if @is_my_turn {
+          <StepButtons game={game} seat={turn} on.step={step(value)}/>
+        }
+      </RaceBoard>
+      <small class="muted hint">
+        "White tunnels are cheap for you, and each shows its last second. Press an outlined square to step, or use the arrow keys."
+      </small>
+    </div>
+    <aside class="stack">
+      <TurnOrder game={game} entrants={race.entrants} viewer={race.my_seat}/>
+      <TunnelList game={game} entrants={race.entrants} viewer={race.my_seat}/>
+    </aside>
+  </div>
+}
+
+// Such as "checkpoint 1 or 3".
+fn goals(game: Game, seat: Int) -> Text {
+  var due = List<Text>()
+  for at in 0..checkpoint_count {
+    if game.runners[seat].is_due_at(game.course, at) { due.push("{at + 1}") }
+  }
+
+  "checkpoint {due.join(" or ")}"
+}
+
+view DropOutButton(race_id: Text) {
+  <button
+    class="ghost"
+    on.click={
+      if await dialog.confirm(
+        "Drop out of this race?",
+        detail: "You won't get a place, and can't come back in.",
+        accept: "Give up",
+        decline: "Keep running",
+        is_destructive: true,
+      ) {
+        await Server.moves.drop_out(race_id)
+      }
+    }
+  >
+    "Drop out"
+  </button>
+}
+
+view TakeOutButton(race: ShownRace, seat: Int, steps_seen: Int) {
+  <button
+    class="ghost"
+    on.click={
+      // The race may go on while the question is open, and the server then has to refuse.
+      (asked_seat, asked_steps) = (seat, steps_seen)
+      if await dialog.confirm(
+        "Take {race.entrants[seat].name} out of the race?",
+        detail: "This is for someone who has stopped playing. Everyone will see that you did it.",
+        accept: "Take them out",
+        decline: "Keep waiting",
+        is_destructive: true,
+      ) {
+        await Server.moves.take_out(race.id, asked_seat, asked_steps)
+      }
+    }
+  >
+    "Stop waiting"
+  </button>
+}
