@@ -41,4 +41,3 @@ SPEC.md leaves these open. Each has the answer that the app gives today.
 - Someone whom the host removes before the start can't join that race again.
 - Choosing another size of grid puts the start and the checkpoints back in that size's usual places.
 - Bees are runners that the server moves, at once and by the same rules.
-- The first runner to ask for a rematch hosts it, with the same course and bees. The others each choose whether to join.

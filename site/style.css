@@ -37,3 +37,5 @@ h1 { overflow-wrap: anywhere }
 .arena:focus { outline: none }
 .banner.my-turn { background: var(--primary); color: var(--primary-foreground) }
 .hint { text-align: center }
+.verdict { display: flex; align-items: center; justify-content: center; gap: .75rem; max-width: none; padding: 1.25rem; border-radius: 1rem; background: linear-gradient(120deg, #ffd45e, #f5ac22); color: var(--treacle); font: 700 1.6rem var(--font-heading); overflow-wrap: anywhere }
+.verdict svg { flex: none; width: 1.3em; height: 1.3em }

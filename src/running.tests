@@ -85,3 +85,18 @@ test "the host takes out a runner, unless they move while the question is open" 
     expect tab.has_text(css("body"), if is_back { "moved on" } else { "Taken out by the host" })
   })
 }
+
+test "the results name the winner, and the replay goes back through the race" {
+  play(() => {
+    (ann, bo, id) = started_derby()
+    run_steps([ann, bo], id, "B7 A6 C7 A7 B7")
+    ann.send(Server.moves.drop_out(id))
+    run_steps([ann, bo], id, "C7 D7 E7 E6 E5 E4 E3 D3 C3 B3 B4 C4 D4 E4 F4 F5 F6")
+    tab = ann.open_tab("/races/{id}")
+    expect tab.is_visible("Bo wins in 92 s")
+    expect tab.texts(css("tbody td, tbody th"))
+      == ["Bo", "1", "92 s", "20", "2", "Ann", "None", "Dropped out", "2", "0"]
+    tab.type("Replay, move by move", "4")
+    expect tab.texts(css(".clock")) == ["6 s", "10 s"]
+  })
+}

@@ -3,7 +3,7 @@ import ../../share/game { replay }
 import ../../src/races
 import ./layout { Shell }
 import ./lobby_view { LobbyView }
-import ./race_panels { TurnOrder }
+import ./results_view { ResultsView }
 import ./running_view { RunningView }
 
 view RaceScreen(id: Text) at "/races/{id}" in Shell {
@@ -17,6 +17,6 @@ view RaceScreen(id: Text) at "/races/{id}" in Shell {
   } else if @game.turn() is some(turn) {
     <RunningView race={@race} game={@game} turn={turn}/>
   } else {
-    <TurnOrder game={@game} entrants={@race.entrants} viewer={@race.my_seat}/>
+    <ResultsView race={@race} game={@game}/>
   }
 }

@@ -1,0 +1,77 @@
+// A race that's over: who won, and a replay.
+import fields
+import icons { Icon }
+import extra/data_table { column }
+import ../../share/game { Game, replay, tunnel_seconds }
+import ../../share/standings { finishing_order, place, winners }
+import ../../src/races { Entrant, ShownRace }
+import ./race_board { RaceBoard }
+import ./race_panels { TurnOrder, status_label }
+import ./wording { describe_course }
+
+pub view ResultsView(race: ShownRace, game: Game) {
+  <header><hgroup><h1>{race.title}</h1><p>{describe_course(race.course)}</p></hgroup></header>
+  <p class="verdict" role="status"><Icon name={icons.trophy}/>{verdict(game, race.entrants)}</p>
+  <ResultsTable game={game} entrants={race.entrants}/>
+  <Replay race={race}/>
+}
+
+fn verdict(game: Game, entrants: [Entrant]) -> Text {
+  seats = winners(game)
+  first = seats.first() else return "Nobody finished. The honey wins."
+  names = seats.map(seat => copy entrants[seat].name).join(" and ")
+  verb = if seats.size == 1 { "wins" } else { "share the win" }
+  "{names} {verb} in {game.runners[first].seconds} s"
+}
+
+data Outcome { seat: Int, place: Text, runner: Text, time: Text, steps: Int, tunnels: Int }
+
+Outcome is fields.Fields
+
+fn outcome_of(game: Game, seat: Int, name: Str) -> Outcome {
+  runner = game.runners[seat]
+  steps = game.steps.filter(step => step.seat == seat)
+  Outcome {
+    seat,
+    place: if place(game.runners, runner) is some(rank) { "{rank}" } else { "None" },
+    runner: name,
+    time: if runner.status is :finished {
+      "{runner.seconds} s"
+    } else {
+      Text(status_label(runner.status))
+    },
+    steps: steps.size,
+    tunnels: steps.count(step => step.seconds == tunnel_seconds),
+  }
+}
+
+view ResultsTable(game: Game, entrants: List<Entrant>) {
+  live outcomes = finishing_order(game).map(seat => outcome_of(game, seat, entrants[seat].name))
+  live columns = [
+    column("runner", "Runner"),
+    column("place", "Place"),
+    column("time", "Time", sortable: false),
+    column("steps", "Steps", numeric: true),
+    column("tunnels", "Tunnels taken", numeric: true),
+  ]
+  live table = data_table.table(@outcomes, outcome => "{outcome.seat}", @columns)
+
+  <data_table.Table table={@table} label="Results"/>
+}
+
+view Replay(race: ShownRace) {
+  var shown = 0
+  live game = replay(race.course, race.entrants.size, race.moves[..@shown])
+    else panic("the server only saves fair moves")
+
+  <div class="arena">
+    <div class="stack">
+      <label>
+        "Replay, move by move"
+        <input type="range" min="0" max={race.moves.size} value={edit @shown}/>
+      </label>
+      <RaceBoard game={@game} entrants={race.entrants} viewer={race.my_seat}/>
+    </div>
+    <aside><TurnOrder game={@game} entrants={race.entrants} viewer={race.my_seat}/></aside>
+  </div>
+}
