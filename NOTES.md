@@ -12,7 +12,7 @@ SPEC.md leaves these open. Each has the answer that the app gives today.
 
 ## Rules that must always hold
 ### Who may see and do what
-- A visitor can read how to play, join and sign in, and sees no race.
+- A visitor can join and sign in, and sees no race.
 - Anyone who is signed in can host a race.
 - Only a race's runners can see it, or its invitation code. Staff and admins manage accounts, and have no more say in a race than anyone else.
 - Someone who has the code sees the race's name, course and runners until it starts, and can take a free seat.

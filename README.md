@@ -23,7 +23,7 @@ Admins give roles, and can demote or disable each other. Staff can invite member
 **Only tested:** all that the page shows, invitations, the bees' choices, and what happens with stale screens, simultaneous calls, lost replies and restarts.
 
 ## Parts
-The page uses Stet's look, icons, dialog, toasts, shortcuts and sortable. It leaves out zoomable and panes, since the whole grid fits on the screen. The turn order and the tunnels are lists and not data tables, since the rules fix their order.
+The page uses Stet's look, icons, dialog, toasts, shortcuts, sortable and data_table. It leaves out zoomable and panes, since the whole grid fits on the screen. The turn order and the tunnels are lists and not data tables, since the rules fix their order.
 
 ## Putting it online
 Stet's pages are experimental, and `stet doc KNOWN.pages` lists their known bugs.
