@@ -57,8 +57,31 @@ pub type Game {
       every step in @steps { step.left_at <= runner.seconds }
     }
   }
+  // Each runner stands where their latest step ended, so no tunnel is left where nobody has been.
+  claim every seat in 0..@runners.size {
+    @runners[seat].square == square_after(@course, @steps, seat)
+  }
+  claim every at, step in @steps { step.from == square_after(@course, @steps[..at], step.seat) }
+  // No step is free, or is made by a runner who isn't in the race.
+  claim every step in @steps {
+    0 <= step.seat < @runners.size and (step.seconds == 1 or step.seconds == 5)
+  }
+
+// Where these steps leave a runner.
+spec fn square_after(course: Course, steps: [Step], seat: Int) -> Square {
+  last = steps.last() else return course.start
+  if last.seat == seat { last.to } else { square_after(course, steps[..steps.size - 1], seat) }
+}
 
 pub fn Game.new(course: Course, runner_count: Size) -> Game {
+  claim result.course == course and result.runners.size == runner_count and result.steps.is_empty()
+  claim every runner in result.runners {
+    runner.square == course.start
+      and runner.seconds == 0
+      and runner.status is :running
+      and every is_reached in runner.reached { not is_reached }
+  }
+
   Game { course, runners: List.filled(runner_count, Runner { square: course.start }) }
 }
 
@@ -115,22 +138,8 @@ spec fn has_rival_tunnel(game: Game, seat: Int, square: Square) -> Bool {
 pub type Refusal = not_running | out_of_turn | out_of_reach
 
 pub fn Game.step(edit self, seat: Int, to: Square) {
-  spec before = old self
-  claim succeeds
-    == (goes_first(before.runners, seat)
-      and are_side_by_side(before.runners[seat].square, to)
-      and max(to.column, to.row) < @course.grid.side)
-  claim if fails { identical(self, before) }
-  claim @runners.size == before.runners.size
-  claim every other in 0..@runners.size {
-    other == seat or @runners[other] == before.runners[other]
-  }
-
-  claim if succeeds {
-    @runners[seat].square == to
-      and @runners[seat].seconds - before.runners[seat].seconds
-        == (if has_rival_tunnel(before, seat, to) { 1 } else { 5 })
-  }
+  claim succeeds == may_step(old self, seat, to)
+  claim if fails { identical(self, old self) } else { is_step(old self, self, seat, to) }
 
   var runner = @running(seat)
   if @turn() != seat { fail Refusal.out_of_turn }
@@ -142,19 +151,56 @@ pub fn Game.step(edit self, seat: Int, to: Square) {
   @runners[seat] = runner
 }
 
+spec fn may_step(game: Game, seat: Int, to: Square) -> Bool {
+  goes_first(game.runners, seat)
+    and are_side_by_side(game.runners[seat].square, to)
+    and max(to.column, to.row) < game.course.grid.side
+}
+
+// All that a step changes. The tunnel rule reads the record of steps, so this pins that down too.
+spec fn is_step(before: Game, after: Game, seat: Int, to: Square) -> Bool {
+  was = before.runners.get(seat) else return false
+  now = after.runners.get(seat) else return false
+  seconds = if has_rival_tunnel(before, seat, to) { 1 } else { 5 }
+  step = Step { seat, from: was.square, to, left_at: was.seconds, seconds }
+  changes_only(before, after, seat)
+    and identical(after.steps, before.steps + [step])
+    and now.square == to
+    and now.seconds == was.seconds + seconds
+    and gains_only_due_checkpoint(before.course, was, now)
+    and now.status == status_after_step(now)
+}
+
+spec fn changes_only(before: Game, after: Game, seat: Int) -> Bool {
+  after.course == before.course
+    and after.runners.size == before.runners.size
+    and every other in 0..before.runners.size {
+      other == seat or after.runners[other] == before.runners[other]
+    }
+}
+
+// A checkpoint is never lost, and is gained just by stepping on it when it's due.
+spec fn gains_only_due_checkpoint(course: Course, was: Runner, now: Runner) -> Bool {
+  every at in 0..3 {
+    now.reached[at]
+      == (was.reached[at]
+        or (course.checkpoints[at] == now.square
+          and (course.order is :free or at == 0 or was.reached[at - 1])))
+  }
+}
+
+spec fn status_after_step(runner: Runner) -> Status {
+  if runner.reached[0] and runner.reached[1] and runner.reached[2] { return :finished }
+  if runner.seconds >= 600 { :out_of_time } else { :running }
+}
+
 spec fn are_side_by_side(one: Square, other: Square) -> Bool {
   (one.row == other.row and (one.column == other.column + 1 or other.column == one.column + 1))
     or (one.column == other.column and (one.row == other.row + 1 or other.row == one.row + 1))
 }
 
 fn Runner.arrive(edit self, course: Course, to: Square, seconds: Int) {
-  // A checkpoint is never lost, and is gained just by stepping on it when it's due.
-  claim every at in 0..3 {
-    @reached[at]
-      == ((old @reached)[at]
-        or (course.checkpoints[at] == to
-          and (course.order is :free or at == 0 or (old @reached)[at - 1])))
-  }
+  claim gains_only_due_checkpoint(course, old self, self)
 
   @square = to
   @seconds += seconds
