@@ -74,15 +74,21 @@ spec fn square_after(course: Course, steps: [Step], seat: Int) -> Square {
 }
 
 pub fn Game.new(course: Course, runner_count: Size) -> Game {
-  claim result.course == course and result.runners.size == runner_count and result.steps.is_empty()
-  claim every runner in result.runners {
-    runner.square == course.start
-      and runner.seconds == 0
-      and runner.status is :running
-      and every is_reached in runner.reached { not is_reached }
-  }
+  claim is_new(result, course, runner_count)
 
   Game { course, runners: List.filled(runner_count, Runner { square: course.start }) }
+}
+
+spec fn is_new(game: Game, course: Course, runner_count: Int) -> Bool {
+  game.course == course
+    and game.steps.is_empty()
+    and game.runners.size == runner_count
+    and every runner in game.runners {
+      runner.square == course.start
+        and runner.seconds == 0
+        and runner.status is :running
+        and every is_reached in runner.reached { not is_reached }
+    }
 }
 
 // The seat that moves next, or none if the race is over.
@@ -225,6 +231,13 @@ pub data Move { seat: Int, action: Action }
 pub type Action = step(to: Square) | drop_out | take_out
 
 pub fn Game.play(edit self, move: Move) {
+  claim succeeds == may_play(old self, move)
+  claim if fails { identical(self, old self) } else { is_move(old self, self, move) }
+
+  // Nobody's move changes another runner, and a runner's result is final.
+  claim changes_only(old self, self, move.seat)
+  claim every seat, runner in old @runners { runner.status is :running or @runners[seat] == runner }
+
   runner = @running(move.seat)
   match move.action {
     :step(to) => @step(move.seat, to)
@@ -234,12 +247,84 @@ pub fn Game.play(edit self, move: Move) {
   }
 }
 
+pub spec fn may_play(game: Game, move: Move) -> Bool {
+  match move.action {
+    :step(to) => may_step(game, move.seat, to)
+    :drop_out => game.runners.get(move.seat) is some(runner) and runner.status is :running
+    :take_out => goes_first(game.runners, move.seat)
+  }
+}
+
+spec fn is_move(before: Game, after: Game, move: Move) -> Bool {
+  match move.action {
+    :step(to) => is_step(before, after, move.seat, to)
+    :drop_out => is_exit(before, after, move.seat, :dropped_out)
+    :take_out => is_exit(before, after, move.seat, :taken_out)
+  }
+}
+
+// Leaving changes the runner's status and nothing else, so it opens no tunnel.
+spec fn is_exit(before: Game, after: Game, seat: Int, status: Status) -> Bool {
+  was = before.runners.get(seat) else return false
+  changes_only(before, after, seat)
+    and identical(after.steps, before.steps)
+    and after.runners[seat] == Runner { ..was, status }
+}
+
 // This is none if any of the moves is against the rules.
 pub fn replay(course: Course, runner_count: Size, moves: [Move]) -> Game? {
+  claim if result is some(game) {
+    leads_to(course, runner_count, moves, game)
+  } else {
+    any at in 0..moves.size {
+      any game: Game {
+        leads_to(course, runner_count, moves[..at], game) and not may_play(game, moves[at])
+      }
+    }
+  }
+
   var game = Game(course, runner_count)
-  for move in moves {
+  for at, move in moves {
+    invariant leads_to(course, runner_count, moves[..at], game)
+
     game.play(move) catch _ { return none }
   }
 
   game
+}
+
+// Whether each of these moves is allowed in its turn, and together they take a new game to `game`.
+pub spec fn leads_to(course: Course, runner_count: Int, moves: [Move], game: Game) -> Bool {
+  last = moves.last() else return is_new(game, course, runner_count)
+  any before: Game {
+    leads_to(course, runner_count, moves[..moves.size - 1], before)
+      and may_play(before, last)
+      and is_move(before, game, last)
+  }
+}
+
+// The rules leave nothing open, so the same moves give everyone the same game.
+pub proof fn moves_decide_the_game(
+  course: Course,
+  runner_count: Int,
+  moves: [Move],
+  one: Game,
+  other: Game,
+) {
+  require leads_to(course, runner_count, moves, one), leads_to(course, runner_count, moves, other)
+  claim identical(one, other)
+
+  if not moves.is_empty() {
+    earlier = moves[..moves.size - 1]
+    prove every a: Game {
+      every b: Game {
+        if leads_to(course, runner_count, earlier, a)
+            and leads_to(course, runner_count, earlier, b) {
+          identical(a, b)
+        }
+      }
+    } by {
+      moves_decide_the_game(course, runner_count, earlier, a, b)
+    }
+  }
 }

@@ -99,3 +99,15 @@ test "the honey sets at 600 seconds" {
   run(edit game, "A1")
   expect times(game) == [600] and game.runners[0].status is :out_of_time
 }
+
+test "a replay makes every move, and one against the rules spoils it" {
+  course = course_of("A1 E5 E4 E3")
+  moves: List<Move> = [
+    Move { seat: 0, action: :step(square("B1")) },
+    Move { seat: 0, action: :drop_out },
+    Move { seat: 1, action: :step(square("B1")) },
+  ]
+  game = replay(course, 2, moves) else never
+  expect times(game) == [5, 5] and game.runners[0].status is :dropped_out
+  expect replay(course, 2, moves + [moves[each(0, 1)]]) is none
+}
