@@ -1,8 +1,19 @@
 // Who moves when, and who has won.
-import ./game { Game, Runner }
+import ./game { Game, Runner, Status }
 
 // The seats that are still running, from the next to move to the last.
 pub fn turn_order(game: Game) -> List<Int> {
+  claim every seat: Int {
+    result.has(seat) == (status_of(game, seat) is some(:running))
+  }
+
+  claim every later in 0..result.size {
+    every earlier in 0..later { is_ahead(game, result[earlier], result[later]) }
+  }
+
+  // The runner at the top is the one who may move.
+  claim result.first() == game.turn()
+
   seats(game)
     .filter(seat => game.runners[seat].is_running())
     .sorted_by(seat => game.runners[seat].seconds)
@@ -10,12 +21,30 @@ pub fn turn_order(game: Game) -> List<Int> {
 
 // The other seats, with the finishers first, by their times.
 pub fn finishing_order(game: Game) -> List<Int> {
+  claim every seat: Int {
+    result.has(seat) == (status_of(game, seat) is some(status) and status is not :running)
+  }
+
+  claim every later in 0..result.size {
+    every earlier in 0..later {
+      if has_finished(game, result[earlier]) == has_finished(game, result[later]) {
+        is_ahead(game, result[earlier], result[later])
+      } else {
+        has_finished(game, result[earlier])
+      }
+    }
+  }
+
   seats(game)
     .filter(seat => not game.runners[seat].is_running())
     .sorted_by(seat => (game.runners[seat].status is not :finished, game.runners[seat].seconds))
 }
 
+// In seat order.
 pub fn winners(game: Game) -> List<Int> {
+  claim every seat: Int { result.has(seat) == has_won(game, seat) }
+  claim every at in 1..result.size { result[at - 1] < result[at] }
+
   seats(game).filter(seat => place(game.runners, game.runners[seat]) == 1)
 }
 
@@ -30,8 +59,40 @@ pub fn place(runners: [Runner], runner: Runner) -> Int? {
     })
   }
 
+  // After two who share first place, the next is third.
+  claim if result is some(rank) {
+    rank - 1 == runners.count(other => other.status is :finished and other.seconds < runner.seconds)
+  }
+
   if runner.status is not :finished or runners.any(other => other.is_running()) { return none }
   1 + runners.count(other => other.status is :finished and other.seconds < runner.seconds)
+}
+
+// Nobody is placed behind a slower runner, or level with one, and no place is past the last.
+pub proof fn places_follow_times(runners: [Runner], one: Runner, other: Runner) {
+  require runners.has(one), runners.has(other)
+  claim if place(runners, one) is some(mine) and place(runners, other) is some(theirs) {
+    (mine < theirs) == (one.seconds < other.seconds)
+      and 1 <= mine <= runners.count(runner => runner.status is :finished)
+  }
+}
+
+spec fn status_of(game: Game, seat: Int) -> Status? { game.runners.get(seat)?.status }
+spec fn has_finished(game: Game, seat: Int) -> Bool { status_of(game, seat) is some(:finished) }
+
+// The lower time is ahead, and of equal times, the earlier seat.
+spec fn is_ahead(game: Game, seat: Int, other: Int) -> Bool {
+  mine = game.runners.get(seat)?.seconds else return false
+  theirs = game.runners.get(other)?.seconds else return false
+  mine < theirs or (mine == theirs and seat < other)
+}
+
+// "The lowest time through all the checkpoints wins."
+spec fn has_won(game: Game, seat: Int) -> Bool {
+  has_finished(game, seat) and every other in game.runners {
+    other.status is not :running
+      and (other.status is not :finished or game.runners[seat].seconds <= other.seconds)
+  }
 }
 
 fn seats(game: Game) -> List<Int> { List.filled_by(game.runners.size, seat => seat) }
