@@ -135,7 +135,7 @@ pub fn Game.cost(self, seat: Int, square: Square) -> Int {
 }
 
 // "Another runner left it within the previous eight game seconds."
-spec fn has_rival_tunnel(game: Game, seat: Int, square: Square) -> Bool {
+pub spec fn has_rival_tunnel(game: Game, seat: Int, square: Square) -> Bool {
   game.runners.get(seat) is some(runner) and any step in game.steps {
     step.from == square and step.seat != seat and 0 <= runner.seconds - step.left_at <= 8
   }
