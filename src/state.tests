@@ -97,3 +97,37 @@ test "nobody moves for another person" {
   expect not may_save("bo", with_moves([move]), over: with_moves([]))
   expect not may_save("ann", with_moves([step(0, "B7"), step(1, "B7")]), over: with_moves([]))
 }
+
+// Ann and a bee, whose turn it is.
+fn with_bee(moves: [Move]) -> Race {
+  Race { ..with_moves([step(0, "B7")] + moves), players: [:person("ann"), :bee("Bumble")] }
+}
+
+test "only a runner's change can carry a bee's step, and nobody makes a bee drop out" {
+  stepped = with_bee([step(1, "B7")])
+  expect may_save("ann", stepped, over: with_bee([]))
+  expect not may_save(each("mal", ""), stepped, over: with_bee([]))
+  dropped = with_bee([Move { seat: 1, action: :drop_out }])
+  expect not may_save(each("ann", "mal"), dropped, over: with_bee([]))
+}
+
+test "the host can take out another runner, but can't drop out for them" {
+  waiting = with_moves([step(0, "B7")])
+  taken_out = with_moves([step(0, "B7"), Move { seat: 1, action: :take_out }])
+  dropped = with_moves([step(0, "B7"), Move { seat: 1, action: :drop_out }])
+  user_id = each("ann", "bo", "cy", "mal")
+  expect may_save(user_id, taken_out, over: waiting) == (user_id == "ann")
+  expect may_save(user_id, dropped, over: waiting) == (user_id == "bo")
+}
+
+test "staff and admins have no say in a race" {
+  started = with_moves([])
+  (saved, changed) = each(
+    (derby(), started),
+    (derby(), Race { ..derby(), players: derby().players + [:person("di")] }),
+    (started, with_moves([step(0, "B7")])),
+    (started, with_moves([Move { seat: 0, action: :take_out }])),
+  )
+  rank = each(Role.staff, Role.admin).rank()
+  expect not is_allowed("mal", rank, saved: saved, current => current.races.put("1", changed))
+}
