@@ -20,11 +20,28 @@ pub fn only_host_arranges(user_id: Str, old_race: Race?, new_race: Race?) -> Boo
   after.host_id == before.host_id
     and after.is_started == before.is_started
     and after.course == before.course
+    and after.removed_ids == before.removed_ids
     and others(after, user_id) == others(before, user_id)
 }
 
 fn others(race: Race, user_id: Str) -> List<Player> {
   race.players.filter(player => player != :person(user_id))
+}
+
+// Whoever loses their seat by someone else's change is listed as removed. They stay on that list,
+// and don't get a seat again.
+pub fn removed_stay_out(user_id: Str, old_race: Race?, new_race: Race?) -> Bool {
+  before = old_race else return true
+  after = new_race else return true
+  are_listed = before.players.all(player => match player {
+    :person(id) => id == user_id or after.players.has(player) or after.removed_ids.has(id)
+    :bee(_) => true
+  })
+
+  are_listed and before.removed_ids.all(id => {
+    after.removed_ids.has(id)
+      and (before.players.has(:person(id)) or not after.players.has(:person(id)))
+  })
 }
 
 pub fn start_is_final(old_race: Race?, new_race: Race?) -> Bool {

@@ -68,7 +68,7 @@ pub State is saved_state.Stored {
   // nothing is saved. To add a rule, copy one of these, and test it in state.tests.
   fn rules(before: State, after: State, edit tx: saved_state.Tx) {
     // A new table won't compile until it's listed here. Give it a rule, or write `name: _`.
-    State { names, races, invitations: _ } = after
+    State { names, races, invitations } = after
 
     only_own_name = names.all_changes(before.names, (member_id, _, _) => member_id == tx.user_id)
     tx.guard_rule(
@@ -91,6 +91,19 @@ pub State is saved_state.Stored {
     })
 
     tx.guard_rule("only the host arranges, starts or cancels a race", host_decides)
+
+    removed_stay_out = races.all_changes(before.races, (_, old_race, new_race) => {
+      race_rules.removed_stay_out(tx.user_id, old_race, new_race)
+    })
+
+    tx.guard_rule("someone whom the host has removed stays out", removed_stay_out)
+
+    // Anyone who could set a race's code could let themselves in.
+    host_invites = invitations.all_changes(before.invitations, (id, _, _) => {
+      (before.races.get(id) else races.get(id)) is some(race) and race.host_id == tx.user_id
+    })
+
+    tx.guard_rule("only the host makes, changes or ends an invitation", host_invites)
 
     start_is_final = races.all_changes(before.races, (_, old_race, new_race) => {
       race_rules.start_is_final(old_race, new_race)

@@ -27,6 +27,10 @@ fn is_allowed(
 ) -> Bool {
   var before = State {}
   before.races.insert("1", saved)
+  allows(before, user_id, role, make_edit)
+}
+
+fn allows(before: State, user_id: Str, role: Int = 0, make_edit: fn(edit State)) -> Bool {
   var after = copy before, tx = saved_state.fake_tx(user_id, Moment.epoch(), role)
   make_edit(edit after)
   saved_state.run_rules(before, after, edit tx)
@@ -58,13 +62,40 @@ test "only the host arranges, starts or cancels a race" {
     Race { ..derby(), course: usual_course(:pot) },
     Race { ..derby(), is_started: true },
     Race { ..derby(), players: derby().players.reversed() },
-    Race { ..derby(), players: [:person("ann"), :person("bo")] },
+    Race { ..derby(), players: [:person("ann"), :person("bo")], removed_ids: ["cy"] },
+    Race { ..derby(), players: derby().players + [:bee("Bumble")] },
+    Race { ..derby(), removed_ids: ["di"] },
   )
   expect may_save("ann", changed) and not may_save("bo", changed)
   expect not may_save("bo", Race { ..derby(), host_id: "bo" })
   expect may_save("bo", Race { ..derby(), players: [:person("ann"), :person("cy")] })
   expect is_allowed("ann", current => current.races.remove("1"))
   expect not is_allowed("bo", current => current.races.remove("1"))
+}
+
+test "someone whom the host has removed stays out" {
+  without_cy = derby().without(:person("cy"))
+  removed = Race { ..without_cy, removed_ids: ["cy"] }
+  expect may_save("ann", removed) and not may_save(each("ann", "bo"), without_cy)
+  expect not may_save("ann", without_cy, over: removed)
+
+  rejoined = Race { ..derby(), removed_ids: ["cy"] }
+  expect not may_save("cy", rejoined, over: removed)
+  expect may_save("cy", derby(), over: without_cy)
+}
+
+test "only the host makes, changes or ends an invitation" {
+  (user_id, race_id) = (each("ann", "bo", "mal"), each("1", "2"))
+  invitation = Private(race_id, Invitation { code: "CODE" })
+  expect is_allowed(user_id, current => current.invitations.put(race_id, invitation))
+    == (user_id == "ann" and race_id == "1")
+
+  var before = State {}
+  before.races.insert("1", derby())
+  before.invitations.insert("1", Private("1", Invitation { code: "OLD" }))
+  expect allows(before, user_id, current => current.invitations.remove("1")) == (user_id == "ann")
+  expect allows(before, user_id, current => current.invitations.put("1", invitation))
+    == (user_id == "ann")
 }
 
 test "a race that has started keeps its course and seats" {
