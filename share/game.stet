@@ -3,6 +3,8 @@
 import ./course { Course, checkpoint_count }
 import ./square { Square }
 
+part game_lemmas
+
 pub const fresh_seconds = 5
 pub const tunnel_seconds = 1
 
@@ -283,11 +285,28 @@ pub fn replay(course: Course, runner_count: Size, moves: [Move]) -> Game? {
     }
   }
 
+  // Fair moves are never refused, and no other game fits them.
+  claim every game: Game {
+    if leads_to(course, runner_count, moves, game) { identical(result, some(game)) }
+  }
+
   var game = Game(course, runner_count)
   for at, move in moves {
     invariant leads_to(course, runner_count, moves[..at], game)
 
-    game.play(move) catch _ { return none }
+    game.play(move) catch _ {
+      prove every end: Game { not leads_to(course, runner_count, moves, end) } by {
+        every_move_was_allowed(course, runner_count, moves, end, at, game)
+      }
+
+      return none
+    }
+  }
+
+  prove every end: Game {
+    if leads_to(course, runner_count, moves, end) { identical(game, end) }
+  } by {
+    moves_decide_the_game(course, runner_count, moves, game, end)
   }
 
   game
@@ -295,36 +314,12 @@ pub fn replay(course: Course, runner_count: Size, moves: [Move]) -> Game? {
 
 // Whether each of these moves is allowed in its turn, and together they take a new game to `game`.
 pub spec fn leads_to(course: Course, runner_count: Int, moves: [Move], game: Game) -> Bool {
+  claim if result { game.course == course and game.runners.size == runner_count }
+
   last = moves.last() else return is_new(game, course, runner_count)
   any before: Game {
     leads_to(course, runner_count, moves[..moves.size - 1], before)
       and may_play(before, last)
       and is_move(before, game, last)
-  }
-}
-
-// The rules leave nothing open, so the same moves give everyone the same game.
-pub proof fn moves_decide_the_game(
-  course: Course,
-  runner_count: Int,
-  moves: [Move],
-  one: Game,
-  other: Game,
-) {
-  require leads_to(course, runner_count, moves, one), leads_to(course, runner_count, moves, other)
-  claim identical(one, other)
-
-  if not moves.is_empty() {
-    earlier = moves[..moves.size - 1]
-    prove every a: Game {
-      every b: Game {
-        if leads_to(course, runner_count, earlier, a)
-            and leads_to(course, runner_count, earlier, b) {
-          identical(a, b)
-        }
-      }
-    } by {
-      moves_decide_the_game(course, runner_count, earlier, a, b)
-    }
   }
 }

@@ -33,6 +33,8 @@ export mutation order_seats(user: User, edit db: State, id: Text, players: List<
     fail calls.invalid("Someone has joined or left since then. Put the seats in order again.")
   }
 
+  // A list of that size which has every runner has no room for anyone else.
+  proof pigeonhole(race.players, player => player, players)
   db.races.put(id, Race { ..race, players })
 }
 

@@ -1,6 +1,6 @@
 // A race, as it's saved.
 import ../share/course { Course }
-import ../share/game { Game, Move, replay }
+import ../share/game { Game, Move, leads_to, replay }
 import ../share/seats { max_runners, min_runners }
 import ./bees
 
@@ -46,10 +46,28 @@ pub fn Race.game(self) -> Game {
 
 // Moves for the bees until it's a person's turn, or the race is over.
 pub fn Race.move_bees(edit self) {
+  require @is_started
+  claim adds_only_bee_steps(old self, self)
+  claim any game: Game {
+    @is_at(game) and not (game.turn() is some(seat) and @players[seat] is :bee(_))
+  }
+
   var game = @game()
   while game.turn() is some(seat) and @players[seat] is :bee(_) {
+    invariant adds_only_bee_steps(old self, self) and @is_at(game)
+
     move = Move { seat, action: :step(bees.choose_step(game, seat)) }
     game.play(move) catch _ { panic("a bee only chooses a neighboring square") }
     @moves.push(move)
   }
+}
+
+pub spec fn Race.is_at(self, game: Game) -> Bool { leads_to(@course, @players.size, @moves, game) }
+
+spec fn adds_only_bee_steps(before: Race, after: Race) -> Bool {
+  identical(after, Race { ..before, moves: after.moves })
+    and before.moves.is_prefix_of(after.moves)
+    and every move in after.moves[before.moves.size..] {
+      move.action is :step(_) and before.players.get(move.seat) is some(:bee(_))
+    }
 }

@@ -65,16 +65,18 @@ pub State is saved_state.Stored {
   staff_role = Role.staff.rank()  // The lowest rank for an export that takes `Staff`.
 
   // This runs after every change, whichever mutation, job or sign-up made it. If a rule is broken,
-  // nothing is saved. To add a rule, copy one of these, and test it in state.tests.
+  // nothing is saved, and each `proved require` shows that none of them can break it. To add a
+  // rule, copy one of these, and test it in state.tests.
   fn rules(before: State, after: State, edit tx: saved_state.Tx) {
     // A new table won't compile until it's listed here. Give it a rule, or write `name: _`.
     State { names, races, invitations } = after
 
     only_own_name = names.all_changes(before.names, (member_id, _, _) => member_id == tx.user_id)
-    tx.guard_rule(
+    kept_names = tx.keeps_rule(
       "only staff can set someone else's name",
       only_own_name or tx.role >= Role.staff.rank(),
     )
+    proved require kept_names
 
     is_host = races.all_new_values(before.races, race => race.host_id, id => id == tx.user_id)
     kept_hosts = tx.keeps_rule("nobody is made a host by someone else", is_host)
@@ -84,47 +86,60 @@ pub State is saved_state.Stored {
       race_rules.seats_only_self(tx.user_id, old_race, new_race)
     })
 
-    tx.guard_rule("nobody is given a seat by someone else", seats_are_chosen)
+    kept_seats_are_chosen =
+      tx.keeps_rule("nobody is given a seat by someone else", seats_are_chosen)
+    proved require kept_seats_are_chosen
 
     host_decides = races.all_changes(before.races, (_, old_race, new_race) => {
       race_rules.only_host_arranges(tx.user_id, old_race, new_race)
     })
 
-    tx.guard_rule("only the host arranges, starts or cancels a race", host_decides)
+    kept_host_decides =
+      tx.keeps_rule("only the host arranges, starts or cancels a race", host_decides)
+    proved require kept_host_decides
 
     removed_stay_out = races.all_changes(before.races, (_, old_race, new_race) => {
       race_rules.removed_stay_out(tx.user_id, old_race, new_race)
     })
 
-    tx.guard_rule("someone whom the host has removed stays out", removed_stay_out)
+    kept_removed_stay_out =
+      tx.keeps_rule("someone whom the host has removed stays out", removed_stay_out)
+    proved require kept_removed_stay_out
 
     // Anyone who could set a race's code could let themselves in.
     host_invites = invitations.all_changes(before.invitations, (id, _, _) => {
       (before.races.get(id) else races.get(id)) is some(race) and race.host_id == tx.user_id
     })
 
-    tx.guard_rule("only the host makes, changes or ends an invitation", host_invites)
+    kept_host_invites =
+      tx.keeps_rule("only the host makes, changes or ends an invitation", host_invites)
+    proved require kept_host_invites
 
     start_is_final = races.all_changes(before.races, (_, old_race, new_race) => {
       race_rules.start_is_final(old_race, new_race)
     })
 
-    tx.guard_rule("a race that has started keeps its course and seats", start_is_final)
+    kept_start_is_final =
+      tx.keeps_rule("a race that has started keeps its course and seats", start_is_final)
+    proved require kept_start_is_final
 
     moves_stay = races.all_changes(before.races, (_, old_race, new_race) => {
       race_rules.keeps_moves(old_race, new_race)
     })
 
-    tx.guard_rule("a move is never changed or taken back", moves_stay)
+    kept_moves_stay = tx.keeps_rule("a move is never changed or taken back", moves_stay)
+    proved require kept_moves_stay
 
     moves_are_fair =
       races.all_changes(before.races, (_, _, race) => race_rules.has_fair_moves(race))
-    tx.guard_rule("every move follows the rules of the race", moves_are_fair)
+    kept_moves_are_fair = tx.keeps_rule("every move follows the rules of the race", moves_are_fair)
+    proved require kept_moves_are_fair
 
     moves_are_own = races.all_changes(before.races, (_, old_race, new_race) => {
       race_rules.moves_only_self(tx.user_id, old_race, new_race)
     })
 
-    tx.guard_rule("nobody moves for another person", moves_are_own)
+    kept_moves_are_own = tx.keeps_rule("nobody moves for another person", moves_are_own)
+    proved require kept_moves_are_own
   }
 }
