@@ -79,6 +79,15 @@ pub data Lineup { course: Course, players: List<Player> }
 // `seen` is what the host's screen shows. It isn't a calls.Seen, since that would refuse the first
 // press of every host who has watched their friends arrive.
 export mutation start(user: User, edit db: State, id: Text, seen: Lineup) {
+  claim if succeeds {
+    db.races.row(id) is some(saved)
+      and saved.is_started
+      and saved.course == seen.course
+      and saved.players == seen.players
+      and saved.has_only_bee_steps_after(0)
+      and saved.awaits_no_bee()
+  }
+
   race = access.to_arrange(db, user, id)
   if seen.course != race.course or seen.players != race.players {
     fail calls.invalid("The runners or the course have just changed. Have a look, and start again.")

@@ -48,9 +48,7 @@ pub fn Race.game(self) -> Game {
 pub fn Race.move_bees(edit self) {
   require @is_started
   claim adds_only_bee_steps(old self, self)
-  claim any game: Game {
-    @is_at(game) and not (game.turn() is some(seat) and @players[seat] is :bee(_))
-  }
+  claim @awaits_no_bee()
 
   var game = @game()
   while game.turn() is some(seat) and @players[seat] is :bee(_) {
@@ -67,7 +65,18 @@ pub spec fn Race.is_at(self, game: Game) -> Bool { leads_to(@course, @players.si
 spec fn adds_only_bee_steps(before: Race, after: Race) -> Bool {
   identical(after, Race { ..before, moves: after.moves })
     and before.moves.is_prefix_of(after.moves)
-    and every move in after.moves[before.moves.size..] {
-      move.action is :step(_) and before.players.get(move.seat) is some(:bee(_))
-    }
+    and after.has_only_bee_steps_after(before.moves.size)
+}
+
+pub spec fn Race.has_only_bee_steps_after(self, count: Int) -> Bool {
+  every at, move in @moves {
+    at < count or (move.action is :step(_) and @players.get(move.seat) is some(:bee(_)))
+  }
+}
+
+// Nobody can move for a bee, so a race that waited for one would be stuck.
+pub spec fn Race.awaits_no_bee(self) -> Bool {
+  any game: Game {
+    @is_at(game) and not (game.turn() is some(seat) and @players[seat] is :bee(_))
+  }
 }
