@@ -25,7 +25,7 @@ pub fn as_runner(db: State, user: User, id: Str) -> (Race, Int) {
   fail calls.not_found("You aren't in that race, or its host has canceled it.")
 }
 
-spec fn has_seat(db: State, user: User, id: Str) -> Bool {
+pub spec fn has_seat(db: State, user: User, id: Str) -> Bool {
   db.races.row(id) is some(race) and race.players.has(:person(user.id))
 }
 
@@ -56,6 +56,13 @@ pub fn invitation_code(db: State, user: User, id: Str) -> Text? {
 
 // Returns the race that a code invites the user to, and its id.
 pub fn by_code(db: State, user: User, typed: Str) -> (Text, Race) {
+  claim if succeeds {
+    db.races.row(result.0) is some(race)
+      and identical(race, result.1)
+      and is_code_of(db, result.0, typed)
+      and (has_seat(db, user, result.0) or not (race.is_started or race.removed_ids.has(user.id)))
+  }
+
   hash = sha256.sha256(typed.trim().upper_ascii())
   if db.invitations.find(it => it.code_hash, hash) is some((id, _))
       and db.races.get(id) is some(race) {
@@ -64,6 +71,10 @@ pub fn by_code(db: State, user: User, typed: Str) -> (Text, Race) {
   }
 
   fail calls.not_found("No race has that code. Check it with your host.")
+}
+
+spec fn is_code_of(db: State, id: Str, typed: Str) -> Bool {
+  db.invitations.rows_with(it => it.code_hash, sha256.sha256(typed.trim().upper_ascii())).has(id)
 }
 
 fn check_welcome(user: User, race: Race) {

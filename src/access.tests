@@ -7,7 +7,7 @@ import ./account { joined, signed_in }
 import ./invitations { code_of }
 import ./lobby { lineup_of, start_race }
 import ./main { play }
-import ./moves { run_steps }
+import ./moves { run_steps, started_derby }
 import ./people { invited }
 import ./races
 
@@ -37,6 +37,34 @@ test "only staff can tell what a member's email address is" with scenarios {
       outsiders: [bo, anonymous()],
       () => admin.post_call(Server.people.invite("Ann", "ann@example.com", :member)),
       () => admin.post_call(Server.people.invite("Ann", "amy@example.com", :member)),
+    )
+  })
+}
+
+// These outsiders try every word in the scene, so they have the code too.
+test "once a race has started, only its runners can tell how it's going" with scenarios {
+  set_time_limit(5m)
+  two_worlds.run(play, worlds => {
+    ((ann, _, id), mal) = (started_derby(), joined("mal"))
+    race_together(mal, joined("cy"))
+    _ = worlds.secretly_either(
+      owner: ann,
+      outsiders: [mal, signed_in("admin"), anonymous()],
+      () => ann.post_call(Server.moves.step(id, Square(1, 6), 0)),
+      () => ann.post_call(Server.moves.drop_out(id)),
+    )
+  })
+}
+
+test "without its code, a stranger can't tell that a race exists" with scenarios {
+  set_time_limit(5m)
+  two_worlds.run(play, worlds => {
+    (ann, mal) = (joined("ann"), joined("mal"))
+    race_together(mal, joined("cy"))
+    _ = worlds.secretly(
+      owner: ann,
+      outsiders: [mal, signed_in("admin"), anonymous()],
+      () => ann.post_call(Server.races.host("Secret")),
     )
   })
 }

@@ -13,6 +13,12 @@ pub type Title = race.Title
 pub data ListedRace { key id: Text, title: Text }
 
 export query mine(user: User, db: State) -> List<ListedRace> {
+  claim if succeeds {
+    every id: Text {
+      result.any(listed => listed.id == id) == access.has_seat(db, user, id)
+    }
+  }
+
   access.own_races(db, user).map(((id, race)) => ListedRace { id, title: race.title })
 }
 
@@ -43,6 +49,18 @@ pub data ShownRace {
 }
 
 export query one(user: User, db: State, id: Text) -> ShownRace {
+  claim succeeds == access.has_seat(db, user, id)
+
+  // The page replays the race from these.
+  claim if succeeds {
+    db.races.row(id) is some(saved)
+      and result.course == saved.course
+      and result.moves == saved.moves
+      and result.is_started == saved.is_started
+      and result.entrants.map(entrant => entrant.player) == saved.players
+      and saved.players.get(result.my_seat) == :person(user.id)
+  }
+
   (race, my_seat) = access.as_runner(db, user, id)
   ShownRace {
     id,

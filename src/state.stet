@@ -17,6 +17,10 @@ pub data RaceIndexes { runner: store.Index<Text> }
 
 pub RaceIndexes is store.Indexes<Text, Race> {
   fn add_keys(edit self, _id: Text, race: Race) {
+    claim every id: Text {
+      @runner.has(id) == ((old @runner).has(id) or race.players.has(:person(id)))
+    }
+
     for player in race.players {
       if player is :person(id) { @runner.add(id) }
     }
