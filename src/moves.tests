@@ -1,9 +1,10 @@
 import tasks
 import server/scenarios { TestClient, kill, start, wait }
+import ../share/course { Marker, Order }
 import ../share/game { Game, replay }
 import ../share/square { square }
 import ./account { joined }
-import ./invitations { derby, names_in }
+import ./invitations { code_of, derby, names_in }
 import ./lobby { lineup_of, start_race }
 import ./main { play }
 import ./races
@@ -32,6 +33,22 @@ pub fn started_derby() -> (TestClient, TestClient, Text) {
   (ann, bo, id) = derby()
   start_race(ann, id)
   (ann, bo, id)
+}
+
+// Starts a race on the smallest grid, from A1 through B1, C1 and D1. The first name is the host's.
+pub fn started_sprint(names: [Str], order: Order = :numbered) -> (List<TestClient>, Text) {
+  runners = names.map(name => joined(name))
+  id = runners[0].send(Server.races.host("Sprint"))
+  accepting = Server.invitations.accept(code_of(runners[0], id))
+  for friend in runners[1..] { _ = friend.send(accepting) }
+  runners[0].send(Server.lobby.set_grid(id, :spoon))
+  runners[0].send(Server.lobby.set_order(id, order))
+  for marker in Marker.all {
+    runners[0].send(Server.lobby.place_marker(id, marker, Square(Int(marker), 0)))
+  }
+
+  start_race(runners[0], id)
+  (runners, id)
 }
 
 test "each step that's against the rules is refused, with the reason" {

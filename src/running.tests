@@ -1,8 +1,8 @@
 // The screen of a race that's under way. Every figure here was worked out by hand.
-import test_tabs { css, role }
+import test_tabs { BrowserTab, css, role }
 import server/scenarios { wait }
 import ./main { play }
-import ./moves { game_of, run_steps, started_derby, times_in }
+import ./moves { game_of, run_steps, started_derby, started_sprint, times_in }
 
 with scenarios, test_tabs
 
@@ -29,6 +29,104 @@ test "each runner sees the turn order, the tunnels, and what they would pay" {
     expect hers.texts(css(".tunnel-list .badge")) == ["Not for you", "Not for you", "Cheap for you"]
     expect hers.attribute(css("g.cheap circle"), "cx") == "0"
       and hers.attribute(css("g.cheap circle"), "cy") == "5"
+  })
+}
+
+// The square of a five by five grid that something is drawn on, going by where it's placed.
+pub fn drawn_on(tab: BrowserTab, selector: Str) -> Text {
+  style = tab.attribute(css(".spot:has({selector})"), "style") else ""
+  column = [0, 1, 2, 3, 4].find_where(at => style.contains("left: {20 * at}%")) else return style
+  row = [0, 1, 2, 3, 4].find_where(at => style.contains("top: {20 * at}%")) else return style
+  "{"ABCDE"[column..column + 1]}{row + 1}"
+}
+
+test "runners, steps and tunnels are drawn on their own squares" {
+  play(() => {
+    (runners, id) = started_sprint(["Ann", "Bo"])
+    tab = runners[1].open_tab("/races/{id}")
+    expect drawn_on(tab, ".seat-0") == "A1" and drawn_on(tab, ".seat-1") == "A1"
+    run_steps(runners, id, "B1 A2 B2 A3 C2")
+    wait(2s)
+    expect drawn_on(tab, ".seat-0") == "C2" and drawn_on(tab, ".seat-1") == "A3"
+    expect drawn_on(tab, ".next") == "A3"
+    expect tab.count(css(".step")) == 3
+    for label in ["A2", "B3", "A4"] {
+      expect drawn_on(tab, `[aria-label="Step to ` + label + `, 5 s"]`) == label
+    }
+
+    expect drawn_on(tab, ".deadline:not(.cheap)") == "A2"
+    expect tab.texts(css(".deadline")) == ["13", "13", "18"]
+    ends =
+      ["x1", "y1", "x2", "y2"].map(name => tab.attribute(css("g:not(.cheap) line"), name) else "")
+    expect ends == ["0", "1", "0", "1.5"]
+  })
+}
+
+test "a runner who has finished or dropped out is off the board, and after the others" {
+  play(() => {
+    (runners, id) = started_sprint(["Ann", "Bo", "Cy"])
+    runners[0].send(Server.moves.drop_out(id))
+    run_steps(runners, id, "B1 A2 C1 A3 D1")
+    tab = runners[1].open_tab("/races/{id}")
+    expect tab.count(css(".piece")) == 1 and drawn_on(tab, ".seat-2") == "A3"
+    expect tab.texts(css(".turn-order .runner-name")) == ["Cy", "Bo (you)", "Ann"]
+    expect tab.texts(css(".turn-order small")) == ["A2 to A3 in 5 s", "Finished", "Dropped out"]
+    expect tab.count(role(:img, "3 of 3 checkpoints")) == 1
+    expect not tab.is_visible("Drop out") and not tab.is_visible("Stop waiting")
+    expect tab.count(css(".verdict")) == 0
+  })
+}
+
+test "each arrow key steps its own way, and does nothing at the edge" {
+  play(() => {
+    (runners, id) = started_sprint(["Ann", "Bo"])
+    runners[1].send(Server.moves.drop_out(id))
+    run_steps(runners, id, "A2 A3 B3 C3")
+    tab = runners[0].open_tab("/races/{id}")
+    (key, path) = each(
+      ("up", ["C2", "C1", "C1"]),
+      ("right", ["D3", "E3", "E3"]),
+      ("down", ["C4", "C5", "C5"]),
+      ("left", ["B3", "A3", "A3"]),
+    )
+    for label in path {
+      tab.press(key)
+      wait(2s)
+      expect drawn_on(tab, ".piece") == label
+    }
+
+    expect times_in(runners[0], id) == [30, 0] and not tab.has_text(css("body"), "one square")
+  })
+}
+
+test "in any order, the banner offers each checkpoint that's left" {
+  play(() => {
+    (runners, id) = started_sprint(["Ann", "Bo"], :free)
+    runners[1].send(Server.moves.drop_out(id))
+    tab = runners[0].open_tab("/races/{id}")
+    expect tab.texts(css(".banner")) == ["Your move at 0 s. Head for checkpoint 1 or 2 or 3."]
+    run_steps(runners, id, "A2 B2 C2 C1")
+    wait(2s)
+    expect tab.texts(css(".banner")) == ["Your move at 20 s. Head for checkpoint 1 or 3."]
+    expect tab.texts(css(".reached")) == ["2"]
+    run_steps(runners, id, "D1")
+    wait(2s)
+    expect tab.texts(css(".banner")) == ["Your move at 25 s. Head for checkpoint 1."]
+  })
+}
+
+test "a step that arrives after the race has moved on is refused" {
+  play(() => {
+    (ann, bo, id) = started_derby()
+    run_steps([ann, bo], id, "B7 A6 C7 A7")
+    tab = bo.open_tab("/races/{id}")
+    tab.set_network(:late_request(5s))
+    tab.click("Step to B7, 1 s")
+
+    // From another device, Bo makes two steps that leave him on A7 with the turn again.
+    run_steps([ann, bo], id, "B7 A7")
+    wait(45s)
+    expect times_in(ann, id) == [10, 8]
   })
 }
 
