@@ -68,6 +68,10 @@ pub type Game {
   claim every step in @steps {
     0 <= step.seat < @runners.size and (step.seconds == 1 or step.seconds == 5)
   }
+  // Nobody makes more than 600 steps, so a race can't go on forever.
+  claim every seat, runner in @runners {
+    @steps.count(step => step.seat == seat) <= min(runner.seconds, 600)
+  }
 
 // Where these steps leave a runner.
 spec fn square_after(course: Course, steps: [Step], seat: Int) -> Square {
