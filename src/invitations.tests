@@ -54,3 +54,10 @@ test "six friends grab at four free seats, and the last two are told that they'r
     expect names_in(ann, id).size == 6
   })
 }
+
+test "codes are ten characters, drawn from 32 that can't be misread" {
+  codes = List.filled_by(200, _ => new_code())
+  expect codes.all(code => code.size == 10) and Set.of(codes).size == 200
+  used = Set.of(codes.join("").bytes)
+  expect used.size == 32 and not "0O1I".bytes.any(letter => used.has(letter))
+}

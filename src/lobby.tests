@@ -99,6 +99,18 @@ test "ordering the seats can't drop or repeat a runner" {
   })
 }
 
+test "another size of grid puts the markers back, but the same size leaves them" {
+  play(() => {
+    (ann, _, id) = derby()
+    ann.send(Server.lobby.set_order(id, :free))
+    ann.send(Server.lobby.place_marker(id, :first, square("A1")))
+    ann.send(Server.lobby.set_grid(id, :jar))
+    expect lineup_of(ann, id).course.checkpoints[0] == square("A1")
+    ann.send(Server.lobby.set_grid(id, :pot))
+    expect lineup_of(ann, id).course == usual_course(:pot, :free)
+  })
+}
+
 // ## Through the page
 
 test "a friend sees the course change as the host lays it out" with test_tabs {
@@ -153,5 +165,47 @@ test "the copied link leads to the invitation" with test_tabs {
     tab.click("Copy link")
     link = tab.copied() else ""
     expect link.starts_with("http") and link.ends_with("/join/{code_of(ann, id)}")
+  })
+}
+
+test "the host removes a friend only after saying yes" with test_tabs {
+  play(() => {
+    (ann, _, id) = derby()
+    tab = ann.open_tab("/races/{id}")
+    expect not tab.is_visible("Remove Ann")
+    tab.click("Remove Bo")
+    tab.press("escape")
+    expect names_in(ann, id) == ["Ann", "Bo"]
+    tab.click("Remove Bo")
+    tab.click("Remove")
+    expect names_in(ann, id) == ["Ann"]
+  })
+}
+
+test "a friend leaves, and then the host cancels" with test_tabs {
+  play(() => {
+    (ann, bo, id) = derby()
+    (host, friend) = (ann.open_tab("/races/{id}"), bo.open_tab("/races/{id}"))
+    friend.click("Leave")
+    expect friend.is_visible("Your races") and names_in(ann, id) == ["Ann"]
+    host.click("Cancel the race")
+    host.click("Keep it")
+    expect ann.send(Server.races.mine()).size == 1
+    host.click("Cancel the race")
+    host.click("Cancel it")
+    expect host.is_visible("Your races") and ann.send(Server.races.mine()).is_empty()
+  })
+}
+
+test "a full race's invitation offers no seat, but leads a runner to the race" with test_tabs {
+  play(() => {
+    (ann, bo, id) = derby()
+    for _ in 0..4 { ann.send(Server.lobby.add_bee(id)) }
+    link = "/join/{code_of(ann, id)}"
+    (late, seated) = (joined("Cy").open_tab(link), bo.open_tab(link))
+    expect late.is_visible("Every seat in this race is taken.")
+      and not late.is_visible("Take a seat")
+    seated.click("Go to the race")
+    expect seated.is_visible("You have a seat. The host will start the race.")
   })
 }

@@ -184,6 +184,16 @@ test "the host takes out a runner, unless they move while the question is open" 
   })
 }
 
+test "saying no to either question leaves everyone in the race" {
+  play(() => {
+    (ann, bo, id) = started_derby()
+    run_steps([ann, bo], id, "B7")
+    tab = ann.open_tab("/races/{id}")
+    for target in ["Drop out", "Keep running", "Stop waiting", "Keep waiting"] { tab.click(target) }
+    expect game_of(ann, id).runners.all(it => it.is_running())
+  })
+}
+
 test "the results name the winner, and the replay goes back through the race" {
   play(() => {
     (ann, bo, id) = started_derby()
