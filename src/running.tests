@@ -16,12 +16,14 @@ test "each runner sees the turn order, the tunnels, and what they would pay" {
     expect his.texts(css(".turn-order .clock")) == ["6 s", "10 s"]
     expect his.texts(css(".turn-order small")) == ["A6 to A7 in 1 s", "B7 to C7 in 5 s"]
     expect his.is_visible(role(:img, "Ann on C7")) and his.is_visible(role(:img, "Bo on A7"))
-    expect his.texts(css(".step")) == ["+5", "+1"]
+    expect his.texts(css(".step")) == ["+5", "+1"] and his.texts(css(".step.cheap")) == ["+1"]
     expect his.texts(css(".tunnel-list strong")) == ["A7", "B7", "A6"]
     expect his.texts(css(".tunnel-list div"))
       == ["Ann's, through 8 s", "Ann's, through 13 s", "Yours, through 13 s"]
     expect his.texts(css(".tunnel-list .badge"))
       == ["Cheap for you", "Cheap for you", "Not for you"]
+    expect his.texts(css(".tunnel-list .success")) == ["Cheap for you", "Cheap for you"]
+    expect his.is_visible("7 × 7 grid, checkpoints in order")
     expect his.texts(css(".deadline.cheap")) == ["8", "13"]
 
     // Bo's tunnel on A7 will have shut by Ann's turn, at 10 s.
@@ -59,6 +61,19 @@ test "runners, steps and tunnels are drawn on their own squares" {
     ends =
       ["x1", "y1", "x2", "y2"].map(name => tab.attribute(css("g:not(.cheap) line"), name) else "")
     expect ends == ["0", "1", "0", "1.5"]
+  })
+}
+
+test "runners who share a square don't hide each other" {
+  play(() => {
+    (runners, id) = started_sprint(["Ann", "Bo", "Cy"])
+    run_steps(runners, id, "B1")
+    tab = runners[0].open_tab("/races/{id}")
+    expect tab.count(css(".crowded")) == 2
+    for (seat, angle) in [(1, 0), (2, 180)] {
+      style = tab.attribute(css(".crowded:has(.seat-{seat})"), "style") else ""
+      expect style.contains("--angle: {angle}deg")
+    }
   })
 }
 
