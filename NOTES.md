@@ -18,7 +18,9 @@ SPEC.md leaves these open. Each has the answer that the app gives today.
 - Someone who has the code sees the race's name, course and runners until it starts, and can take a free seat.
 - Nobody is given a seat by someone else, and nobody has two seats in a race.
 - Only the host lays out the course, orders the seats, adds bees, removes others, and starts or cancels the race.
-- Nobody moves for another person.
+- Someone whom the host removes before the start can't join that race again.
+- A race's code is made when it's hosted, and nobody but its host can change or end it.
+- Nobody moves for another person. A bee's step is saved only along with a runner's change, and a bee never drops out.
 
 ### The race
 - A course has a start and three checkpoints, on four different squares of its grid.
@@ -27,6 +29,7 @@ SPEC.md leaves these open. Each has the answer that the app gives today.
 - Only the unfinished runner with the lowest time may move. Of those who tie, it's the one in the earliest seat.
 - A step goes one square up, down, left or right, and stays on the grid.
 - A step takes one second if another runner left that square within the previous eight game seconds, and otherwise five. Your own tunnel is never cheap for you.
+- A race never waits for a bee.
 - A runner's time is the sum of their own steps. Real waiting time never matters.
 - A runner finishes on reaching the last of the three checkpoints, and the lowest finishing time wins.
 - A step is made once, even if it's sent twice, and is refused if anyone has stepped since the screen was drawn.
@@ -38,6 +41,5 @@ SPEC.md leaves these open. Each has the answer that the app gives today.
 - A runner can drop out at any time, and then gets no place. The last one left still has to finish to win.
 - The honey sets at 600 game seconds. A runner whose clock gets there without finishing is out, so every race has an end.
 - Places are given once nobody is still running.
-- Someone whom the host removes before the start can't join that race again.
 - Choosing another size of grid puts the start and the checkpoints back in that size's usual places.
 - Bees are runners that the server moves, at once and by the same rules.

@@ -10,17 +10,36 @@ Those need Node 22.15 or later. NOTES.md has the rules. Start reading at share/g
 Admins give roles, and can demote or disable each other. Staff can invite members and disable them.
 
 ## How sure it is
-**Proved,** about the functions that decide:
+**Proved about the race,** in share/, which both the server and the page run:
 - A step is accepted exactly when its runner is the unfinished one with the lowest time, with ties in seat order, and it goes to a neighboring square of the grid.
-- It takes one second if another runner left that square within the previous eight game seconds, and otherwise five. It changes no other runner.
-- A runner's time is the sum of their own steps, and game time never runs backward.
-- A runner has finished exactly when they've reached all three checkpoints. Once nobody is running, first place goes to just the finishers with the lowest time.
+- It takes one second if another runner left that square within the previous eight game seconds, and otherwise five. It's recorded with the square and the time that its runner really left, and changes no other runner.
+- A runner's time is the sum of their own steps, and game time never runs backward. A runner whose clock reaches 600 seconds without finishing is out, so nobody makes more than 600 steps.
+- A checkpoint counts just when it's stepped on in an order that the course allows, and a runner has finished exactly when they have all three.
+- Anyone still running can drop out, and only the next to move can be taken out. Either changes that runner's status and nothing else. A refused move changes nothing, and a runner who is out or has finished never changes again.
+- Replaying a race's moves gives the one game that those rules lead to, and fails only if a move breaks them.
+- The turn order has each runner who is still running, once, by time and then by seat. The finishing order has the rest, with the finishers first.
+- Once nobody is running, a finisher's place is one more than the number who finished in less time, and the winners are just the finishers with the lowest time.
+- The list of tunnels has each open square once, with the step that opened it and its last second. It calls one cheap exactly when it would be, at the time on the viewer's clock.
 - A course's start and checkpoints are on four different squares of its grid.
-- Looking up a race by its id, or reading its saved code, takes a seat in it. That each query uses those lookups is only tested.
 
-**Checked on every save,** by `State.rules`: each move is fair, is made by someone who may make it, and is never taken back. Only the host arranges a race, nobody is seated by someone else, and the start makes the course and the seats final.
+**Proved about the server,** in src/:
+- A request to step or drop out is accepted exactly when the race has started and that move is fair for the sender's own seat. Taking a runner out is the same, for the host and the seat that they name. Stepping and taking out also need a screen that has seen every step.
+- Just that move is saved, and then the bees' steps until it's a person's turn or the race is over. A race starts with the course and seats that the host sent.
+- No route or job can break `State.rules`, which is checked on every save as well. Each move is fair, is made by someone who may make it, and is never taken back. Only the host arranges a race or sets its code, nobody is seated by someone else, and whoever is removed stays out. The start makes the course and the seats final.
+- Your list has just the races that you have a seat in. Asking for one of them gives its saved course, seats and moves. Whatever id you ask for, no reply or refusal depends on a race that you aren't in.
+- Reading a saved code takes a seat in its race. A code finds only the race that it's filed under, and for someone with no seat, only before the start and if they weren't removed.
 
-**Only tested:** all that the page shows, invitations, the bees' choices, and what happens with stale screens, simultaneous calls, lost replies and restarts.
+**Where the proofs stop.** They say nothing of a call that panics or never ends, and they trust Stet's store and its sign-in to say who is calling. `State.rules` covers this build's changes, and not races that another build saved. The proofs about what's sent cover those lookups, and not a query that's added later.
+
+**Only tested:**
+- All that the page shows, and what its buttons and keys send. It draws from the proved functions, but the drawing and the wording aren't proved.
+- That hosting, joining, leaving, arranging and starting are accepted when they should be, and, apart from starting, do what was asked.
+- That each of `State.rules` is strict enough, and refuses the changes that it's meant to.
+- What an invitation shows, how codes are made, and that no other route tells a stranger about a race. That last test doesn't reach setting a new password.
+- Which square a bee chooses, and that it finishes.
+- Accounts, simultaneous calls, lost replies and restarts.
+
+**Checked as a race is made or changed,** by its type: it has at most six runners, and at least two once it starts. Its host is one of them, and nobody has two seats.
 
 ## Parts
 The page uses Stet's look, icons, dialog, toasts, shortcuts, sortable and data_table. It leaves out zoomable and panes, since the whole grid fits on the screen. The turn order and the tunnels are lists and not data tables, since the rules fix their order.
