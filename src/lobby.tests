@@ -63,6 +63,17 @@ test "someone who leaves can come back, but not someone who was removed" {
   })
 }
 
+test "someone who leaves just before their removal arrives still stays out" {
+  play(() => {
+    (ann, bo, id) = derby()
+    removing = Server.lobby.remove(id, lineup_of(ann, id).players[1])
+    bo.send(Server.lobby.leave(id))
+    ann.send(removing)
+    expect bo.send(Server.invitations.accept(code_of(ann, id))) fails e
+      and e.message == "The host has removed you from that race."
+  })
+}
+
 test "a host can't leave, but can cancel, which ends the code too" {
   play(() => {
     (ann, bo, id) = derby()
