@@ -47,6 +47,21 @@ export mutation add_bee(user: User, edit db: State, id: Text) {
 }
 
 export mutation remove(user: User, edit db: State, id: Text, player: Player) {
+  // Once the host is told that someone is removed, they have no seat and can't take one.
+  claim if succeeds {
+    db.races.row(id) is some(saved)
+      and not saved.players.has(player)
+      and (if player is :person(who) and db.names.has(who) { saved.removed_ids.has(who) })
+  }
+
+  // Nobody else loses their seat or their place in the order, or is kept out.
+  claim if succeeds {
+    (old db).races.row(id) is some(was)
+      and db.races.row(id) is some(saved)
+      and saved.players == was.players.filter(other => other != player)
+      and every who in saved.removed_ids { was.removed_ids.has(who) or player == :person(who) }
+  }
+
   var race = access.to_arrange(db, user, id)
   if player == :person(race.host_id) { fail calls.invalid(host_has_to_stay) }
   if not race.players.has(player) { return }
