@@ -54,20 +54,29 @@ export mutation remove(user: User, edit db: State, id: Text, player: Player) {
       and (if player is :person(who) and db.names.has(who) { saved.removed_ids.has(who) })
   }
 
-  // Nobody else loses their seat or their place in the order, or is kept out.
+  // Nobody else loses their seat or their place in the order, and no other id is kept out.
   claim if succeeds {
     (old db).races.row(id) is some(was)
       and db.races.row(id) is some(saved)
       and saved.players == was.players.filter(other => other != player)
-      and every who in saved.removed_ids { was.removed_ids.has(who) or player == :person(who) }
+      and every who in saved.removed_ids {
+        was.removed_ids.has(who)
+          or (player == :person(who) and (was.players.has(player) or db.names.has(who)))
+      }
   }
 
   var race = access.to_arrange(db, user, id)
   if player == :person(race.host_id) { fail calls.invalid(host_has_to_stay) }
-  if not race.players.has(player) { return }
-  race = race.without(player)
-  if player is :person(person_id) { race.removed_ids.push(person_id) }
-  db.races.put(id, race)
+
+  // They may have just left by themselves. An id that's made up isn't kept, or a host could fill
+  // the store with them.
+  if player is :person(person_id)
+      and (race.players.has(player) or db.names.has(person_id))
+      and not race.removed_ids.has(person_id) {
+    race.removed_ids.push(person_id)
+  }
+
+  db.races.put(id, race.without(player))
 }
 
 export mutation leave(user: User, edit db: State, id: Text) {
