@@ -114,6 +114,29 @@ test "each arrow key steps its own way, and does nothing at the edge" {
   })
 }
 
+test "the arrow keys still work after saying no to dropping out" {
+  play(() => {
+    (ann, _, id) = started_derby()
+    tab = ann.open_tab("/races/{id}")
+    for target in ["Drop out", "Keep running"] { tab.click(target) }
+    tab.press("right")
+    wait(2s)
+    expect times_in(ann, id) == [5, 0]
+  })
+}
+
+test "on a phone, a race opens with the banner in sight" {
+  play(() => {
+    (ann, _, id) = started_derby()
+    tab = ann.open_tab("/")
+    tab.resize(390, 664)
+    tab.click("Derby")
+    expect tab.address() == "/races/{id}"
+    bar = tab.bounding_box(css(".shell > header"))
+    expect tab.bounding_box(css(".banner")).y >= bar.y + bar.height
+  })
+}
+
 test "in any order, the banner offers each checkpoint that's left" {
   play(() => {
     (runners, id) = started_sprint(["Ann", "Bo"], :free)
