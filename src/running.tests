@@ -125,6 +125,26 @@ test "the arrow keys still work after saying no to dropping out" {
   })
 }
 
+test "the arrow keys work whichever of the race's buttons had the focus" {
+  play(() => {
+    (ann, bo, id) = started_derby()
+    tab = ann.open_tab("/races/{id}")
+
+    // The buttons come and go with the turn, so the focus is put there on hers or on Bo's.
+    made = each(0, 1)
+    if made == 1 { run_steps([ann, bo], id, "B7") }
+    wait(2s)
+    buttons = ["Drop out", if made == 0 { "Step to A6, 5 s" } else { "Stop waiting" }]
+    expect tab.count(css("main button")) == 3 - made
+    tab.focus(buttons[each(0, 1)])
+    run_steps([ann, bo], id, if made == 0 { "B7 A6" } else { "A6" })
+    wait(2s)
+    tab.press("right")
+    wait(2s)
+    expect times_in(ann, id) == [10, 5]
+  })
+}
+
 test "on a phone, a race opens with the banner in sight" {
   play(() => {
     (ann, _, id) = started_derby()

@@ -1,0 +1,47 @@
+// What has to be true of every screen about a race, in a real browser.
+import test_tabs { BrowserTab, css }
+import server/scenarios { TestClient, wait }
+import ./invitations { code_of, derby }
+import ./lobby { start_race }
+import ./main { play }
+import ./moves { run_steps }
+
+with scenarios, test_tabs
+
+// Takes a race from its invitation to its results, and calls `look` at each screen that its host or
+// their friend sees on the way.
+fn walk_through(host: TestClient, friend: TestClient, id: Str, look: fn(BrowserTab)) {
+  tabs = [host, friend].map(runner => runner.open_tab("/"))
+  for tab in tabs {
+    tab.resize(360, 640)
+    for address in ["/", "/join/{code_of(host, id)}", "/races/{id}"] {
+      tab.visit(address)
+      look(tab)
+    }
+  }
+
+  for stage in 0..4 {
+    match stage {
+      0 => start_race(host, id)
+      1 => run_steps([host, friend], id, "B7 A6 C7")
+      2 => host.send(Server.moves.drop_out(id))
+      else => run_steps([host, friend], id, "A5 A4 A3 B3 C3 D3 E3 D3 C3 B3 B4 C4 D4 E4 F4 F5 F6")
+    }
+
+    wait(2s)
+    for tab in tabs { look(tab) }
+  }
+
+  expect tabs[0].count(css(".verdict")) == 1
+}
+
+test "no screen scrolls its heading out of sight by itself" {
+  set_time_limit(2m)
+  play(() => {
+    (ann, bo, id) = derby()
+    walk_through(ann, bo, id, tab => {
+      bar = tab.bounding_box(css(".shell > header"))
+      expect tab.bounding_box(css("h1")).y >= bar.y + bar.height
+    })
+  })
+}
