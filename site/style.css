@@ -34,7 +34,9 @@ fieldset[name=code] { display: contents }
 .pair { display: grid; grid-template-columns: 1fr 1fr; gap: .75rem }
 .pair label { margin: 0 }
 h1 { overflow-wrap: anywhere }
-.arena:focus { outline: none }
+.race { gap: 1.75rem }
+.race > header { justify-content: space-between }
+.race:focus { outline: none }
 .banner.my-turn { background: var(--primary); color: var(--primary-foreground) }
 .hint { text-align: center }
 .verdict { display: flex; align-items: center; justify-content: center; gap: .75rem; max-width: none; padding: 1.25rem; border-radius: 1rem; background: linear-gradient(120deg, #ffd45e, #f5ac22); color: var(--treacle); font: 700 1.6rem var(--font-heading); overflow-wrap: anywhere }

@@ -30,19 +30,10 @@ pub view RunningView(race: ShownRace, game: Game, turn: Int) {
   }
 
   if @is_my_turn { <title>"Your move: {race.title}"</title> }
-  <header>
-    <hgroup><h1>{race.title}</h1><p>{describe_course(race.course)}</p></hgroup>
-    <div class="row">
-      if race.is_host and not @is_my_turn {
-        <TakeOutButton race={race} seat={turn} steps_seen={game.steps.size}/>
-      }
-      if @me.is_running() { <DropOutButton race_id={race.id}/> }
-    </div>
-  </header>
+
+  // A screen's outermost element hears keys without taking the focus, which would scroll the page.
   <div
-    class="arena"
-    tabindex="-1"
-    autofocus
+    class="stack race"
     on.keydown={
       direction = @listener.press(event, step_keys) else return
       if @is_my_turn and @me.square.toward(direction) is some(to) and race.course.grid.has(to) {
@@ -50,27 +41,38 @@ pub view RunningView(race: ShownRace, game: Game, turn: Int) {
       }
     }
   >
-    <div class="stack">
-      <p class="banner" class.my-turn={@is_my_turn} role="status">
-        if @is_my_turn {
-          "Your move at {@me.seconds} s. Head for {goals(game, turn)}."
-        } else {
-          "Waiting for {race.entrants[turn].name}, at {game.runners[turn].seconds} s."
+    <header class="row">
+      <hgroup><h1>{race.title}</h1><p>{describe_course(race.course)}</p></hgroup>
+      <div class="row">
+        if race.is_host and not @is_my_turn {
+          <TakeOutButton race={race} seat={turn} steps_seen={game.steps.size}/>
         }
-      </p>
-      <RaceBoard game={game} entrants={race.entrants} viewer={race.my_seat}>
-        if @is_my_turn {
-          <StepButtons game={game} seat={turn} on.step={step(value)}/>
-        }
-      </RaceBoard>
-      <small class="muted hint">
-        "White tunnels are cheap for you, and each shows its last second. Press an outlined square to step, or use the arrow keys."
-      </small>
+        if @me.is_running() { <DropOutButton race_id={race.id}/> }
+      </div>
+    </header>
+    <div class="arena">
+      <div class="stack">
+        <p class="banner" class.my-turn={@is_my_turn} role="status">
+          if @is_my_turn {
+            "Your move at {@me.seconds} s. Head for {goals(game, turn)}."
+          } else {
+            "Waiting for {race.entrants[turn].name}, at {game.runners[turn].seconds} s."
+          }
+        </p>
+        <RaceBoard game={game} entrants={race.entrants} viewer={race.my_seat}>
+          if @is_my_turn {
+            <StepButtons game={game} seat={turn} on.step={step(value)}/>
+          }
+        </RaceBoard>
+        <small class="muted hint">
+          "White tunnels are cheap for you, and each shows its last second. Press an outlined square to step, or use the arrow keys."
+        </small>
+      </div>
+      <aside class="stack">
+        <TurnOrder game={game} entrants={race.entrants} viewer={race.my_seat}/>
+        <TunnelList game={game} entrants={race.entrants} viewer={race.my_seat}/>
+      </aside>
     </div>
-    <aside class="stack">
-      <TurnOrder game={game} entrants={race.entrants} viewer={race.my_seat}/>
-      <TunnelList game={game} entrants={race.entrants} viewer={race.my_seat}/>
-    </aside>
   </div>
 }
 
