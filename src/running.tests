@@ -157,6 +157,17 @@ test "on a phone, a race opens with the banner in sight" {
   })
 }
 
+test "a tab in the background says when it's your move" {
+  play(() => {
+    (ann, bo, id) = started_derby()
+    tab = bo.open_tab("/races/{id}")
+    tab.hide()
+    run_steps([ann, bo], id, "B7")
+    wait(1m)
+    expect tab.title() == "Your move: Derby"
+  })
+}
+
 test "in any order, the banner offers each checkpoint that's left" {
   play(() => {
     (runners, id) = started_sprint(["Ann", "Bo"], :free)
