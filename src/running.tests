@@ -1,6 +1,8 @@
 // The screen of a race that's under way. Every figure here was worked out by hand.
 import test_tabs { BrowserTab, css, role }
 import server/scenarios { wait }
+import ./invitations { derby }
+import ./lobby { start_race }
 import ./main { play }
 import ./moves { game_of, run_steps, started_derby, started_sprint, times_in }
 
@@ -165,6 +167,27 @@ test "a tab in the background says when it's your move" {
     run_steps([ann, bo], id, "B7")
     wait(1m)
     expect tab.title() == "Your move: Derby"
+  })
+}
+
+test "the title asks for a move just when it's due, whenever the tab was hidden" {
+  play(() => {
+    (ann, bo, id) = derby()
+    tab = bo.open_tab("/races/{id}")
+    hidden_from = each(0..=5)
+    for stage, is_due in [false, true, false, true, false] {
+      if stage == hidden_from { tab.hide() }
+      match stage {
+        0 => start_race(ann, id)
+        1 => run_steps([ann, bo], id, "B7")
+        2 => run_steps([ann, bo], id, "A6")
+        3 => ann.send(Server.moves.drop_out(id))
+        else => bo.send(Server.moves.drop_out(id))
+      }
+
+      wait(15s)
+      expect tab.title() == if is_due { "Your move: Derby" } else { "Derby" }
+    }
   })
 }
 
