@@ -1,4 +1,5 @@
 // The page works out a race from its moves, with the same rules as the server.
+import tab
 import ../../share/game { replay }
 import ../../src/races
 import ./layout { Shell }
@@ -10,6 +11,16 @@ view RaceScreen(id: Text) at "/races/{id}" in Shell {
   live race = await Server.races.one(id)
   live game = replay(@race.course, @race.entrants.size, @race.moves)
     else panic("the server only saves fair moves")
+
+  // A hidden tab doesn't follow changes, but its title has to say when it's this runner's move.
+  task watch_while_hidden {
+    run while not tab.visible and not @game.is_over()
+
+    loop {
+      await sleep(10s)
+      Server.refresh()
+    }
+  }
 
   <title>{@race.title}</title>
   if not @race.is_started {
