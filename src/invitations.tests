@@ -2,6 +2,7 @@ import tasks
 import server/scenarios { TestClient, anonymous }
 import ./account { joined, signed_in }
 import ./main { play }
+import ./people { invited }
 
 with scenarios
 
@@ -19,6 +20,14 @@ pub fn derby() -> (TestClient, TestClient, Text) {
   id = ann.send(Server.races.host("Derby"))
   _ = bo.send(Server.invitations.accept(code_of(ann, id)))
   (ann, bo, id)
+}
+
+// Ann hosts a race, and someone with this name joins it.
+pub fn derby_with(full_name: Str, title: Str = "Derby") -> (TestClient, TestClient, Text) {
+  (ann, (friend, _)) = (joined("Ann"), invited("friend", full_name: full_name))
+  id = ann.send(Server.races.host(title))
+  _ = friend.send(Server.invitations.accept(code_of(ann, id)))
+  (ann, friend, id)
 }
 
 test "a code gives one seat, however often and in whatever case it's typed" {

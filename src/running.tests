@@ -1,7 +1,7 @@
 // The screen of a race that's under way. Every figure here was worked out by hand.
 import test_tabs { BrowserTab, css, role }
 import server/scenarios { wait }
-import ./invitations { derby }
+import ./invitations { derby, derby_with }
 import ./lobby { start_race }
 import ./main { play }
 import ./moves { game_of, run_steps, started_derby, started_sprint, times_in }
@@ -42,6 +42,17 @@ pub fn drawn_on(tab: BrowserTab, selector: Str) -> Text {
   column = [0, 1, 2, 3, 4].find_where(at => style.contains("left: {20 * at}%")) else return style
   row = [0, 1, 2, 3, 4].find_where(at => style.contains("top: {20 * at}%")) else return style
   "{"ABCDE"[column..column + 1]}{row + 1}"
+}
+
+// U+202E has a browser write the rest of the line from right to left, so that 13 would read as 31.
+test "a rival's name can't turn a tunnel's deadline around" {
+  play(() => {
+    (ann, mal, id) = derby_with("Mal\u{202e}")
+    start_race(ann, id)
+    run_steps([ann, mal], id, "B7 A6 C7 A5")
+    expect ann.open_tab("/races/{id}").texts(css(".tunnel-list div"))
+      == ["Yours, through 13 s", "Mal's, through 13 s"]
+  })
 }
 
 test "runners, steps and tunnels are drawn on their own squares" {
