@@ -1,7 +1,9 @@
 // What has to be true of every screen about a race, in a real browser.
 import test_tabs { BrowserTab, css }
+import unicode
 import server/scenarios { TestClient, wait }
-import ./invitations { code_of, derby }
+import ./account { signed_in }
+import ./invitations { code_of, derby, derby_with, names_in }
 import ./lobby { start_race }
 import ./main { play }
 import ./moves { run_steps }
@@ -43,5 +45,31 @@ test "no screen scrolls its heading out of sight by itself" {
       bar = tab.bounding_box(css(".shell > header"))
       expect tab.bounding_box(css("h1")).y >= bar.y + bar.height
     })
+  })
+}
+
+fn shows_any(tab: BrowserTab, letters: Str) -> Bool {
+  screen = tab.screen()
+  for letter in letters.chars {
+    if screen.contains("{letter}") { return true }
+  }
+
+  false
+}
+
+test "a name shows all of its letters, and nothing that sets the direction of the text after it" {
+  set_time_limit(2m)
+  var controls = ""
+  for range in (unicode.property_ranges("Bidi_Control") else never).chunks(2) {
+    for code in range[0]..=range[1] { controls.push_char(Char.of(code) else never) }
+  }
+
+  // Persian and emoji need their joiners, which are invisible too.
+  name = "Zoë נועה علی\u{200c}رضا 👩\u{200d}🚀"
+  play(() => {
+    (ann, friend, id) = derby_with(controls + name + controls)
+    expect names_in(ann, id) == ["Ann", name]
+    expect not shows_any(signed_in("admin").open_tab("/people"), controls)
+    walk_through(ann, friend, id, tab => { expect not shows_any(tab, controls) })
   })
 }
