@@ -170,6 +170,17 @@ test "on a phone, a race opens with the banner in sight" {
   })
 }
 
+test "a long name doesn't push the banner off a phone's screen" {
+  play(() => {
+    (ann, friend, id) = derby_with("W".repeat(30))
+    start_race(ann, id)
+    run_steps([ann, friend], id, "B7")
+    tab = ann.open_tab("/races/{id}")
+    tab.resize(360, 640)
+    expect not tab.overflows_horizontally(css(".banner"))
+  })
+}
+
 test "a tab in the background says when it's your move" {
   play(() => {
     (ann, bo, id) = started_derby()
