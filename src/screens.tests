@@ -73,3 +73,20 @@ test "a name shows all of its letters, and nothing that sets the direction of th
     walk_through(ann, friend, id, tab => { expect not shows_any(tab, controls) })
   })
 }
+
+test "the longest name and title fit on a phone, on every screen and in every question" {
+  set_time_limit(2m)
+  play(() => {
+    name = "W".repeat(100)
+    (ann, friend, id) = derby_with(name, title: "M".repeat(60))
+    walk_through(ann, friend, id, tab => {
+      expect not tab.overflows_horizontally(css("html"))
+      for button in ["Remove {name}", "Cancel the race", "Stop waiting"] {
+        if not tab.is_visible(button) { continue }
+        tab.click(button)
+        expect not tab.overflows_horizontally(css("dialog[open]"))
+        tab.press("escape")
+      }
+    })
+  })
+}
