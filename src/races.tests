@@ -3,6 +3,15 @@ import server/scenarios { anonymous }
 import ./account { joined }
 import ./main { play }
 
+test "a code that's just a dot is refused with a message" with scenarios, test_tabs {
+  play(() => {
+    tab = joined("ann").open_tab("/")
+    tab.type("Invitation code", ".")
+    tab.click("Find the race")
+    expect tab.is_visible("Enter the code that your host gave you.")
+  })
+}
+
 test "a race is listed for its host, and for nobody else" with scenarios, test_tabs {
   play(() => {
     tab = joined("ann").open_tab("/")
