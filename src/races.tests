@@ -1,5 +1,5 @@
 import test_tabs { css }
-import server/scenarios { anonymous }
+import server/scenarios { anonymous, wait }
 import ./account { joined }
 import ./main { play }
 
@@ -9,6 +9,28 @@ test "a code that's just a dot is refused with a message" with scenarios, test_t
     tab.type("Invitation code", ".")
     tab.click("Find the race")
     expect tab.is_visible("Enter the code that your host gave you.")
+  })
+}
+
+// The code becomes a part of an address, so these are the characters that mean something there.
+test "whatever is typed as a code, the page says what's wrong with it" with scenarios, test_tabs {
+  set_time_limit(2m)
+  play(() => {
+    tab = joined("ann").open_tab("/")
+    pieces = ["", " ", ".", "/", "\\", "?", "#", "%2e", "é", "A"]
+    for first in pieces {
+      for second in pieces {
+        tab.type("Invitation code", " {first}{second}")
+        tab.click("Find the race")
+        if tab.is_visible("No race has that code. Check it with your host.") {
+          tab.click("Go to your races")
+        } else {
+          expect tab.is_visible("Enter the code that your host gave you.")
+        }
+
+        wait(1s)
+      }
+    }
   })
 }
 
