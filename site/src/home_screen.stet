@@ -35,7 +35,12 @@ view HostForm() {
   </form>
 }
 
-type TypedCode = Text where not it.is_blank(), "Enter the code that your host gave you."
+type TypedCode = Text where looks_like_code(it.trim()), "Enter the code that your host gave you."
+
+// A code goes in an address, where some other text, such as "..", would panic.
+fn looks_like_code(text: Str) -> Bool {
+  not text.is_empty() and text.bytes.all(letter => letter is '0'..='9' | 'A'..='Z' | 'a'..='z')
+}
 
 view JoinForm() {
   fn find_race(code: TypedCode) { router.push("/join/{code.trim()}") }
