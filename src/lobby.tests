@@ -169,6 +169,20 @@ test "a friend joins by code, and the host arranges the seats and starts" with t
   })
 }
 
+test "the host can start while their new order of seats is still being saved" with test_tabs {
+  play(() => {
+    (ann, _, id) = derby()
+    tab = ann.open_tab("/races/{id}")
+    tab.set_network(:late_request(1500ms))
+    tab.click("Move Bo")
+    for key in ["up", "enter"] { tab.press(key) }
+    expect tab.texts(css(".runner-name")) == ["Bo", "Ann"]
+    tab.click("Start the race")
+    wait(10s)
+    expect ann.send(Server.races.one(id)).is_started and names_in(ann, id) == ["Bo", "Ann"]
+  })
+}
+
 test "the copied link leads to the invitation" with test_tabs {
   play(() => {
     (ann, _, id) = derby()
