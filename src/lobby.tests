@@ -1,4 +1,4 @@
-import test_tabs { css, role }
+import test_tabs { BrowserTab, css, role }
 import server/scenarios { TestClient, wait }
 import ../share/square { square }
 import ./account { joined }
@@ -180,6 +180,38 @@ test "the host can start while their new order of seats is still being saved" wi
     tab.click("Start the race")
     wait(10s)
     expect ann.send(Server.races.one(id)).is_started and names_in(ann, id) == ["Bo", "Ann"]
+  })
+}
+
+// The seats and the course, on a lobby's screen or an invitation's.
+fn lineup_on(tab: BrowserTab) -> List<Text> {
+  tab.texts(css(".runner-name, hgroup p"))
+    + [tab.attribute(css(`.marker[aria-label^="Checkpoint 1"]`), "aria-label") else never]
+}
+
+test "with a change still on its way, Start works just if the screen showed that change"
+    with test_tabs {
+  set_time_limit(2m)
+  play(() => {
+    (ann, bo, id) = derby()
+    tab = ann.open_tab("/races/{id}")
+    tab.set_network(:late_request(1500ms))
+    match each("seats", "bee", "marker", "grid", "order") {
+      "seats" => {
+        tab.click("Move Bo")
+        for key in ["up", "enter"] { tab.press(key) }
+      }
+      "bee" => tab.click("Add a bee")
+      "marker" => tab.click("C1")
+      "grid" => tab.type("Grid", "pot")
+      else => tab.type("Checkpoints", "free")
+    }
+
+    shown = lineup_on(tab)
+    tab.click("Start the race")
+    wait(10s)
+    saved = lineup_on(bo.open_tab("/join/{code_of(bo, id)}"))
+    expect bo.send(Server.races.one(id)).is_started == (shown == saved)
   })
 }
 
