@@ -9,7 +9,7 @@ import ../../src/lobby { Lineup }
 import ../../src/races { ShownRace }
 import ./board { Board }
 import ./course_editor { CourseEditor, CourseSettings }
-import ./seat_list { SeatEditor, SeatList }
+import ./seat_list { SeatEditor, SeatList, shown_order }
 import ./wording { describe_course }
 
 pub view LobbyView(race: ShownRace) {
@@ -50,7 +50,7 @@ pub view LobbyView(race: ShownRace) {
 }
 
 view HostButtons(race: ShownRace) {
-  live lineup = Lineup { course: race.course, players: race.entrants.map(it => copy it.player) }
+  live lineup = Lineup { course: race.course, players: shown_order(race.id, race.entrants) }
 
   <div class="row">
     <button

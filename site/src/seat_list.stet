@@ -22,10 +22,15 @@ view Seated(entrant: Entrant, seat: Int) {
   if entrant.player is :bee(_) { <span class="badge">"Bee"</span> }
 }
 
+// The order on the host's screen, which has a drag in it before that's saved.
+pub fn shown_order(race_id: Text, entrants: [Entrant]) -> List<Player> {
+  Server.lobby.order_seats.pending_for(race_id)?.players
+    else entrants.map(entrant => copy entrant.player)
+}
+
 // The host's list, in which runners can be dragged or removed.
 pub view SeatEditor(race_id: Text, entrants: List<Entrant>) {
-  live players = Server.lobby.order_seats.pending_for(race_id)?.players
-    else entrants.map(entrant => copy entrant.player)
+  live players = shown_order(race_id, entrants)
   live in_order = entrants.sorted_by(entrant => @players.find(entrant.player) else entrants.size)
 
   fn reorder(move: sortable.Move<Player>) {
