@@ -1,0 +1,74 @@
+#!/usr/bin/env python3
+"""Saves a race, and then starts releases with other rules on it.
+
+A release has to start just if it can replay every saved race. This takes real builds, since
+the store sees all the programs in one test as the same release.
+"""
+import json, os, shutil, subprocess, tempfile, time, urllib.request, uuid
+from pathlib import Path
+
+PROJECT = Path(__file__).resolve().parent.parent
+SITE = os.environ["URL"]
+browser = urllib.request.build_opener(urllib.request.HTTPCookieProcessor())
+
+
+def build(folder, time_limit):
+    left_out = shutil.ignore_patterns(".git", "tmp", "out", "data")
+    shutil.copytree(PROJECT, folder, ignore=left_out)
+    game = folder / "share/game.stet"
+    assert "time_limit = 600" in game.read_text()
+    game.write_text(game.read_text().replace("time_limit = 600", f"time_limit = {time_limit}"))
+    subprocess.run(["stet", "build"], cwd=folder, check=True, capture_output=True)
+    return folder / "tmp/main"
+
+
+def call(name, **arguments):
+    headers = {"content-type": "application/json", "idempotency-key": str(uuid.uuid4())}
+    body = json.dumps(arguments).encode()
+    request = urllib.request.Request(f"{SITE}/_calls/{name}", body, headers)
+    return json.loads(browser.open(request).read() or "null")
+
+
+def serves(program, data, visit=lambda: None):
+    """Returns whether the program starts. If it does, this calls `visit`, and then stops it."""
+    settings = {
+        "DATA": str(data),
+        "ADMIN_EMAIL": "admin@example.com",
+        "ADMIN_PASSWORD": "a-long-password",
+    }
+    server = subprocess.Popen([program], env=os.environ | settings, stderr=subprocess.DEVNULL)
+    try:
+        for _ in range(300):
+            if server.poll() is not None:
+                return False
+            try:
+                browser.open(f"{SITE}/healthz")
+            except OSError:
+                time.sleep(0.1)
+                continue
+            visit()
+            return True
+        raise TimeoutError("it neither started nor stopped")
+    finally:
+        server.terminate()
+        server.wait()
+
+
+def save_race():
+    """A bee finishes the usual course in 90 s."""
+    call("account/sign_in", email="admin@example.com", password="a-long-password")
+    id = call("races/host", title="Derby")
+    call("lobby/add_bee", id=id)
+    race = call("races/one", id=id)
+    players = [entrant["player"] for entrant in race["entrants"]]
+    call("lobby/start", id=id, seen={"course": race["course"], "players": players})
+    call("moves/drop_out", id=id)
+
+
+with tempfile.TemporaryDirectory() as top:
+    data = Path(top, "data")
+    today = os.environ["PROGRAM"]
+    shorter, too_short = (build(Path(top, str(limit)), limit) for limit in (100, 60))
+    assert serves(today, data, save_race)
+    assert not serves(too_short, data), "a release started on a race that it can't replay"
+    assert serves(shorter, data) and serves(today, data)
