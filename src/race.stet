@@ -41,7 +41,8 @@ pub fn Race.without(take self, player: Player) -> Race {
 }
 
 pub fn Race.game(self) -> Game {
-  replay(@course, @players.size, @moves) else panic("State.rules only lets fair moves be saved")
+  replay(@course, @players.size, @moves)
+    else panic("State.invariants only lets fair moves be saved")
 }
 
 // Moves for the bees until it's a person's turn, or the race is over.

@@ -1,4 +1,4 @@
-// How a saved race may change. State.rules asks these about every change. A race is none before
+// How a saved race may change. State.rules and State.invariants ask these. A race is none before
 // it's added, and after it's removed.
 import ../share/game { Move, replay }
 import ./race { Player, Race }

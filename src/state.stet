@@ -134,16 +134,21 @@ pub State is saved_state.Stored {
     kept_moves_stay = tx.keeps_rule("a move is never changed or taken back", moves_stay)
     proved require kept_moves_stay
 
-    moves_are_fair =
-      races.all_changes(before.races, (_, _, race) => race_rules.has_fair_moves(race))
-    kept_moves_are_fair = tx.keeps_rule("every move follows the rules of the race", moves_are_fair)
-    proved require kept_moves_are_fair
-
     moves_are_own = races.all_changes(before.races, (_, old_race, new_race) => {
       race_rules.moves_only_self(tx.user_id, old_race, new_race)
     })
 
     kept_moves_are_own = tx.keeps_rule("nobody moves for another person", moves_are_own)
     proved require kept_moves_are_own
+  }
+
+  // A release tests this on the rows that others have saved, and doesn't start if it's false. It
+  // can't see a change of rules that leaves old moves fair and gives them other times.
+  fn invariants(before: State, after: State, edit checks: saved_state.Checks) {
+    moves_are_fair =
+      after.races.all_changes(before.races, (_, _, race) => race_rules.has_fair_moves(race))
+    kept_moves_are_fair =
+      checks.keeps_rule("every move follows the rules of the race", moves_are_fair)
+    proved require kept_moves_are_fair
   }
 }
