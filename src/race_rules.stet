@@ -17,10 +17,15 @@ pub fn only_host_arranges(user_id: Str, old_race: Race?, new_race: Race?) -> Boo
   before = old_race else return true
   if before.host_id == user_id { return true }
   after = new_race else return false
-  after.host_id == before.host_id
-    and after.is_started == before.is_started
-    and after.course == before.course
-    and after.removed_ids == before.removed_ids
+
+  // A new field won't compile until it's listed here.
+  Race { title, host_id, created, course, removed_ids, is_started, players: _, moves: _ } = after
+  title == before.title
+    and host_id == before.host_id
+    and created == before.created
+    and course == before.course
+    and removed_ids == before.removed_ids
+    and is_started == before.is_started
     and others(after, user_id) == others(before, user_id)
 }
 

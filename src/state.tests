@@ -65,8 +65,10 @@ test "only the host arranges, starts or cancels a race" {
     Race { ..derby(), players: [:person("ann"), :person("bo")], removed_ids: ["cy"] },
     Race { ..derby(), players: derby().players + [:bee("Bumble")] },
     Race { ..derby(), removed_ids: ["di"] },
+    Race { ..derby(), title: "Bo's race" },
+    Race { ..derby(), created: Moment.epoch() + 1s },
   )
-  expect may_save("ann", changed) and not may_save("bo", changed)
+  expect may_save("ann", changed) and not may_save(each("bo", "mal"), changed)
   expect not may_save("bo", Race { ..derby(), host_id: "bo" })
   expect may_save("bo", Race { ..derby(), players: [:person("ann"), :person("cy")] })
   expect is_allowed("ann", current => current.races.remove("1"))
