@@ -73,7 +73,7 @@ pub fn by_code(db: State, user: User, typed: Str) -> (Text, Race) {
   fail calls.not_found("No race has that code. Check it with your host.")
 }
 
-spec fn is_code_of(db: State, id: Str, typed: Str) -> Bool {
+pub spec fn is_code_of(db: State, id: Str, typed: Str) -> Bool {
   db.invitations.rows_with(it => it.code_hash, sha256.sha256(typed.trim().upper_ascii())).has(id)
 }
 

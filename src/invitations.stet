@@ -43,16 +43,18 @@ export query preview(user: User, db: State, code: Text) -> Preview {
   }
 }
 
-// Returns the race's id.
+// Returns the race's id. Someone who already has a seat keeps it.
 export mutation accept(user: User, edit db: State, code: Text) -> Text {
-  (id, race) = access.by_code(db, user, code)
-  take_seat(edit db, user, id, race)
-  id
-}
+  // The user has a seat in the race that has this code, and no other race changes.
+  claim if succeeds {
+    access.is_code_of(old db, result, code)
+      and access.has_seat(db, user, result)
+      and db.races.differs_only_at((old db).races, result)
+  }
 
-// Does nothing if the user already has a seat.
-pub fn take_seat(edit db: State, user: User, id: Str, race: Race) {
-  if access.seat_of(user, race) is not none { return }
+  (id, race) = access.by_code(db, user, code)
+  if access.seat_of(user, race) is not none { return id }
   if race.is_full() { fail calls.invalid("Every seat in this race is taken.") }
   db.races.put(id, Race { ..race, players: race.players + [:person(user.id)] })
+  id
 }
