@@ -46,7 +46,7 @@ test "once a race has started, only its runners can tell how it's going" with sc
   set_time_limit(5m)
   two_worlds.run(play, worlds => {
     ((ann, _, id), mal) = (started_derby(), joined("mal"))
-    race_together(mal, joined("cy"))
+    race_together(mal, invited("cy").0)
     _ = worlds.secretly_either(
       owner: ann,
       outsiders: [mal, signed_in("admin"), anonymous()],
@@ -60,7 +60,7 @@ test "without its code, a stranger can't tell that a race exists" with scenarios
   set_time_limit(5m)
   two_worlds.run(play, worlds => {
     (ann, mal) = (joined("ann"), joined("mal"))
-    race_together(mal, joined("cy"))
+    race_together(mal, invited("cy").0)
     _ = worlds.secretly(
       owner: ann,
       outsiders: [mal, signed_in("admin"), anonymous()],
