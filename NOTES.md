@@ -3,12 +3,17 @@
 ## Open questions
 SPEC.md leaves these open. Each has the answer that the app gives today.
 
+- **May the host take a rival out?** Yes, on that rival's turn and with no wait, since real time never matters. It's meant for someone who has stopped playing, and everyone sees it. But a host can win that way against a rival who is one step from the finish. The alternatives are that a host who does it gives up their own place, or that the other runners have to agree.
+- **What if the host stops playing?** Nobody can take them out, so the race never ends and nobody gets a place, even a runner who has finished and can't be beaten. The alternatives are to let the others agree to take the host out, or to name the winner as soon as nobody can catch them.
+- **Can someone who was removed come back with another account?** Yes, since anyone can join and a race's code can't be changed. The alternative is a new code at each removal, which would end the links that other friends hold.
+- **Should a finished race keep its result if the rules change?** It doesn't, since only its moves are saved. A release that can't replay a saved race refuses to start, but one that changes what a step costs may give old races other times and winners. The alternative is to save the rules' numbers with each race.
+- **How many races may one account keep?** There's no limit, and one that has started is never deleted, so an account could fill the server's memory in time. The alternatives are a quota, or deleting old races.
+- **May two runners have the same name?** Yes, and the results then don't say which of them won. The alternative is to number them by seat.
 - **When has a runner left a square?** At the time on their clock as they begin the step, and not when it ends. So no tunnel ever lies in the next mover's future.
 - **Does the eighth second count?** Yes. A square left at 10 s is cheap from 10 s through 18 s.
 - **Do the checkpoints have an order?** The host chooses: 1, 2, 3, which is the default, or any order.
 - **Can runners share a square?** Yes, so nobody is ever boxed in. Someone standing on a square makes it neither cheaper nor dearer.
 - **Who wins on equal times?** They share the place. Seat order only decides who moves next.
-- **What if someone stops playing?** Real time never matters, so there's no timeout. The host can take out the runner whose turn it is, and everyone sees that they did. A host could abuse that. If it's the host who has gone, the others can only drop out.
 
 ## Rules that must always hold
 ### Who may see and do what
@@ -17,8 +22,8 @@ SPEC.md leaves these open. Each has the answer that the app gives today.
 - Only a race's runners can see it, or its invitation code. Staff and admins manage accounts, and have no more say in a race than anyone else.
 - Someone who has the code sees the race's name, course and runners until it starts, and can take a free seat.
 - Nobody is given a seat by someone else, and nobody has two seats in a race.
-- Only the host lays out the course, orders the seats, adds bees, removes others, and starts or cancels the race.
-- Someone whom the host removes before the start can't join that race again.
+- Only the host names the race, lays out the course, orders the seats, adds bees, removes others, and starts or cancels the race.
+- Someone whom the host removes before the start can't join that race again, even if they left just before the removal arrived.
 - A race's code is made when it's hosted, and nobody but its host can change or end it.
 - Nobody moves for another person. A bee's step is saved only along with a runner's change, and a bee never drops out.
 
@@ -42,4 +47,7 @@ SPEC.md leaves these open. Each has the answer that the app gives today.
 - The honey sets at 600 game seconds. A runner whose clock gets there without finishing is out, so every race has an end.
 - Places are given once nobody is still running.
 - Choosing another size of grid puts the start and the checkpoints back in that size's usual places.
+- An arrow key that's held down keeps stepping while it's your turn.
+- A race's tab says "Your move" in its title. A hidden tab checks for that every ten seconds.
+- A name is shown without any characters that set the direction of text.
 - Bees are runners that the server moves, at once and by the same rules.

@@ -5,7 +5,7 @@ A turn-based race for two to six runners, through air as thick as honey. A step 
     stet run --watch    # serves it at http://127.0.0.1:8081, and prints the mailed code to sign up with
     stet prove --thorough && stet test --thorough --scripts
 
-Those need Node 22.15 or later. NOTES.md has the rules. Start reading at share/game.stet, which both the server (src/) and the page (site/) use. A race is saved as its moves, and times and tunnels are worked out from them.
+Those need Node 22.15 or later, and test/upgrade.py needs Python 3.9 or later. NOTES.md has the rules. Start reading at share/game.stet, which both the server (src/) and the page (site/) use. A race is saved as its moves, and times and tunnels are worked out from them.
 
 Admins give roles, and can demote or disable each other. Staff can invite members and disable them.
 
@@ -25,19 +25,20 @@ Admins give roles, and can demote or disable each other. Staff can invite member
 **Proved about the server,** in src/:
 - A request to step or drop out is accepted exactly when the race has started and that move is fair for the sender's own seat. Taking a runner out is the same, for the host and the seat that they name. Stepping and taking out also need a screen that has seen every step.
 - Just that move is saved, and then the bees' steps until it's a person's turn or the race is over. A race starts with the course and seats that the host sent.
-- No route or job can break `State.rules`, which is checked on every save as well. Each move is fair, is made by someone who may make it, and is never taken back. Only the host arranges a race or sets its code, nobody is seated by someone else, and whoever is removed stays out. The start makes the course and the seats final.
-- Your list has just the races that you have a seat in. Asking for one of them gives its saved course, seats and moves. Whatever id you ask for, no reply or refusal depends on a race that you aren't in.
+- No route or job can break `State.rules` or `State.invariants`, which are checked on every save as well. Each move is fair, is made by someone who may make it, and is never taken back. Only the host names or arranges a race or sets its code, nobody is seated by someone else, and whoever is removed stays out. The start makes the course and the seats final.
+- Once a removal succeeds, that runner has no seat, and if they have an account they're kept out. Everyone else keeps their seat. An invitation that's accepted gives a seat in the race that has that code, and changes no other race.
+- Your list has just the races that you have a seat in. Asking for one of them gives its saved course, seats and moves. Whatever id you ask for, that query's reply or refusal doesn't depend on a race that you aren't in.
 - Reading a saved code takes a seat in its race. A code finds only the race that it's filed under, and for someone with no seat, only before the start and if they weren't removed.
 
-**Where the proofs stop.** They say nothing of a call that panics or never ends, and they trust Stet's store and its sign-in to say who is calling. `State.rules` covers this build's changes, and not races that another build saved. The proofs about what's sent cover those lookups, and not a query that's added later.
+**Where the proofs stop.** They say nothing of a call that panics or never ends, and they trust Stet's store and its sign-in to say who is calling. They cover this build's changes. A new release checks as it starts that it can replay the races that others saved, but not that they come out the same. The proofs about what's sent cover those lookups, and not a query that's added later.
 
 **Only tested:**
 - All that the page shows, and what its buttons and keys send. It draws from the proved functions, but the drawing and the wording aren't proved.
-- That hosting, joining, leaving, arranging and starting are accepted when they should be, and, apart from starting, do what was asked.
+- That hosting, joining, leaving, arranging, removing and starting are accepted when they should be, and that hosting, leaving and arranging do what was asked.
 - That each of `State.rules` is strict enough, and refuses the changes that it's meant to.
-- What an invitation shows, how codes are made, and that no other route tells a stranger about a race. That last test doesn't reach setting a new password.
+- What an invitation shows, how codes are made, and that no other route tells a stranger about a race.
 - Which square a bee chooses, and that it finishes.
-- Accounts, simultaneous calls, lost replies and restarts.
+- Accounts, how names are shown, simultaneous calls, lost replies, restarts and upgrades.
 
 **Checked as a race is made or changed,** by its type: it has at most six runners, and at least two once it starts. Its host is one of them, and nobody has two seats.
 
