@@ -35,12 +35,18 @@ pub fn started_derby() -> (TestClient, TestClient, Text) {
   (ann, bo, id)
 }
 
-// Starts a race on the smallest grid, from A1 through B1, C1 and D1. The first name is the host's.
-pub fn started_sprint(names: [Str], order: Order = :numbered) -> (List<TestClient>, Text) {
+// Starts a race on the smallest grid, from A1 through B1, C1 and D1. The first name is the host's,
+// and any bees have the last seats.
+pub fn started_sprint(
+  names: [Str],
+  order: Order = :numbered,
+  bees: Int = 0,
+) -> (List<TestClient>, Text) {
   runners = names.map(name => joined(name))
   id = runners[0].send(Server.races.host("Sprint"))
   accepting = Server.invitations.accept(code_of(runners[0], id))
   for friend in runners[1..] { _ = friend.send(accepting) }
+  for _ in 0..bees { runners[0].send(Server.lobby.add_bee(id)) }
   runners[0].send(Server.lobby.set_grid(id, :spoon))
   runners[0].send(Server.lobby.set_order(id, order))
   for marker in Marker.all {
