@@ -58,6 +58,7 @@ fn save_move(edit db: State, id: Str, take race: Race, move: Move) {
   var game = race.game()
   game.play(move) catch refusal { fail calls.invalid(explain(refusal)) }
   race.moves.push(move)
+  race.asks.clear()
   race.move_bees()
   db.races.put(id, race)
 }

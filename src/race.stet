@@ -19,9 +19,14 @@ pub data Race {
   removed_ids: List<Text> = [],  // the people whom the host has removed
   is_started: Bool = false,
   moves: List<Move> = [],
+  asks: List<Int> = [],  // the seats that have asked to take the next mover out
 }
   where are_seated(players, host_id)
-    and (if is_started { players.size >= min_runners } else { moves.is_empty() })
+    and (if is_started {
+      players.size >= min_runners
+    } else {
+      moves.is_empty() and asks.is_empty()
+    })
 
 fn are_seated(players: [Player], host_id: Str) -> Bool {
   players.size <= max_runners

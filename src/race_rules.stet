@@ -19,7 +19,8 @@ pub fn only_host_arranges(user_id: Str, old_race: Race?, new_race: Race?) -> Boo
   after = new_race else return false
 
   // A new field won't compile until it's listed here.
-  Race { title, host_id, created, course, removed_ids, is_started, players: _, moves: _ } = after
+  Race { title, host_id, created, course, removed_ids, is_started, players: _, moves: _, asks: _ } =
+    after
   title == before.title
     and host_id == before.host_id
     and created == before.created
@@ -69,9 +70,12 @@ pub fn has_fair_moves(new_race: Race?) -> Bool {
 
 pub fn moves_only_self(user_id: Str, old_race: Race?, new_race: Race?) -> Bool {
   after = new_race else return true
+  new_moves(old_race, after).all(move => may_make(user_id, after, move))
+}
+
+fn new_moves(old_race: Race?, after: Race) -> [Move] {
   old_count = if old_race is some(before) { before.moves.size } else { 0 }
-  old_count >= after.moves.size
-    or after.moves[old_count..].all(move => may_make(user_id, after, move))
+  if old_count >= after.moves.size { [] } else { after.moves[old_count..] }
 }
 
 // A bee's step is saved along with whichever runner's move gave it the turn.
@@ -82,4 +86,28 @@ fn may_make(user_id: Str, race: Race, move: Move) -> Bool {
     :person(id) => id == user_id
     :bee(_) => move.action is :step(_) and race.players.has(:person(user_id))
   }
+}
+
+// An ask is its sender's own, and lasts just until the next move.
+pub fn asks_only_for_self(user_id: Str, old_race: Race?, new_race: Race?) -> Bool {
+  after = new_race else return true
+  before = old_race else return after.asks.is_empty()
+  if after.moves.size != before.moves.size { return after.asks.is_empty() }
+  before.asks.all(seat => after.asks.has(seat))
+    and after.asks.all(seat => before.asks.has(seat) or after.players.get(seat) == :person(user_id))
+}
+
+// It takes the sender, and another person who had asked before. Those asks were about whoever had
+// the turn, so they don't cover a take-out after another move.
+pub fn nobody_takes_out_alone(user_id: Str, old_race: Race?, new_race: Race?) -> Bool {
+  after = new_race else return true
+  added = new_moves(old_race, after)
+  if not added.any(move => move.action is :take_out) { return true }
+  before = old_race else return false
+  sender = before.players.find(:person(user_id)) else return false
+  is_backed = before.asks.any(seat => {
+    seat != sender and seat != added[0].seat and before.players.get(seat) is some(:person(_))
+  })
+
+  is_backed and sender != added[0].seat and not added[1..].any(move => move.action is :take_out)
 }

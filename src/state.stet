@@ -140,6 +140,21 @@ pub State is saved_state.Stored {
 
     kept_moves_are_own = tx.keeps_rule("nobody moves for another person", moves_are_own)
     proved require kept_moves_are_own
+
+    asks_are_own = races.all_changes(before.races, (_, old_race, new_race) => {
+      race_rules.asks_only_for_self(tx.user_id, old_race, new_race)
+    })
+
+    kept_asks_are_own =
+      tx.keeps_rule("nobody asks for another, and only a move clears the asks", asks_are_own)
+    proved require kept_asks_are_own
+
+    takes_two = races.all_changes(before.races, (_, old_race, new_race) => {
+      race_rules.nobody_takes_out_alone(tx.user_id, old_race, new_race)
+    })
+
+    kept_takes_two = tx.keeps_rule("no one person takes another out of a race", takes_two)
+    proved require kept_takes_two
   }
 
   // A release tests this on the rows that others have saved, and doesn't start if it's false. It

@@ -153,6 +153,40 @@ test "the host can take out another runner, but can't drop out for them" {
   expect may_save(user_id, dropped, over: waiting) == (user_id == "bo")
 }
 
+fn with_asks(asks: [Int]) -> Race { Race { ..with_moves([]), asks } }
+fn take_out(seat: Int) -> Move { Move { seat, action: :take_out } }
+
+test "nobody asks for another, and only a move clears the asks" {
+  user_id = each("ann", "bo", "cy", "mal")
+  expect may_save(user_id, with_asks([1]), over: with_asks([])) == (user_id == "bo")
+  expect not may_save(user_id, with_asks([]), over: with_asks([1]))
+  expect not may_save("cy", with_asks([2]), over: with_asks([1]))
+
+  stepped = with_moves([step(0, "B7")])
+  expect may_save("ann", stepped, over: with_asks([1]))
+  expect not may_save("ann", Race { ..stepped, asks: [1] }, over: with_asks([1]))
+}
+
+test "no one person takes another out of a race" {
+  // It's Bo's turn, and Ann is the host.
+  waiting = with_moves([step(0, "B7")])
+  taken_out = with_moves(waiting.moves + [take_out(1)])
+  for asks in [List<Int>(), [0], [1], [0, 1], [3]] {
+    expect not may_save("ann", taken_out, over: Race { ..waiting, asks })
+  }
+
+  backed = Race { ..waiting, asks: [2] }
+  user_id = each("ann", "bo", "cy", "mal")
+  expect may_save(user_id, taken_out, over: backed) == (user_id == "ann")
+
+  // Cy's ask was about Bo, and about this turn.
+  expect not may_save("ann", with_moves(taken_out.moves + [take_out(2)]), over: backed)
+  expect not may_save("ann", taken_out, over: with_asks([2]))
+
+  players: List<Player> = [:person("ann"), :person("bo"), :bee("Bumble")]
+  expect not may_save("ann", Race { ..taken_out, players }, over: Race { ..backed, players })
+}
+
 test "staff and admins have no say in a race" {
   started = with_moves([])
   (saved, changed) = each(
