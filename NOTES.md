@@ -3,8 +3,6 @@
 ## Open questions
 SPEC.md leaves these open. Each has the answer that the app gives today.
 
-- **May the host take a rival out?** Yes, on that rival's turn and with no wait, since real time never matters. It's meant for someone who has stopped playing, and everyone sees it. But a host can win that way against a rival who is one step from the finish. The alternatives are that a host who does it gives up their own place, or that the other runners have to agree.
-- **What if the host stops playing?** Nobody can take them out, so the race never ends and nobody gets a place, even a runner who has finished and can't be beaten. The alternatives are to let the others agree to take the host out, or to name the winner as soon as nobody can catch them.
 - **Can someone who was removed come back with another account?** Yes, since anyone can join and a race's code can't be changed. The alternative is a new code at each removal, which would end the links that other friends hold.
 - **Should a finished race keep its result if the rules change?** It doesn't, since only its moves are saved. A release that can't replay a saved race refuses to start, but one that changes what a step costs may give old races other times and winners. The alternative is to save the rules' numbers with each race.
 - **How many races may one account keep?** There's no limit, and one that has started is never deleted, so an account could fill the server's memory in time. The alternatives are a quota, or deleting old races.
@@ -26,6 +24,9 @@ SPEC.md leaves these open. Each has the answer that the app gives today.
 - Someone whom the host removes before the start can't join that race again, even if they left just before the removal arrived.
 - A race's code is made when it's hosted, and nobody but its host can change or end it.
 - Nobody moves for another person. A bee's step is saved only along with a runner's change, and a bee never drops out.
+- No one person can take another out of a race. The host has no special say, and can be taken out like anyone else.
+- Only the person whose turn it is can be taken out. Those with a say are the other people who are running or have finished, and bees have none. The runner goes out at once when more than half of them have asked, and at least two.
+- Nobody asks for another person, and asking twice counts once. Any step, drop-out or take-out clears the asks, and nothing else does.
 
 ### The race
 - A course has a start and three checkpoints, on four different squares of its grid.
@@ -37,13 +38,15 @@ SPEC.md leaves these open. Each has the answer that the app gives today.
 - A race never waits for a bee.
 - A runner's time is the sum of their own steps. Real waiting time never matters.
 - A runner finishes on reaching the last of the three checkpoints, and the lowest finishing time wins.
-- A step is made once, even if it's sent twice, and is refused if anyone has stepped since the screen was drawn.
+- A step is made once, even if it's sent twice, and is refused if anyone has stepped since the screen was drawn. An ask from such a screen is refused too.
 
 ## Other rules that a user would notice
 - A race has two to six runners, and its host is one of them. Everyone starts on the same square.
 - A runner can't pass or wait on their turn.
 - Finishing or dropping out takes a runner off the grid, and opens no tunnel on the square where they stood.
 - A runner can drop out at any time, and then gets no place. The last one left still has to finish to win.
+- Every runner sees who has asked to take the next mover out, and how many it takes. Where fewer than two have a say, nobody is offered a way to ask.
+- A runner who was taken out gets no place, and is shown as "Taken out", even in an old race whose host did it alone.
 - The honey sets at 600 game seconds. A runner whose clock gets there without finishing is out, so every race has an end.
 - Places are given once nobody is still running.
 - Choosing another size of grid puts the start and the checkpoints back in that size's usual places.

@@ -7,6 +7,8 @@ A turn-based race for two to six runners, through air as thick as honey. A step 
 
 Those need Node 22.15 or later, and test/upgrade.py needs Python 3.9 or later. NOTES.md has the rules. Start reading at share/game.stet, which both the server (src/) and the page (site/) use. A race is saved as its moves, and times and tunnels are worked out from them.
 
+If someone stops playing on their turn, the other people can take them out, when more than half of them ask, and at least two. That has limits. In a race of two people, with or without bees, you can only wait or drop out. And people who act together, or one person with several accounts, can still put a rival out.
+
 Admins give roles, and can demote or disable each other. Staff can invite members and disable them.
 
 ## How sure it is
@@ -16,6 +18,7 @@ Admins give roles, and can demote or disable each other. Staff can invite member
 - A runner's time is the sum of their own steps, and game time never runs backward. A runner whose clock reaches 600 seconds without finishing is out, so nobody makes more than 600 steps.
 - A checkpoint counts just when it's stepped on in an order that the course allows, and a runner has finished exactly when they have all three.
 - Anyone still running can drop out, and only the next to move can be taken out. Either changes that runner's status and nothing else. A refused move changes nothing, and a runner who is out or has finished never changes again.
+- Those with a say in a take-out are just the people, other than the next mover, who are running or have finished.
 - Replaying a race's moves gives the one game that those rules lead to, and fails only if a move breaks them.
 - The turn order has each runner who is still running, once, by time and then by seat. The finishing order has the rest, with the finishers first.
 - Once nobody is running, a finisher's place is one more than the number who finished in less time, and the winners are just the finishers with the lowest time.
@@ -23,11 +26,12 @@ Admins give roles, and can demote or disable each other. Staff can invite member
 - A course's start and checkpoints are on four different squares of its grid.
 
 **Proved about the server,** in src/:
-- A request to step or drop out is accepted exactly when the race has started and that move is fair for the sender's own seat. Taking a runner out is the same, for the host and the seat that they name. Stepping and taking out also need a screen that has seen every step.
-- Just that move is saved, and then the bees' steps until it's a person's turn or the race is over. A race starts with the course and seats that the host sent.
-- No route or job can break `State.rules` or `State.invariants`, which are checked on every save as well. Each move is fair, is made by someone who may make it, and is never taken back. Only the host names or arranges a race or sets its code, nobody is seated by someone else, and whoever is removed stays out. The start makes the course and the seats final.
+- A request to step or drop out is accepted exactly when the race has started and that move is fair for the sender's own seat. Stepping also needs a screen that has seen every step.
+- An ask to take a runner out is accepted exactly when it's that runner's turn, the sender is one of at least two people with a say, and their screen has seen every step. The runner goes out exactly when more than half of those people have asked, and at least two. Until then just the ask is saved, once.
+- Just the move that was sent or agreed is saved, and then the bees' steps until it's a person's turn or the race is over. That clears the asks. A race starts with the course and seats that the host sent.
+- No route or job can break `State.rules` or `State.invariants`, which are checked on every save as well. Each move is fair, is made by someone who may make it, and is never taken back. No one account takes another runner out, or asks for someone else. Only the host names or arranges a race or sets its code, nobody is seated by someone else, and whoever is removed stays out. The start makes the course and the seats final.
 - Once a removal succeeds, that runner has no seat, and if they have an account they're kept out. Everyone else keeps their seat. An invitation that's accepted gives a seat in the race that has that code, and changes no other race.
-- Your list has just the races that you have a seat in. Asking for one of them gives its saved course, seats and moves. Whatever id you ask for, that query's reply or refusal doesn't depend on a race that you aren't in.
+- Your list has just the races that you have a seat in. Asking for one of them gives its saved course, seats, moves and asks. Whatever id you ask for, that query's reply or refusal doesn't depend on a race that you aren't in.
 - Reading a saved code takes a seat in its race. A code finds only the race that it's filed under, and for someone with no seat, only before the start and if they weren't removed.
 
 **Where the proofs stop.** They say nothing of a call that panics or never ends, and they trust Stet's store and its sign-in to say who is calling. They cover this build's changes. A new release checks as it starts that it can replay the races that others saved, but not that they come out the same. The proofs about what's sent cover those lookups, and not a query that's added later.

@@ -33,7 +33,7 @@ fieldset[name=code] { display: contents }
 .banner { padding: .55rem 1rem; border-radius: var(--radius); background: var(--muted); text-align: center; font-weight: 550; max-width: none }
 .pair { display: grid; grid-template-columns: 1fr 1fr; gap: .75rem }
 .pair label { margin: 0 }
-h1, .banner, dialog { overflow-wrap: anywhere }  /* These can hold a name or a title. */
+h1, .banner, .asks, dialog { overflow-wrap: anywhere }  /* These can hold a name or a title. */
 .race { gap: 1.75rem }
 .race > header { justify-content: space-between }
 .race:focus { outline: none }

@@ -4,6 +4,8 @@ import calls
 import sha256
 import server/backend { User }
 import server/private_rows
+import ../share/asks { asks_needed, seats_with_say }
+import ../share/game { Game }
 import ./race { Race }
 import ./state { State }
 
@@ -45,6 +47,18 @@ pub fn to_arrange(db: State, user: User, id: Str) -> Race {
 }
 
 const already_started = "That race has already started."
+
+// Refuses a runner who can't ask to take the next mover out.
+pub fn check_may_ask(game: Game, race: Race, seat: Int) {
+  with_say = seats_with_say(game, race.players)
+  if not with_say.has(seat) {
+    fail calls.forbidden("Only the other people who are running or have finished can ask that.")
+  }
+
+  if with_say.size < asks_needed(with_say.size) {
+    fail calls.forbidden("It takes two people to take a runner out, and nobody else has a say.")
+  }
+}
 
 pub fn invitation_code(db: State, user: User, id: Str) -> Text? {
   claim if result is not none { has_seat(db, user, id) }

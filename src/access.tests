@@ -31,7 +31,7 @@ test "only staff can tell what a member's email address is" with scenarios {
   set_time_limit(5m)
   two_worlds.run(play, worlds => {
     (admin, (bo, _)) = (signed_in("admin"), invited("bo"))
-    race_together(bo, joined("cy"))
+    race_together(bo, joined("cy"), joined("di"))
     _ = worlds.secretly_either(
       owner: admin,
       outsiders: [bo, anonymous()],
@@ -46,7 +46,7 @@ test "once a race has started, only its runners can tell how it's going" with sc
   set_time_limit(5m)
   two_worlds.run(play, worlds => {
     ((ann, _, id), mal) = (started_derby(), joined("mal"))
-    race_together(mal, invited("cy").0)
+    race_together(mal, invited("cy").0, joined("di"))
     _ = worlds.secretly_either(
       owner: ann,
       outsiders: [mal, signed_in("admin"), anonymous()],
@@ -60,7 +60,7 @@ test "without its code, a stranger can't tell that a race exists" with scenarios
   set_time_limit(5m)
   two_worlds.run(play, worlds => {
     (ann, mal) = (joined("ann"), joined("mal"))
-    race_together(mal, invited("cy").0)
+    race_together(mal, invited("cy").0, joined("di"))
     _ = worlds.secretly(
       owner: ann,
       outsiders: [mal, signed_in("admin"), anonymous()],
@@ -82,10 +82,10 @@ fn set_up_users(name: Str) -> Customer {
   expect signed_out.post("/_calls/sign_out", "").status() == 204
   ((clerk, _), (leaver, leaver_id)) =
     (invited("clerk-{name}", :staff), invited("left-{name}", :staff))
-  friend = joined("friend-{name}")
-  race_together(user, friend)
+  (friend, third) = (joined("friend-{name}"), joined("third-{name}"))
+  race_together(user, friend, third)
   Customer {
-    people: [user, friend],
+    people: [user, friend, third],
     staff: [copy admin, copy clerk],  // They may see every user's data.
     staff_only: ["/_calls/people/*"],
     refused: [(signed_out, "/_calls/account/my_name"), (clerk, only_for_admins)],
@@ -94,12 +94,12 @@ fn set_up_users(name: Str) -> Customer {
 }
 
 // Makes the calls that only work at one stage of a race, which the tests can't find by themselves.
-fn race_together(host: TestClient, friend: TestClient) {
+fn race_together(host: TestClient, friend: TestClient, third: TestClient) {
   id = host.send(Server.races.host("Derby"))
   accepting = Server.invitations.accept(code_of(host, id))
   _ = friend.send(accepting)
   friend.send(Server.lobby.leave(id))
-  _ = friend.send(accepting)
+  for runner in [friend, third] { _ = runner.send(accepting) }
   host.send(Server.lobby.add_bee(id))
   host.send(Server.lobby.order_seats(id, lineup_of(host, id).players))
   host.send(Server.lobby.remove(id, :bee("Bumble")))
@@ -109,6 +109,6 @@ fn race_together(host: TestClient, friend: TestClient) {
 
   start_race(host, id)
   run_steps([host, friend], id, "B7")
-  host.send(Server.moves.take_out(id, 1, 1))
+  for runner in [host, third] { runner.send(Server.moves.take_out(id, 1, 1)) }
   host.send(Server.moves.drop_out(id))
 }

@@ -2,11 +2,11 @@
 import calls
 import server/backend { User }
 import ../share/course { Course, Grid, Marker, Order, usual_course }
-import ../share/seats { min_runners }
+import ../share/seats { Player, min_runners }
 import ../share/square { Square }
 import ./access
 import ./bees
-import ./race { Player, Race }
+import ./race { Race }
 import ./state { State }
 
 export mutation place_marker(user: User, edit db: State, id: Text, marker: Marker, square: Square) {

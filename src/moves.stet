@@ -1,6 +1,7 @@
 // What runners do once a race has started.
 import calls
 import server/backend { User }
+import ../share/asks { seats_with_say }
 import ../share/game { Action, Game, Move, Refusal, may_play }
 import ../share/square { Square }
 import ./access
@@ -33,18 +34,33 @@ export mutation drop_out(user: User, edit db: State, id: Text) {
   save_move(edit db, id, race, Move { seat, action: :drop_out })
 }
 
-// For a runner who has stopped playing, and is holding everyone up.
+// Asks for a runner who has stopped playing to be taken out. They are, once enough have asked.
 export mutation take_out(user: User, edit db: State, id: Text, seat: Int, steps_seen: Int) {
+  spec mine = own_seat(old db, user, id)
   claim succeeds
-    == ((old db).races.row(id) is some(hosted)
-      and hosted.host_id == user.id
-      and is_fair(old db, id, seat, :take_out)
+    == (is_fair(old db, id, seat, :take_out)
+      and may_ask(old db, id, mine)
       and has_step_count(old db, id, steps_seen))
-  claim if succeeds { is_saved(old db, db, id, Move { seat, action: :take_out }) }
+  claim if succeeds {
+    if is_deciding_ask(old db, id, mine) {
+      is_saved(old db, db, id, Move { seat, action: :take_out })
+    } else {
+      is_ask_saved(old db, db, id, mine)
+    }
+  }
 
-  race = access.as_host(db, user, id)
+  (race, my_seat) = access.as_runner(db, user, id)
   check_up_to_date(race, steps_seen)
-  save_move(edit db, id, race, Move { seat, action: :take_out })
+  game = started_game(race)
+  if game.turn() != seat { fail calls.invalid(explain(:out_of_turn)) }
+  access.check_may_ask(game, race, my_seat)
+  if race.is_agreed(game, my_seat) {
+    return save_move(edit db, id, race, Move { seat, action: :take_out })
+  }
+
+  if not race.asks.has(my_seat) {
+    db.races.put(id, Race { ..race, asks: race.asks + [my_seat] })
+  }
 }
 
 fn check_up_to_date(race: Race, steps_seen: Int) {
@@ -53,9 +69,21 @@ fn check_up_to_date(race: Race, steps_seen: Int) {
   }
 }
 
-fn save_move(edit db: State, id: Str, take race: Race, move: Move) {
+fn started_game(race: Race) -> Game {
   if not race.is_started { fail calls.invalid("The race hasn't started yet.") }
-  var game = race.game()
+  race.game()
+}
+
+fn save_move(edit db: State, id: Str, take race: Race, move: Move) {
+  claim succeeds
+    == ((old race).is_started and any at: Game { (old race).is_at(at) and may_play(at, move) })
+  claim if succeeds {
+    db.races.differs_only_at((old db).races, id)
+      and db.races.row(id) is some(saved)
+      and gains_move(old race, saved, move)
+  }
+
+  var game = started_game(race)
   game.play(move) catch refusal { fail calls.invalid(explain(refusal)) }
   race.moves.push(move)
   race.asks.clear()
@@ -84,12 +112,44 @@ spec fn has_step_count(db: State, id: Str, count: Int) -> Bool {
   db.races.row(id) is some(race) and race.moves.count(move => move.action is :step(_)) == count
 }
 
-// The race gains this move, once, and then just the bees' steps. No other race changes.
-spec fn is_saved(before: State, after: State, id: Str, move: Move) -> Bool {
+spec fn may_ask(db: State, id: Str, seat: Int) -> Bool {
+  race = db.races.row(id) else return false
+  any game: Game {
+    with_say = seats_with_say(game, race.players)
+    race.is_at(game) and with_say.has(seat) and with_say.size >= 2
+  }
+}
+
+// With this seat's ask, "more than half of them have asked, and at least two".
+spec fn is_deciding_ask(db: State, id: Str, seat: Int) -> Bool {
+  race = db.races.row(id) else return false
+  any game: Game {
+    with_say = seats_with_say(game, race.players)
+    asked = with_say.count(other => other == seat or race.asks.has(other))
+    race.is_at(game) and 2 * asked > with_say.size and asked >= 2
+  }
+}
+
+// The race has this seat's ask, once, and nothing else changes.
+spec fn is_ask_saved(before: State, after: State, id: Str, seat: Int) -> Bool {
   was = before.races.row(id) else return false
   now = after.races.row(id) else return false
   after.races.differs_only_at(before.races, id)
-    and (was.moves + [move]).is_prefix_of(now.moves)
+    and identical(now, Race { ..was, asks: now.asks })
+    and now.asks == if was.asks.has(seat) { was.asks } else { was.asks + [seat] }
+}
+
+// No other race changes.
+spec fn is_saved(before: State, after: State, id: Str, move: Move) -> Bool {
+  was = before.races.row(id) else return false
+  now = after.races.row(id) else return false
+  after.races.differs_only_at(before.races, id) and gains_move(was, now, move)
+}
+
+// The race gains this move, once, and then just the bees' steps. Its asks are cleared.
+spec fn gains_move(was: Race, now: Race, move: Move) -> Bool {
+  (was.moves + [move]).is_prefix_of(now.moves)
     and now.has_only_bee_steps_after(was.moves.size + 1)
     and now.awaits_no_bee()
+    and identical(now, Race { ..was, moves: now.moves, asks: [] })
 }

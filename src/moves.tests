@@ -112,18 +112,6 @@ test "a step is saved once, even if the server crashes or its disk fails" {
   })
 }
 
-test "only the host takes a runner out, and only one who is holding the race up" {
-  play(() => {
-    (ann, bo, id) = started_derby()
-    expect bo.send(Server.moves.take_out(id, 0, 0)) fails e and e.kind is :forbidden
-    expect ann.send(Server.moves.take_out(id, 1, 0)) fails e and e.message.contains("turn")
-    run_steps([ann, bo], id, "B7")
-    expect ann.send(Server.moves.take_out(id, 1, 0)) fails e and e.message.contains("moved on")
-    ann.send(Server.moves.take_out(id, 1, 1))
-    expect game_of(bo, id).runners[1].status is :taken_out
-  })
-}
-
 test "a bee moves whenever it's its turn, from the start to the finish" {
   play(() => {
     ann = joined("Ann")

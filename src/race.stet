@@ -1,14 +1,12 @@
 // A race, as it's saved.
+import ../share/asks { asks_needed, seats_with_say }
 import ../share/course { Course }
 import ../share/game { Game, Move, leads_to, replay }
-import ../share/seats { max_runners, min_runners }
+import ../share/seats { Player, max_runners, min_runners }
 import ./bees
 
 pub type Title = Text
   where not it.is_blank() and it.char_count() <= 60, "Give the race a name of up to 60 characters."
-
-// A bee is a runner that the server moves.
-pub type Player = person(id: Text) | bee(name: Text)
 
 pub data Race {
   title: Title,
@@ -48,6 +46,17 @@ pub fn Race.without(take self, player: Player) -> Race {
 pub fn Race.game(self) -> Game {
   replay(@course, @players.size, @moves)
     else panic("State.invariants only lets fair moves be saved")
+}
+
+// Whether enough have asked to take the next mover out, once this seat has.
+pub fn Race.is_agreed(self, game: Game, asker: Int) -> Bool {
+  // Nobody's ask is enough by itself, however often they send it.
+  claim if result {
+    any seat in @asks { seat != asker and seats_with_say(game, @players).has(seat) }
+  }
+
+  with_say = seats_with_say(game, @players)
+  with_say.count(seat => seat == asker or @asks.has(seat)) >= asks_needed(with_say.size)
 }
 
 // Moves for the bees until it's a person's turn, or the race is over.

@@ -1,7 +1,9 @@
 // How a saved race may change. State.rules and State.invariants ask these. A race is none before
 // it's added, and after it's removed.
 import ../share/game { Move, replay }
-import ./race { Player, Race }
+import ../share/asks { seats_with_say }
+import ../share/seats { Player }
+import ./race { Race }
 
 pub fn seats_only_self(user_id: Str, old_race: Race?, new_race: Race?) -> Bool {
   after = new_race else return true
@@ -70,7 +72,20 @@ pub fn has_fair_moves(new_race: Race?) -> Bool {
 
 pub fn moves_only_self(user_id: Str, old_race: Race?, new_race: Race?) -> Bool {
   after = new_race else return true
-  new_moves(old_race, after).all(move => may_make(user_id, after, move))
+  new_moves(old_race, after).all(move => {
+    if move.action is :take_out {
+      has_agreement(user_id, old_race)
+    } else {
+      may_make(user_id, after, move)
+    }
+  })
+}
+
+fn has_agreement(user_id: Str, old_race: Race?) -> Bool {
+  before = old_race else return false
+  sender = before.players.find(:person(user_id)) else return false
+  game = replay(before.course, before.players.size, before.moves) else return false
+  seats_with_say(game, before.players).has(sender) and before.is_agreed(game, sender)
 }
 
 fn new_moves(old_race: Race?, after: Race) -> [Move] {
@@ -81,7 +96,6 @@ fn new_moves(old_race: Race?, after: Race) -> [Move] {
 // A bee's step is saved along with whichever runner's move gave it the turn.
 fn may_make(user_id: Str, race: Race, move: Move) -> Bool {
   player = race.players.get(move.seat) else return false
-  if move.action is :take_out { return race.host_id == user_id }
   match player {
     :person(id) => id == user_id
     :bee(_) => move.action is :step(_) and race.players.has(:person(user_id))

@@ -2,10 +2,11 @@
 import server/backend { After, Tx, User }
 import ../share/course { Course, usual_course }
 import ../share/game { Move }
+import ../share/seats { Player }
 import ./access
 import ./account
 import ./invitations
-import ./race { Player, Race }
+import ./race { Race }
 import ./state { State }
 
 pub type Title = race.Title
@@ -45,6 +46,7 @@ pub data ShownRace {
   is_host: Bool,
   is_started: Bool,
   moves: List<Move>,
+  asks: List<Int>,
   code: Text?,
 }
 
@@ -56,6 +58,7 @@ export query one(user: User, db: State, id: Text) -> ShownRace {
     db.races.row(id) is some(saved)
       and result.course == saved.course
       and result.moves == saved.moves
+      and result.asks == saved.asks
       and result.is_started == saved.is_started
       and result.entrants.map(entrant => entrant.player) == saved.players
       and saved.players.get(result.my_seat) == :person(user.id)
@@ -71,6 +74,7 @@ export query one(user: User, db: State, id: Text) -> ShownRace {
     is_host: access.is_host(user, race),
     is_started: race.is_started,
     moves: race.moves,
+    asks: race.asks,
     code: access.invitation_code(db, user, id),
   }
 }

@@ -24,13 +24,13 @@ test "if nobody finishes, nobody wins, and the table says what stopped each" {
   play(() => {
     (runners, id) = started_sprint(["Ann", "Bo", "Cy"])
     run_steps(runners, id, "A2")
-    runners[0].send(Server.moves.take_out(id, 1, 1))
+    for seat in [0, 2] { runners[seat].send(Server.moves.take_out(id, 1, 1)) }
     runners[2].send(Server.moves.drop_out(id))
     run_steps(runners, id, "A3 A2 ".repeat(59) + "A3")
     tab = runners[0].open_tab("/races/{id}")
     expect tab.texts(css(".verdict")) == ["Nobody finished. The honey wins."]
     expect tab.texts(css(cells)).chunks(5).map(row => row.join(", ")) == [
-      "Bo, None, Taken out by the host, 0, 0",
+      "Bo, None, Taken out, 0, 0",
       "Cy, None, Dropped out, 0, 0",
       "Ann, None, Stuck when the honey set, 120, 0",
     ]

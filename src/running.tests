@@ -5,6 +5,7 @@ import ./invitations { derby, derby_with }
 import ./lobby { start_race }
 import ./main { play }
 import ./moves { game_of, run_steps, started_derby, started_sprint, times_in }
+import ./races
 
 with scenarios, test_tabs
 
@@ -140,21 +141,21 @@ test "the arrow keys still work after saying no to dropping out" {
 
 test "the arrow keys work whichever of the race's buttons had the focus" {
   play(() => {
-    (ann, bo, id) = started_derby()
-    tab = ann.open_tab("/races/{id}")
+    (runners, id) = started_sprint(["Ann", "Bo", "Cy"])
+    tab = runners[0].open_tab("/races/{id}")
 
     // The buttons come and go with the turn, so the focus is put there on hers or on Bo's.
     made = each(0, 1)
-    if made == 1 { run_steps([ann, bo], id, "B7") }
+    if made == 1 { run_steps(runners, id, "B1") }
     wait(2s)
-    buttons = ["Drop out", if made == 0 { "Step to A6, 5 s" } else { "Stop waiting" }]
+    buttons = ["Drop out", if made == 0 { "Step to A2, 5 s" } else { "Stop waiting" }]
     expect tab.count(css("main button")) == 3 - made
     tab.focus(buttons[each(0, 1)])
-    run_steps([ann, bo], id, if made == 0 { "B7 A6" } else { "A6" })
+    run_steps(runners, id, if made == 0 { "B1 A2 A2" } else { "A2 A2" })
     wait(2s)
     tab.press("right")
     wait(2s)
-    expect times_in(ann, id) == [10, 5]
+    expect times_in(runners[0], id) == [10, 5, 5]
   })
 }
 
@@ -283,28 +284,29 @@ test "a checkpoint that's reached is ticked off" {
   })
 }
 
-test "the host takes out a runner, unless they move while the question is open" {
+test "a second ask takes a runner out, unless they move while the question is open" {
   play(() => {
-    (ann, bo, id) = started_derby()
-    run_steps([ann, bo], id, "B7 A6 C7")
-    tab = ann.open_tab("/races/{id}")
+    (runners, id) = started_sprint(["Ann", "Bo", "Cy"])
+    runners[2].send(Server.moves.take_out(id, 0, 0))
+    tab = runners[1].open_tab("/races/{id}")
     tab.click("Stop waiting")
     is_back = each(false, true)
-    if is_back { run_steps([ann, bo], id, "A7") }
+    if is_back { run_steps(runners, id, "B1 B1 B1") }
     wait(2s)
-    tab.click("Take them out")
-    expect game_of(ann, id).runners[1].is_running() == is_back
-    expect tab.has_text(css("body"), if is_back { "moved on" } else { "Taken out by the host" })
+    tab.click("Ask")
+    shown = runners[0].send(Server.races.one(id))
+    expect game_of(runners[0], id).runners[0].is_running() == is_back and shown.asks.is_empty()
+    expect tab.has_text(css("body"), if is_back { "moved on" } else { "Taken out" })
   })
 }
 
 test "saying no to either question leaves everyone in the race" {
   play(() => {
-    (ann, bo, id) = started_derby()
-    run_steps([ann, bo], id, "B7")
-    tab = ann.open_tab("/races/{id}")
+    (runners, id) = started_sprint(["Ann", "Bo", "Cy"])
+    runners[2].send(Server.moves.take_out(id, 0, 0))
+    tab = runners[1].open_tab("/races/{id}")
     for target in ["Drop out", "Keep running", "Stop waiting", "Keep waiting"] { tab.click(target) }
-    expect game_of(ann, id).runners.all(it => it.is_running())
+    expect game_of(runners[0], id).runners.all(it => it.is_running())
   })
 }
 

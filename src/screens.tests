@@ -2,7 +2,7 @@
 import test_tabs { BrowserTab, css }
 import unicode
 import server/scenarios { TestClient, wait }
-import ./account { signed_in }
+import ./account { joined, signed_in }
 import ./invitations { code_of, derby, derby_with, names_in }
 import ./lobby { start_race }
 import ./main { play }
@@ -11,8 +11,11 @@ import ./moves { run_steps }
 with scenarios, test_tabs
 
 // Takes a race from its invitation to its results, and calls `look` at each screen that its host or
-// their friend sees on the way.
+// their friend sees on the way. A third runner joins, so that the host can ask to take one out.
 fn walk_through(host: TestClient, friend: TestClient, id: Str, look: fn(BrowserTab)) {
+  third = joined("Cy")
+  _ = third.send(Server.invitations.accept(code_of(host, id)))
+  runners = [host, friend, third]
   tabs = [host, friend].map(runner => runner.open_tab("/"))
   for tab in tabs {
     tab.resize(360, 640)
@@ -22,12 +25,13 @@ fn walk_through(host: TestClient, friend: TestClient, id: Str, look: fn(BrowserT
     }
   }
 
-  for stage in 0..4 {
+  for stage in 0..5 {
     match stage {
       0 => start_race(host, id)
-      1 => run_steps([host, friend], id, "B7 A6 C7")
-      2 => host.send(Server.moves.drop_out(id))
-      else => run_steps([host, friend], id, "A5 A4 A3 B3 C3 D3 E3 D3 C3 B3 B4 C4 D4 E4 F4 F5 F6")
+      1 => run_steps(runners, id, "B7 A6 A6 C7")
+      2 => third.send(Server.moves.take_out(id, 1, 4))
+      3 => for leaver in [host, third] { leaver.send(Server.moves.drop_out(id)) }
+      else => run_steps(runners, id, "A5 A4 A3 B3 C3 D3 E3 D3 C3 B3 B4 C4 D4 E4 F4 F5 F6")
     }
 
     wait(2s)

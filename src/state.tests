@@ -3,8 +3,8 @@
 
 import ../share/course { usual_course }
 import ../share/game { Move }
+import ../share/seats { Player }
 import ../share/square { square }
-import ./race { Player }
 
 // Ann is the host, and Bo and Cy have joined.
 fn derby() -> Race {
@@ -125,7 +125,7 @@ test "every move follows the rules of the race" {
 }
 
 test "nobody moves for another person" {
-  move = Move { seat: 0, action: each(step(0, "B7").action, :drop_out, :take_out) }
+  move = Move { seat: 0, action: each(step(0, "B7").action, :drop_out) }
   expect may_save("ann", with_moves([move]), over: with_moves([]))
   expect not may_save("bo", with_moves([move]), over: with_moves([]))
   expect not may_save("ann", with_moves([step(0, "B7"), step(1, "B7")]), over: with_moves([]))
@@ -144,12 +144,10 @@ test "only a runner's change can carry a bee's step, and nobody makes a bee drop
   expect not may_save(each("ann", "mal"), dropped, over: with_bee([]))
 }
 
-test "the host can take out another runner, but can't drop out for them" {
+test "not even the host can drop out for another runner" {
   waiting = with_moves([step(0, "B7")])
-  taken_out = with_moves([step(0, "B7"), Move { seat: 1, action: :take_out }])
   dropped = with_moves([step(0, "B7"), Move { seat: 1, action: :drop_out }])
   user_id = each("ann", "bo", "cy", "mal")
-  expect may_save(user_id, taken_out, over: waiting) == (user_id == "ann")
   expect may_save(user_id, dropped, over: waiting) == (user_id == "bo")
 }
 
@@ -185,6 +183,15 @@ test "no one person takes another out of a race" {
 
   players: List<Player> = [:person("ann"), :person("bo"), :bee("Bumble")]
   expect not may_save("ann", Race { ..taken_out, players }, over: Race { ..backed, players })
+}
+
+test "a take-out needs more than half of those with a say, and one of them to send it" {
+  players = derby().players + [:person("di"), :person("ed"), :person("flo")]
+  waiting = Race { ..with_moves([Move { seat: 5, action: :drop_out }]), players }
+  taken_out = Race { ..waiting, moves: waiting.moves + [take_out(0)] }
+  expect may_save("di", taken_out, over: Race { ..waiting, asks: [1, 2] })
+  expect not may_save("di", taken_out, over: Race { ..waiting, asks: [1, each(1, 3, 5)] })
+  expect not may_save("flo", taken_out, over: Race { ..waiting, asks: [1, 2, 3] })
 }
 
 test "staff and admins have no say in a race" {

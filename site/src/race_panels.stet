@@ -9,7 +9,7 @@ pub table status_label(status: Status) -> Str {
   :running     => "Running"
   :finished    => "Finished"
   :dropped_out => "Dropped out"
-  :taken_out   => "Taken out by the host"
+  :taken_out   => "Taken out"
   :out_of_time => "Stuck when the honey set"
 }
 

@@ -1,6 +1,7 @@
 // A race that's under way.
 import widgets/dialog
 import widgets/shortcuts { Command }
+import ../../share/asks { asks_needed, seats_with_say }
 import ../../share/course { checkpoint_count }
 import ../../share/game { Game }
 import ../../share/square { Direction, Square }
@@ -21,6 +22,8 @@ const step_keys: List<Command<Direction>> = [
 pub view RunningView(race: ShownRace, game: Game, turn: Int) {
   live me = game.runners[race.my_seat]
   live is_my_turn = turn == race.my_seat
+  live with_say = seats_with_say(game, race.entrants.map(entrant => copy entrant.player))
+  live needed = asks_needed(@with_say.size)
   var listener = shortcuts.Listener()
 
   action step(to: Square) {
@@ -44,8 +47,8 @@ pub view RunningView(race: ShownRace, game: Game, turn: Int) {
     <header class="row">
       <hgroup><h1>{race.title}</h1><p>{describe_course(race.course)}</p></hgroup>
       <div class="row">
-        if race.is_host and not @is_my_turn {
-          <TakeOutButton race={race} seat={turn} steps_seen={game.steps.size}/>
+        if @with_say.has(race.my_seat) and @with_say.size >= @needed {
+          <TakeOutButton race={race} seat={turn} steps_seen={game.steps.size} needed={@needed}/>
         }
         if @me.is_running() { <DropOutButton race_id={race.id}/> }
       </div>
@@ -69,6 +72,10 @@ pub view RunningView(race: ShownRace, game: Game, turn: Int) {
         </small>
       </div>
       <aside class="stack">
+        // Above the board, this would move the squares under the finger of whoever is choosing one.
+        if not race.asks.is_empty() {
+          <p class="alert warning asks" role="status">{describe_asks(race, turn, @needed)}</p>
+        }
         <TurnOrder game={game} entrants={race.entrants} viewer={race.my_seat}/>
         <TunnelList game={game} entrants={race.entrants} viewer={race.my_seat}/>
       </aside>
@@ -84,6 +91,12 @@ fn goals(game: Game, seat: Int) -> Text {
   }
 
   "checkpoint {due.join(" or ")}"
+}
+
+fn describe_asks(race: ShownRace, turn: Int, needed: Int) -> Text {
+  names = race.asks.map(seat => copy race.entrants[seat].name).join(" and ")
+  verb = if race.asks.size == 1 { "has" } else { "have" }
+  "{names} {verb} asked to take {race.entrants[turn].name} out. It takes {needed} people."
 }
 
 view DropOutButton(race_id: Text) {
@@ -105,16 +118,16 @@ view DropOutButton(race_id: Text) {
   </button>
 }
 
-view TakeOutButton(race: ShownRace, seat: Int, steps_seen: Int) {
+view TakeOutButton(race: ShownRace, seat: Int, steps_seen: Int, needed: Int) {
   <button
     class="ghost"
     on.click={
       // The race may go on while the question is open, and the server then has to refuse.
       (asked_seat, asked_steps) = (seat, steps_seen)
       if await dialog.confirm(
-        "Take {race.entrants[seat].name} out of the race?",
-        detail: "This is for someone who has stopped playing. Everyone will see that you did it.",
-        accept: "Take them out",
+        "Ask to take {race.entrants[seat].name} out of the race?",
+        detail: "This is for someone who has stopped playing. It takes {needed} people, and everyone sees who has asked.",
+        accept: "Ask",
         decline: "Keep waiting",
         is_destructive: true,
       ) {

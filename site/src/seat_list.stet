@@ -2,8 +2,8 @@
 import icons { Icon }
 import extra/sortable { Sortable }
 import widgets/dialog
+import ../../share/seats { Player }
 import ../../src/lobby
-import ../../src/race { Player }
 import ../../src/races { Entrant }
 import ./token { Token }
 
