@@ -262,7 +262,7 @@ pub spec fn may_play(game: Game, move: Move) -> Bool {
   }
 }
 
-spec fn is_move(before: Game, after: Game, move: Move) -> Bool {
+pub spec fn is_move(before: Game, after: Game, move: Move) -> Bool {
   match move.action {
     :step(to) => is_step(before, after, move.seat, to)
     :drop_out => is_exit(before, after, move.seat, :dropped_out)

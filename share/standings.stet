@@ -1,5 +1,5 @@
 // Who moves when, and who has won.
-import ./game { Game, Runner, Status }
+import ./game { Game, Move, Runner, Status, is_move, may_play }
 
 // The seats that are still running, from the next to move to the last.
 pub fn turn_order(game: Game) -> List<Int> {
@@ -51,8 +51,7 @@ pub fn winners(game: Game) -> List<Int> {
 // Equal times share a place. Nobody has one while anyone is running, since the first runner to
 // finish can still be beaten by one who takes a tunnel.
 pub fn place(runners: [Runner], runner: Runner) -> Int? {
-  claim (result is not none)
-    == (runner.status is :finished and every other in runners { other.status is not :running })
+  claim (result is not none) == (runner.status is :finished and is_out_of_reach(runners, runner))
   claim if result is some(rank) {
     (rank == 1) == (every other in runners {
       other.status is not :finished or runner.seconds <= other.seconds
@@ -77,6 +76,18 @@ pub proof fn places_follow_times(runners: [Runner], one: Runner, other: Runner) 
   }
 }
 
+// Whatever move comes next, a place that has been given stays, and nobody joins the winners.
+pub proof fn places_never_change(before: Game, move: Move, after: Game, seat: Int) {
+  require may_play(before, move), is_move(before, after, move), 0 <= seat < before.runners.size
+  claim if place(before.runners, before.runners[seat]) is some(rank) {
+    place(after.runners, after.runners[seat]) == rank
+  }
+
+  claim if any winner: Int { has_won(before, winner) } {
+    has_won(after, seat) == has_won(before, seat)
+  }
+}
+
 spec fn status_of(game: Game, seat: Int) -> Status? { game.runners.get(seat)?.status }
 spec fn has_finished(game: Game, seat: Int) -> Bool { status_of(game, seat) is some(:finished) }
 
@@ -89,9 +100,17 @@ spec fn is_ahead(game: Game, seat: Int, other: Int) -> Bool {
 
 // "The lowest time through all the checkpoints wins."
 spec fn has_won(game: Game, seat: Int) -> Bool {
-  has_finished(game, seat) and every other in game.runners {
-    other.status is not :running
-      and (other.status is not :finished or game.runners[seat].seconds <= other.seconds)
+  has_finished(game, seat)
+    and is_out_of_reach(game.runners, game.runners[seat])
+    and every other in game.runners {
+      other.status is not :finished or game.runners[seat].seconds <= other.seconds
+    }
+}
+
+// "No runner who is still running has a clock below that finisher's time."
+spec fn is_out_of_reach(runners: [Runner], finisher: Runner) -> Bool {
+  not any other in runners {
+    other.status is :running and other.seconds < finisher.seconds
   }
 }
 
