@@ -36,8 +36,9 @@ SPEC.md leaves these open. Each has the answer that the app gives today.
 - A step goes one square up, down, left or right, and stays on the grid.
 - A step takes one second if another runner left that square within the previous eight game seconds, and otherwise five. Your own tunnel is never cheap for you.
 - A race never waits for a bee.
-- A runner's time is the sum of their own steps. Real waiting time never matters.
+- A runner's time is the sum of their own steps. Real waiting time never changes a turn, a time or a place.
 - A runner finishes on reaching the last of the three checkpoints, and the lowest finishing time wins.
+- A finisher gets their place as soon as no runner who is still running has a clock below that finisher's time. A place, once it's given, never changes.
 - A step is made once, even if it's sent twice, and is refused if anyone has stepped since the screen was drawn. An ask from such a screen is refused too.
 
 ## Other rules that a user would notice
@@ -48,7 +49,7 @@ SPEC.md leaves these open. Each has the answer that the app gives today.
 - Every runner sees who has asked to take the next mover out, and how many it takes. Where fewer than two have a say, nobody is offered a way to ask.
 - A runner who was taken out gets no place, and is shown as "Taken out", even in an old race whose host did it alone.
 - The honey sets at 600 game seconds. A runner whose clock gets there without finishing is out, so every race has an end.
-- Places are given once nobody is still running.
+- Everyone sees a place, and who has won, as soon as it's given, while the rest run on for the other places.
 - Choosing another size of grid puts the start and the checkpoints back in that size's usual places.
 - An arrow key that's held down keeps stepping while it's your turn.
 - A race's tab says "Your move" in its title. A hidden tab checks for that every ten seconds.

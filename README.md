@@ -21,7 +21,7 @@ Admins give roles, and can demote or disable each other. Staff can invite member
 - Those with a say in a take-out are just the people, other than the next mover, who are running or have finished.
 - Replaying a race's moves gives the one game that those rules lead to, and fails only if a move breaks them.
 - The turn order has each runner who is still running, once, by time and then by seat. The finishing order has the rest, with the finishers first.
-- Once nobody is running, a finisher's place is one more than the number who finished in less time, and the winners are just the finishers with the lowest time.
+- A finisher has a place exactly when nobody who is still running has a clock below their time. It's one more than the number who finished in less time, and the winners are just those in first place. No later move changes a place, or adds to the winners.
 - The list of tunnels has each open square once, with the step that opened it and its last second. It calls one cheap exactly when it would be, at the time on the viewer's clock.
 - A course's start and checkpoints are on four different squares of its grid.
 

@@ -48,8 +48,8 @@ pub fn winners(game: Game) -> List<Int> {
   seats(game).filter(seat => place(game.runners, game.runners[seat]) == 1)
 }
 
-// Equal times share a place. Nobody has one while anyone is running, since the first runner to
-// finish can still be beaten by one who takes a tunnel.
+// Equal times share a place. A finisher waits for theirs while a runner with a lower clock could
+// still beat or equal their time. One whose clock is the same can't, since no step is free.
 pub fn place(runners: [Runner], runner: Runner) -> Int? {
   claim (result is not none) == (runner.status is :finished and is_out_of_reach(runners, runner))
   claim if result is some(rank) {
@@ -63,7 +63,8 @@ pub fn place(runners: [Runner], runner: Runner) -> Int? {
     rank - 1 == runners.count(other => other.status is :finished and other.seconds < runner.seconds)
   }
 
-  if runner.status is not :finished or runners.any(other => other.is_running()) { return none }
+  if runner.status is not :finished { return none }
+  if runners.any(other => other.is_running() and other.seconds < runner.seconds) { return none }
   1 + runners.count(other => other.status is :finished and other.seconds < runner.seconds)
 }
 

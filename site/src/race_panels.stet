@@ -1,6 +1,7 @@
-// The lists beside the board.
+// The verdict above the board, and the lists beside it.
+import icons { Icon }
 import ../../share/game { Game, Runner, Status }
-import ../../share/standings { finishing_order, turn_order }
+import ../../share/standings { finishing_order, place, turn_order, winners }
 import ../../share/tunnels { open_tunnels }
 import ../../src/races { Entrant }
 import ./token { Token }
@@ -11,6 +12,18 @@ pub table status_label(status: Status) -> Str {
   :dropped_out => "Dropped out"
   :taken_out   => "Taken out"
   :out_of_time => "Stuck when the honey set"
+}
+
+pub view Verdict(game: Game, entrants: List<Entrant>) {
+  <p class="verdict" role="status"><Icon name={icons.trophy}/>{verdict(game, entrants)}</p>
+}
+
+fn verdict(game: Game, entrants: [Entrant]) -> Text {
+  seats = winners(game)
+  first = seats.first() else return "Nobody finished. The honey wins."
+  names = seats.map(seat => copy entrants[seat].name).join(" and ")
+  verb = if seats.size == 1 { "wins" } else { "share the win" }
+  "{names} {verb} in {game.runners[first].seconds} s"
 }
 
 pub view TurnOrder(game: Game, entrants: List<Entrant>, viewer: Int) {
@@ -36,10 +49,18 @@ pub view TurnOrder(game: Game, entrants: List<Entrant>, viewer: Int) {
 }
 
 fn latest_news(game: Game, seat: Int) -> Text {
-  status = game.runners[seat].status
-  if status is not :running { return status_label(status) }
+  runner = game.runners[seat]
+  if place(game.runners, runner) is some(rank) { return "Finished in {rank}{suffix(rank)} place" }
+  if not runner.is_running() { return status_label(runner.status) }
   step = game.steps.last_where(it => it.seat == seat) else return "At the start"
   "{step.from.label()} to {step.to.label()} in {step.seconds} s"
+}
+
+table suffix(rank: Int) -> Str {
+  1    => "st"
+  2    => "nd"
+  3    => "rd"
+  else => "th"
 }
 
 view Progress(runner: Runner) {

@@ -1,27 +1,18 @@
 // A race that's over: who won, and a replay.
 import fields
-import icons { Icon }
 import extra/data_table { column }
 import ../../share/game { Game, replay, tunnel_seconds }
-import ../../share/standings { finishing_order, place, winners }
+import ../../share/standings { finishing_order, place }
 import ../../src/races { Entrant, ShownRace }
 import ./race_board { RaceBoard }
-import ./race_panels { TurnOrder, status_label }
+import ./race_panels { TurnOrder, Verdict, status_label }
 import ./wording { describe_course }
 
 pub view ResultsView(race: ShownRace, game: Game) {
   <header><hgroup><h1>{race.title}</h1><p>{describe_course(race.course)}</p></hgroup></header>
-  <p class="verdict" role="status"><Icon name={icons.trophy}/>{verdict(game, race.entrants)}</p>
+  <Verdict game={game} entrants={race.entrants}/>
   <ResultsTable game={game} entrants={race.entrants}/>
   <Replay race={race}/>
-}
-
-fn verdict(game: Game, entrants: [Entrant]) -> Text {
-  seats = winners(game)
-  first = seats.first() else return "Nobody finished. The honey wins."
-  names = seats.map(seat => copy entrants[seat].name).join(" and ")
-  verb = if seats.size == 1 { "wins" } else { "share the win" }
-  "{names} {verb} in {game.runners[first].seconds} s"
 }
 
 data Outcome { seat: Int, place: Text, runner: Text, time: Text, steps: Int, tunnels: Int }

@@ -5,10 +5,11 @@ import ../../share/asks { asks_needed, seats_with_say }
 import ../../share/course { checkpoint_count }
 import ../../share/game { Game }
 import ../../share/square { Direction, Square }
+import ../../share/standings { winners }
 import ../../src/moves
 import ../../src/races { ShownRace }
 import ./race_board { RaceBoard, StepButtons }
-import ./race_panels { TunnelList, TurnOrder }
+import ./race_panels { TunnelList, TurnOrder, Verdict }
 import ./wording { describe_course }
 
 const step_keys: List<Command<Direction>> = [
@@ -53,6 +54,7 @@ pub view RunningView(race: ShownRace, game: Game, turn: Int) {
         if @me.is_running() { <DropOutButton race_id={race.id}/> }
       </div>
     </header>
+    if not winners(game).is_empty() { <Verdict game={game} entrants={race.entrants}/> }
     <div class="arena">
       <div class="stack">
         <p class="banner" class.my-turn={@is_my_turn} role="status">
