@@ -1,13 +1,17 @@
 // How a race tells its runners apart.
 import test_tabs { css, role }
 import server/scenarios { wait }
+import ../share/course { usual_course }
+import ../share/seats { Player }
 import ./account { joined }
 import ./invitations { code_of }
 import ./lobby { start_race }
 import ./main { play }
 import ./moves { run_steps }
 import ./people { invited }
+import ./race { Race }
 import ./races
+import ./state { State }
 
 test "runners with the same name are shown with their seats" with scenarios, test_tabs {
   play(() => {
@@ -43,4 +47,55 @@ test "runners with the same name are shown with their seats" with scenarios, tes
     expect tab.texts(css("tbody th, tbody td")).chunks(5).map(row => copy row[0])
       == [3, 1, 2, 4, 0].map(seat => copy names[seat])
   })
+}
+
+// The names that every screen gets, in a race of people with these names, and then the bee Bumble.
+fn shown_names(typed: [Text]) -> List<Text> {
+  var db = State {}, players = List<Player>()
+  for seat, name in typed {
+    db.names.put("{seat}", name)
+    players.push(:person("{seat}"))
+  }
+
+  players.push(:bee("Bumble"))
+  race = Race { ..Race("Derby", "0", Moment.epoch(), usual_course(:jar)), players }
+  races.entrants_of(db, race).map(entrant => copy entrant.name)
+}
+
+// What someone may type as their name. Those that read the same have the same `kind`. Some are made
+// to look like another runner with their seat.
+table Spelling   | typed: Str              | trimmed: Str            | kind: Int {
+  plain          | "Ann"                   | "Ann"                   | 0
+  shouted        | "ANN"                   | "ANN"                   | 0
+  padded         | "  ann "                | "ann"                   | 0
+  wide_padded    | "\u{3000}Ann\u{a0}"     | "Ann"                   | 0
+  controlled     | "\u{200e} A\u{202e}nn"  | "Ann"                   | 0
+  longer         | "Ann B"                 | "Ann B"                 | 1
+  accented       | "Zoë"                   | "Zoë"                   | 2
+  capital_accent | "ZoË"                   | "ZoË"                   | 3
+  bee            | "bumble"                | "bumble"                | 4
+  first_seat     | "ann (seat 1)"          | "ann (seat 1)"          | 5
+  second_seat    | "Ann (seat 2)"          | "Ann (seat 2)"          | 6
+  two_seats      | "Ann (seat 1) (seat 3)" | "Ann (seat 1) (seat 3)" | 7
+}
+
+type Spellings = List<Spelling> where 1 <= it.size <= 5
+
+test "no two runners are shown alike, and a name that's like no other stays" (people: Spellings) {
+  shown = shown_names(people.map(person => Text(person.typed)))
+  has_bee_twin = people.has(:bee)
+  expect shown[people.size]
+    == if has_bee_twin { "Bumble (seat {people.size + 1})" } else { "Bumble" }
+  for seat, person in people {
+    with_seat = "{person.trimmed} (seat {seat + 1})"
+    others = shown[..seat] + shown[seat + 1..]
+    expect not others.any(other => other.lower_ascii() == shown[seat].lower_ascii())
+    if person is :bee
+        or people.count(other => other.kind == person.kind) > 1
+        or others.any(other => other.lower_ascii() == person.typed.lower_ascii()) {
+      expect shown[seat] == with_seat
+    } else {
+      expect shown[seat] == if person is :controlled { " Ann" } else { person.typed }
+    }
+  }
 }
