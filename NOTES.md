@@ -6,7 +6,6 @@ SPEC.md leaves these open. Each has the answer that the app gives today.
 - **Can someone who was removed come back with another account?** Yes, since anyone can join and a race's code can't be changed. The alternative is a new code at each removal, which would end the links that other friends hold.
 - **Should a finished race keep its result if the rules change?** It doesn't, since only its moves are saved. A release that can't replay a saved race refuses to start, but one that changes what a step costs may give old races other times and winners. The alternative is to save the rules' numbers with each race.
 - **How many races may one account keep?** There's no limit, and one that has started is never deleted, so an account could fill the server's memory in time. The alternatives are a quota, or deleting old races.
-- **May two runners have the same name?** Yes, and the results then don't say which of them won. The alternative is to number them by seat.
 - **When has a runner left a square?** At the time on their clock as they begin the step, and not when it ends. So no tunnel ever lies in the next mover's future.
 - **Does the eighth second count?** Yes. A square left at 10 s is cheap from 10 s through 18 s.
 - **Do the checkpoints have an order?** The host chooses: 1, 2, 3, which is the default, or any order.
@@ -54,4 +53,5 @@ SPEC.md leaves these open. Each has the answer that the app gives today.
 - An arrow key that's held down keeps stepping while it's your turn.
 - A race's tab says "Your move" in its title. A hidden tab checks for that every ten seconds.
 - A name is shown without any characters that set the direction of text.
+- Runners of one race whose shown names are the same, ignoring the case of A to Z and spaces at either end, are each shown with their seat, as in "Ann (seat 1)". Bees count too, and so does a name that was typed to read like one of those. After a drag, the numbers change once the new order is saved.
 - Bees are runners that the server moves, at once and by the same rules.

@@ -42,7 +42,7 @@ Admins give roles, and can demote or disable each other. Staff can invite member
 - That each of `State.rules` is strict enough, and refuses the changes that it's meant to.
 - What an invitation shows, how codes are made, and that no other route tells a stranger about a race.
 - Which square a bee chooses, and that it finishes.
-- Accounts, how names are shown, simultaneous calls, lost replies, restarts and upgrades.
+- Accounts, how names are shown and told apart, simultaneous calls, lost replies, restarts and upgrades.
 
 **Checked as a race is made or changed,** by its type: it has at most six runners, and at least two once it starts. Its host is one of them, and nobody has two seats.
 

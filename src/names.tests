@@ -1,4 +1,3 @@
-// How a race tells its runners apart.
 import test_tabs { css, role }
 import server/scenarios { wait }
 import ../share/course { usual_course }
@@ -61,6 +60,14 @@ fn shown_names(typed: [Text]) -> List<Text> {
   race = Race { ..Race("Derby", "0", Moment.epoch(), usual_course(:jar)), players }
   races.entrants_of(db, race).map(entrant => copy entrant.name)
 }
+
+expect shown_names(["Ann", "Ann", "Ann (seat 1)", "Ann (seat 1) (seat 3)"]) == [
+  "Ann (seat 1)",
+  "Ann (seat 2)",
+  "Ann (seat 1) (seat 3)",
+  "Ann (seat 1) (seat 3) (seat 4)",
+  "Bumble",
+]
 
 // What someone may type as their name. Those that read the same have the same `kind`. Some are made
 // to look like another runner with their seat.

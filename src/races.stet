@@ -6,6 +6,7 @@ import ../share/seats { Player }
 import ./access
 import ./account
 import ./invitations
+import ./names
 import ./race { Race }
 import ./state { State }
 
@@ -27,13 +28,15 @@ pub data Entrant { player: Player, name: Text, is_host: Bool }
 
 // In seat order.
 pub fn entrants_of(db: State, race: Race) -> List<Entrant> {
-  race.players.map(player => Entrant {
-    player,
-    name: match player {
-      :person(id) => account.name_of(db, id)
-      :bee(name) => name
-    },
-    is_host: player == :person(race.host_id),
+  shown = names.told_apart(race.players.map(player => match player {
+    :person(id) => account.name_of(db, id)
+    :bee(name) => name
+  }))
+
+  List.filled_by(race.players.size, seat => Entrant {
+    player: race.players[seat],
+    name: shown[seat],
+    is_host: race.players[seat] == :person(race.host_id),
   })
 }
 
