@@ -1,0 +1,41 @@
+// How many races one account may host.
+import test_tabs { css }
+import server/scenarios { TestClient, wait }
+import ./account { joined }
+import ./invitations { code_of }
+import ./lobby
+import ./main { play }
+import ./races
+
+with scenarios, test_tabs
+
+const too_many =
+  "You've hosted 50 races in the last 24 hours. Wait a while, or cancel one that hasn't started."
+
+fn host_many(host: TestClient, count: Size) -> List<Text> {
+  List.filled_by(count, _ => host.send(Server.races.host("Heat")))
+}
+
+test "an account hosts 50 races in a day, not counting those that it cancels or joins" {
+  play(() => {
+    (ann, bo) = (joined("Ann"), joined("Bo"))
+    ids = host_many(ann, 50)
+    expect host_many(ann, 1) fails e and e.message == too_many
+    tab = ann.open_tab("/")
+    tab.type("Name of the race", "One more")
+    tab.click("Host a race")
+    expect tab.is_visible(too_many) and tab.count(css("main li")) == 50
+    tab.close()
+
+    _ = ann.send(Server.invitations.accept(code_of(bo, host_many(bo, 1)[0])))
+    ann.send(Server.lobby.cancel(ids[7]))
+    _ = host_many(ann, 1)
+    expect host_many(ann, 1) fails e and e.message == too_many
+
+    wait(24h - 1m)
+    expect host_many(ann, 1) fails e and e.message == too_many
+    wait(1m)
+    _ = host_many(ann, 1)
+    expect ann.send(Server.races.mine()).size == 52
+  })
+}
