@@ -13,7 +13,7 @@ import ./roles { Role }
 pub type UserName = Text
   where not it.is_blank() and it.char_count() <= 100, "Enter a name of up to 100 characters."
 
-pub data RaceIndexes { runner: store.Index<Text> }
+pub data RaceIndexes { runner: store.Index<Text>, hosted: store.Index<(Text, Moment)> }
 
 pub RaceIndexes is store.Indexes<Text, Race> {
   fn add_keys(edit self, _id: Text, race: Race) {
@@ -21,6 +21,7 @@ pub RaceIndexes is store.Indexes<Text, Race> {
       @runner.has(id) == ((old @runner).has(id) or race.players.has(:person(id)))
     }
 
+    @hosted.add((race.host_id, race.created))
     for player in race.players {
       if player is :person(id) { @runner.add(id) }
     }
@@ -49,6 +50,15 @@ pub type State {
 }
 
 pub State is store.Tables
+
+// How many races that are less than 24 hours old one account may have hosted.
+pub const max_recent_races = 50
+
+// A race that's canceled is deleted, so it doesn't count. One from the future does, since the clock
+// may have been set back.
+pub fn State.recent_races(self, host_id: Str, now: Moment) -> Size {
+  @races.all_by(it => it.hosted).under(host_id).after((Text(host_id), now - 24h)).count()
+}
 
 pub const database = saved_state.Database<State>.new()
 
@@ -85,6 +95,18 @@ pub State is saved_state.Stored {
     is_host = races.all_new_values(before.races, race => race.host_id, id => id == tx.user_id)
     kept_hosts = tx.keeps_rule("nobody is made a host by someone else", is_host)
     proved require kept_hosts
+
+    // Races are added one at a time, or several could share the last of the 50.
+    is_in_quota = races.size() <= before.races.size() + 1
+      and races.all_changes(before.races, (_, old_race, new_race) => {
+        race = new_race else return true
+        old_race is not none
+          or (race.created == tx.now
+            and before.recent_races(race.host_id, tx.now) < max_recent_races)
+      })
+
+    kept_quota = tx.keeps_rule("nobody hosts more than 50 races in 24 hours", is_in_quota)
+    proved require kept_quota
 
     seats_are_chosen = races.all_changes(before.races, (_, old_race, new_race) => {
       race_rules.seats_only_self(tx.user_id, old_race, new_race)

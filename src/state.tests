@@ -51,6 +51,54 @@ test "nobody is made a host by someone else" {
   expect not may_save("ann", Race { ..derby(), host_id: "bo" })
 }
 
+type Age = future | new | nearly_a_day | a_day | just_over | a_year
+
+table age_of(age: Age) -> Duration {
+  :future       => -1h
+  :new          => 0s
+  :nearly_a_day => 24h - 1ms
+  :a_day        => 24h
+  :just_over    => 24h + 1ms
+  :a_year       => 8760h
+}
+
+// It's the epoch now, as it is in `allows`.
+fn hosted_by(host_id: Str, age: Age = :new) -> Race {
+  Race("Heat", host_id, Moment.epoch() - age_of(age), usual_course(:jar))
+}
+
+test "a race is recent for its own host, until it's exactly 24 hours old" (
+  races: List<(Bool, Age)>,
+) {
+  var db = State {}
+  for id, (is_hers, age) in races {
+    hers = hosted_by("ann", age)
+    joined = Race { ..hers, host_id: "anna", players: [:person("anna"), :person("ann")] }
+    db.races.insert("{id}", if is_hers { hers } else { joined })
+  }
+
+  expect db.recent_races("ann", Moment.epoch())
+    == races.count(((is_hers, age)) => is_hers and age is :future | :new | :nearly_a_day)
+}
+
+test "nobody hosts more than 50 races in 24 hours" {
+  var before = State {}
+  for id in 0..49 { before.races.insert("{id}", hosted_by("ann")) }
+  expect allows(before, "ann", current => current.races.insert("a", hosted_by("ann")))
+  expect not allows(before, "ann", current => current.races.insert("a", hosted_by("ann", :a_day)))
+  expect not allows(before, "ann", current => {
+    for id in ["a", "b"] { current.races.insert(id, hosted_by("ann")) }
+  })
+
+  before.races.insert("a", hosted_by("ann"))
+  expect not allows(before, "ann", current => current.races.insert("b", hosted_by("ann")))
+  expect allows(before, "bo", current => current.races.insert("b", hosted_by("bo")))
+  expect allows(before, "ann", current => current.races.put("a", Race {
+    ..hosted_by("ann"),
+    title: "Final",
+  }))
+}
+
 test "nobody is given a seat by someone else" {
   with_di = Race { ..derby(), players: derby().players + [:person("di")] }
   expect may_save("di", with_di) and not may_save("ann", with_di)
