@@ -5,7 +5,6 @@ SPEC.md leaves these open. Each has the answer that the app gives today.
 
 - **Can someone who was removed come back with another account?** Yes, since anyone can join and a race's code can't be changed. The alternative is a new code at each removal, which would end the links that other friends hold.
 - **Should a finished race keep its result if the rules change?** It doesn't, since only its moves are saved. A release that can't replay a saved race refuses to start, but one that changes what a step costs may give old races other times and winners. The alternative is to save the rules' numbers with each race.
-- **How many races may one account keep?** There's no limit, and one that has started is never deleted, so an account could fill the server's memory in time. The alternatives are a quota, or deleting old races.
 - **When has a runner left a square?** At the time on their clock as they begin the step, and not when it ends. So no tunnel ever lies in the next mover's future.
 - **Does the eighth second count?** Yes. A square left at 10 s is cheap from 10 s through 18 s.
 - **Do the checkpoints have an order?** The host chooses: 1, 2, 3, which is the default, or any order.
@@ -15,7 +14,7 @@ SPEC.md leaves these open. Each has the answer that the app gives today.
 ## Rules that must always hold
 ### Who may see and do what
 - A visitor can join and sign in, and sees no race.
-- Anyone who is signed in can host a race.
+- Anyone who is signed in can host a race, unless they've hosted 50 that are less than 24 real hours old, and they're then told why. Canceled races don't count. Joining isn't limited, and nobody loses a race to the limit.
 - Only a race's runners can see it, or its invitation code. Staff and admins manage accounts, and have no more say in a race than anyone else.
 - Someone who has the code sees the race's name, course and runners until it starts, and can take a free seat.
 - Nobody is given a seat by someone else, and nobody has two seats in a race.

@@ -30,6 +30,7 @@ Admins give roles, and can demote or disable each other. Staff can invite member
 - An ask to take a runner out is accepted exactly when it's that runner's turn, the sender is one of at least two people with a say, and their screen has seen every step. The runner goes out exactly when more than half of those people have asked, and at least two. Until then just the ask is saved, once.
 - Just the move that was sent or agreed is saved, and then the bees' steps until it's a person's turn or the race is over. That clears the asks. A race starts with the course and seats that the host sent.
 - No route or job can break `State.rules` or `State.invariants`, which are checked on every save as well. Each move is fair, is made by someone who may make it, and is never taken back. No one account takes another runner out, or asks for someone else. Only the host names or arranges a race or sets its code, nobody is seated by someone else, and whoever is removed stays out. The start makes the course and the seats final.
+- A race is added exactly when its host's count of recent races is under 50, and hosting changes no other race. That the count is of just their own races from the last 24 hours is only tested.
 - Once a removal succeeds, that runner has no seat, and if they have an account they're kept out. Everyone else keeps their seat. An invitation that's accepted gives a seat in the race that has that code, and changes no other race.
 - Your list has just the races that you have a seat in. Asking for one of them gives its saved course, seats, moves and asks. Whatever id you ask for, that query's reply or refusal doesn't depend on a race that you aren't in.
 - Reading a saved code takes a seat in its race. A code finds only the race that it's filed under, and for someone with no seat, only before the start and if they weren't removed.
@@ -38,7 +39,7 @@ Admins give roles, and can demote or disable each other. Staff can invite member
 
 **Only tested:**
 - All that the page shows, and what its buttons and keys send. It draws from the proved functions, but the drawing and the wording aren't proved.
-- That hosting, joining, leaving, arranging, removing and starting are accepted when they should be, and that hosting, leaving and arranging do what was asked.
+- That joining, leaving, arranging, removing and starting are accepted when they should be, and that hosting, leaving and arranging do what was asked.
 - That each of `State.rules` is strict enough, and refuses the changes that it's meant to.
 - What an invitation shows, how codes are made, and that no other route tells a stranger about a race.
 - Which square a bee chooses, and that it finishes.

@@ -1,6 +1,7 @@
 // How many races one account may host.
+import tasks
 import test_tabs { css }
-import server/scenarios { TestClient, wait }
+import server/scenarios { TestClient, kill, start, wait }
 import ./account { joined }
 import ./invitations { code_of }
 import ./lobby
@@ -37,5 +38,18 @@ test "an account hosts 50 races in a day, not counting those that it cancels or 
     wait(1m)
     _ = host_many(ann, 1)
     expect ann.send(Server.races.mine()).size == 52
+  })
+}
+
+test "of races that are hosted at once, just those within the limit are made, even after a restart" {
+  play(() => {
+    ann = joined("Ann")
+    _ = host_many(ann, 48)
+    kill()
+    start([])
+    replies = tasks.map_index(5, _ => ann.post_call(Server.races.host("Heat")))
+    expect replies.count(it => it.status() == 200) == 2
+    expect replies.count(it => it.contains(too_many)) == 3
+    expect ann.send(Server.races.mine()).size == 50
   })
 }

@@ -1,4 +1,5 @@
 // Hosting a race, and reading the ones that you're in.
+import calls
 import server/backend { After, Tx, User }
 import ../share/course { Course, usual_course }
 import ../share/game { Move }
@@ -8,7 +9,7 @@ import ./account
 import ./invitations
 import ./names
 import ./race { Race }
-import ./state { State }
+import ./state { State, max_recent_races }
 
 pub type Title = race.Title
 
@@ -91,6 +92,19 @@ data NewRace { title: Title, code: Text }
 
 NewRace is backend.Change {
   fn save(self, user: User, edit db: State, edit tx: Tx) -> Text {
+    // Nobody is refused while they're under the limit, and no other race changes.
+    claim if (old db).recent_races(user.id, (old tx).now) < 50 {
+      succeeds and access.has_seat(db, user, result)
+    }
+
+    claim if succeeds { db.races.differs_only_at((old db).races, result) }
+
+    if db.recent_races(user.id, tx.now) >= max_recent_races {
+      fail calls.invalid(
+        "You've hosted {max_recent_races} races in the last 24 hours. Wait a while, or cancel one that hasn't started."
+      )
+    }
+
     id = tx.new_id()
     db.races.insert(id, Race(@title, user.id, tx.now, usual_course(:jar)))
     invitations.add(edit db, id, @code)
