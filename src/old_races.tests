@@ -1,0 +1,75 @@
+// Races that the first release saved. first_release/ is its data folder, and is never made again,
+// since every later release has to give these races the same times and places.
+import test_tabs { BrowserTab, css }
+import server/scenarios { TestClient, anonymous, checkpoint, wait }
+import ./account { mailed_code, signed_in }
+import ./main { play_on }
+import ./moves { run_steps }
+import ./races
+import ./reset
+
+with scenarios, test_tabs
+
+const first_part: [u8] = embed "first_release/state.0"
+const second_part: [u8] = embed "first_release/state.1"
+const end_mark: [u8] = embed "first_release/state.end"
+
+fn play_after_upgrade(scene: fn()) {
+  play_on(
+    [("data/state.0", first_part), ("data/state.1", second_part), ("data/state.end", end_mark)],
+    scene,
+  )
+}
+
+// A real password's hash matches nothing in a scene, so they choose another.
+fn returning(name: Str) -> TestClient {
+  since = checkpoint()
+  anonymous().send(Server.reset.send_link("{name}@example.com"))
+  anonymous().send(Server.reset.set_password(mailed_code(name, since), "a-password"))
+  signed_in(name)
+}
+
+fn id_of(runner: TestClient, title: Str) -> Text {
+  copy (runner.send(Server.races.mine()).first_where(it => it.title == title) else never).id
+}
+
+fn rows_on(tab: BrowserTab) -> List<Text> {
+  tab.texts(css("tbody th, tbody td")).chunks(5).map(row => row.join(", "))
+}
+
+test "races that were over keep their times and places, even if the host took someone out" {
+  play_after_upgrade(() => {
+    bo = returning("bo")
+
+    // B1 B1 C1 C1 D1, and then Ann took Bo out.
+    tab = bo.open_tab("/races/{id_of(bo, "Taken out")}")
+    expect tab.texts(css(".verdict")) == ["Ann wins in 15 s"]
+    expect rows_on(tab) == ["Ann, 1, 15 s, 3, 0", "Bo, None, Taken out, 2, 0"]
+
+    // B1 A2 C1 A1 B1 C1 D1 D1.
+    tab.visit("/races/{id_of(bo, "Tunnels")}")
+    expect rows_on(tab) == ["Ann, 1, 15 s, 3, 0", "Bo, 2, 17 s, 5, 2"]
+  })
+}
+
+test "races that were under way go on, by today's rules" {
+  play_after_upgrade(() => {
+    runners = ["ann", "bo", "cy", "di"].map(name => returning(name))
+
+    // B1 B1 B2 C1 B3 D1.
+    tab = runners[0].open_tab("/races/{id_of(runners[0], "Stalled")}")
+    expect tab.texts(css(".verdict")) == ["Bo wins in 15 s"]
+
+    // B1, and then Ann took Bo out. It's Cy's turn.
+    id = id_of(runners[0], "Under way")
+    tab.visit("/races/{id}")
+    runners[0].send(Server.moves.take_out(id, 2, 1))
+    wait(2s)
+    expect tab.texts(css(".asks")) == ["Ann has asked to take Cy out. It takes 2 people."]
+    runners[3].send(Server.moves.take_out(id, 2, 1))
+    run_steps(runners, id, "A2")
+    wait(2s)
+    expect tab.texts(css(".turn-order small"))
+      == ["A1 to B1 in 5 s", "A1 to A2 in 5 s", "Taken out", "Taken out"]
+  })
+}
