@@ -1,8 +1,8 @@
 #!/usr/bin/env python3
 """Saves a race, and then starts releases with other rules on it.
 
-A release has to start just if it can replay every saved race. This takes real builds, since
-the store sees all the programs in one test as the same release.
+A release has to start just if it can replay every saved race, to the same times and places. This
+takes real builds, since the store sees all the programs in one test as the same release.
 """
 import json, os, shutil, subprocess, tempfile, time, urllib.request, uuid
 from pathlib import Path
@@ -12,12 +12,12 @@ SITE = os.environ["URL"]
 browser = urllib.request.build_opener(urllib.request.HTTPCookieProcessor())
 
 
-def build(folder, time_limit):
+def build(folder, rule, new_rule):
     left_out = shutil.ignore_patterns(".git", "tmp", "out", "data")
     shutil.copytree(PROJECT, folder, ignore=left_out)
     game = folder / "share/game.stet"
-    assert "time_limit = 600" in game.read_text()
-    game.write_text(game.read_text().replace("time_limit = 600", f"time_limit = {time_limit}"))
+    assert rule in game.read_text()
+    game.write_text(game.read_text().replace(rule, new_rule))
     subprocess.run(["stet", "build"], cwd=folder, check=True, capture_output=True)
     return folder / "tmp/main"
 
@@ -68,7 +68,10 @@ def save_race():
 with tempfile.TemporaryDirectory() as top:
     data = Path(top, "data")
     today = os.environ["PROGRAM"]
-    shorter, too_short = (build(Path(top, str(limit)), limit) for limit in (100, 60))
+    shorter = build(Path(top, "shorter"), "time_limit = 600", "time_limit = 100")
+    too_short = build(Path(top, "too_short"), "time_limit = 600", "time_limit = 60")
+    cheaper = build(Path(top, "cheaper"), "fresh_seconds = 5", "fresh_seconds = 4")
     assert serves(today, data, save_race)
     assert not serves(too_short, data), "a release started on a race that it can't replay"
+    assert not serves(cheaper, data), "a release started that changes a finished race's time"
     assert serves(shorter, data) and serves(today, data)
