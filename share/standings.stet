@@ -89,6 +89,31 @@ pub proof fn places_never_change(before: Game, move: Move, after: Game, seat: In
   }
 }
 
+// A runner's time and place, once neither can change. Someone who didn't finish has no place.
+pub data Score { seat: Int, seconds: Int, place: Int? }
+
+// Has a score for each runner who is out or has a place, which is everyone once the race is over.
+pub fn final_scores(game: Game) -> List<Score> {
+  claim every score in result {
+    game.runners.get(score.seat) is some(runner)
+      and score.seconds == runner.seconds
+      and score.place == place(game.runners, runner)
+  }
+
+  claim every seat, runner in game.runners {
+    result.any(score => score.seat == seat)
+      == (runner.status is not :running
+        and (runner.status is not :finished or is_out_of_reach(game.runners, runner)))
+  }
+
+  seats(game).filter_map(seat => {
+    runner = game.runners[seat]
+    rank = place(game.runners, runner)
+    if runner.is_running() or (runner.status is :finished and rank is none) { return none }
+    Score { seat, seconds: runner.seconds, place: rank }
+  })
+}
+
 spec fn status_of(game: Game, seat: Int) -> Status? { game.runners.get(seat)?.status }
 spec fn has_finished(game: Game, seat: Int) -> Bool { status_of(game, seat) is some(:finished) }
 

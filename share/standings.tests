@@ -10,3 +10,13 @@ test "equal times share a place, and a quick exit doesn't get one" {
   expect game.runners.map(it => place(game.runners, it) else 0) == [3, 1, 1, 0]
   expect finishing_order(game) == [1, 2, 0, 3] and winners(game) == [1, 2]
 }
+
+test "a finisher's score isn't final until they have a place" {
+  var game = Game(course_of("A1 B1 C1 D1"), 3)
+  game.play(Move { seat: 2, action: :drop_out })
+  run(edit game, "B1 B1 C1 C1 D1")
+  dropped = Score { seat: 2, seconds: 0, place: none }
+  expect final_scores(game) == [dropped]
+  run(edit game, "C2")
+  expect final_scores(game) == [Score { seat: 0, seconds: 15, place: 1 }, dropped]
+}

@@ -3,6 +3,7 @@ import ../share/asks { asks_needed, seats_with_say }
 import ../share/course { Course }
 import ../share/game { Game, Move, leads_to, replay }
 import ../share/seats { Player, max_runners, min_runners }
+import ../share/standings { Score }
 import ./bees
 
 pub type Title = Text
@@ -18,12 +19,13 @@ pub data Race {
   is_started: Bool = false,
   moves: List<Move> = [],
   asks: List<Int> = [],  // the seats that have asked to take the next mover out
+  scores: List<Score> = [],  // what its moves have led to, which no later release may change
 }
   where are_seated(players, host_id)
     and (if is_started {
       players.size >= min_runners
     } else {
-      moves.is_empty() and asks.is_empty()
+      moves.is_empty() and asks.is_empty() and scores.is_empty()
     })
 
 fn are_seated(players: [Player], host_id: Str) -> Bool {

@@ -3,6 +3,7 @@
 import ../share/game { Move, replay }
 import ../share/asks { seats_with_say }
 import ../share/seats { Player }
+import ../share/standings { Score, final_scores }
 import ./race { Race }
 
 pub fn seats_only_self(user_id: Str, old_race: Race?, new_race: Race?) -> Bool {
@@ -21,7 +22,7 @@ pub fn only_host_arranges(user_id: Str, old_race: Race?, new_race: Race?) -> Boo
   after = new_race else return false
 
   // A new field won't compile until it's listed here.
-  Race { title, host_id, created, course, removed_ids, is_started, players: _, moves: _, asks: _ } =
+  Race { title, host_id, created, course, removed_ids, is_started, players: _, moves: _, asks: _, scores: _ } =
     after
   title == before.title
     and host_id == before.host_id
@@ -68,6 +69,27 @@ pub fn keeps_moves(old_race: Race?, new_race: Race?) -> Bool {
 pub fn has_fair_moves(new_race: Race?) -> Bool {
   after = new_race else return true
   replay(after.course, after.players.size, after.moves) is not none
+}
+
+// A change that adds a move, or touches the scores, saves every score that's final.
+pub fn saves_scores(old_race: Race?, new_race: Race?) -> Bool {
+  after = new_race else return true
+  not after.is_started or is_same_run(old_race, after) or scores_today(after) == after.scores
+}
+
+// This release gives each runner the time and the place that were saved for them.
+pub fn has_true_scores(old_race: Race?, new_race: Race?) -> Bool {
+  after = new_race else return true
+  if after.scores.is_empty() or is_same_run(old_race, after) { return true }
+  scores_today(after) is some(scores) and after.scores.all(score => scores.has(score))
+}
+
+fn is_same_run(old_race: Race?, after: Race) -> Bool {
+  old_race is some(before) and before.moves == after.moves and before.scores == after.scores
+}
+
+fn scores_today(race: Race) -> List<Score>? {
+  final_scores(try replay(race.course, race.players.size, race.moves))
 }
 
 pub fn moves_only_self(user_id: Str, old_race: Race?, new_race: Race?) -> Bool {

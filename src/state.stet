@@ -177,15 +177,29 @@ pub State is saved_state.Stored {
 
     kept_takes_two = tx.keeps_rule("no one person takes another out of a race", takes_two)
     proved require kept_takes_two
+
+    scores_are_saved = races.all_changes(before.races, (_, old_race, new_race) => {
+      race_rules.saves_scores(old_race, new_race)
+    })
+
+    kept_scores_are_saved = tx.keeps_rule("each final time and place is saved", scores_are_saved)
+    proved require kept_scores_are_saved
   }
 
-  // A release tests this on the rows that others have saved, and doesn't start if it's false. It
-  // can't see a change of rules that leaves old moves fair and gives them other times.
+  // A release tests this on the rows that others have saved, and doesn't start if it's false. So
+  // one that changes the rules of the race has to keep the old rules for the old races.
   fn invariants(before: State, after: State, edit checks: saved_state.Checks) {
     moves_are_fair =
       after.races.all_changes(before.races, (_, _, race) => race_rules.has_fair_moves(race))
     kept_moves_are_fair =
       checks.keeps_rule("every move follows the rules of the race", moves_are_fair)
     proved require kept_moves_are_fair
+
+    scores_are_true = after.races.all_changes(before.races, (_, old_race, new_race) => {
+      race_rules.has_true_scores(old_race, new_race)
+    })
+
+    kept_scores_are_true = checks.keeps_rule("a race keeps its times and places", scores_are_true)
+    proved require kept_scores_are_true
   }
 }

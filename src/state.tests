@@ -2,9 +2,10 @@
 // would notice if a rule were weakened or removed.
 
 import ../share/course { usual_course }
-import ../share/game { Move }
+import ../share/game { Move, replay }
 import ../share/seats { Player }
 import ../share/square { square }
+import ../share/standings { Score, final_scores }
 
 // Ann is the host, and Bo and Cy have joined.
 fn derby() -> Race {
@@ -157,7 +158,14 @@ test "a race that has started keeps its course and seats" {
   expect not is_allowed("ann", saved: started, current => current.races.remove("1"))
 }
 
-fn with_moves(moves: [Move]) -> Race { Race { ..derby(), is_started: true, moves } }
+fn with_moves(moves: [Move]) -> Race { scored(Race { ..derby(), is_started: true, moves }) }
+
+// The race with the scores that its moves lead to, if they're fair.
+fn scored(race: Race) -> Race {
+  game = replay(race.course, race.players.size, race.moves) else return race
+  Race { ..race, scores: final_scores(game) }
+}
+
 fn step(seat: Int, label: Str) -> Move { Move { seat, action: :step(square(label)) } }
 
 test "a move is never changed or taken back" {
@@ -181,7 +189,7 @@ test "nobody moves for another person" {
 
 // Ann and a bee, whose turn it is.
 fn with_bee(moves: [Move]) -> Race {
-  Race { ..with_moves([step(0, "B7")] + moves), players: [:person("ann"), :bee("Bumble")] }
+  scored(Race { ..with_moves([step(0, "B7")] + moves), players: [:person("ann"), :bee("Bumble")] })
 }
 
 test "only a runner's change can carry a bee's step, and nobody makes a bee drop out" {
@@ -235,11 +243,21 @@ test "no one person takes another out of a race" {
 
 test "a take-out needs more than half of those with a say, and one of them to send it" {
   players = derby().players + [:person("di"), :person("ed"), :person("flo")]
-  waiting = Race { ..with_moves([Move { seat: 5, action: :drop_out }]), players }
-  taken_out = Race { ..waiting, moves: waiting.moves + [take_out(0)] }
+  waiting = scored(Race { ..with_moves([Move { seat: 5, action: :drop_out }]), players })
+  taken_out = scored(Race { ..waiting, moves: waiting.moves + [take_out(0)] })
   expect may_save("di", taken_out, over: Race { ..waiting, asks: [1, 2] })
   expect not may_save("di", taken_out, over: Race { ..waiting, asks: [1, each(1, 3, 5)] })
   expect not may_save("flo", taken_out, over: Race { ..waiting, asks: [1, 2, 3] })
+}
+
+test "each final time and place is saved, and stays" {
+  waiting = with_moves([step(0, "B7")])
+  dropped = with_moves(waiting.moves + [Move { seat: 0, action: :drop_out }])
+  score = Score { seat: 0, seconds: 5, place: none }
+  expect dropped.scores == [score] and may_save("ann", dropped, over: waiting)
+  for scores in [List<Score>(), [Score { ..score, seconds: 4 }], [Score { ..score, place: 1 }]] {
+    expect not may_save("ann", Race { ..dropped, scores }, over: each(waiting, dropped))
+  }
 }
 
 test "staff and admins have no say in a race" {
