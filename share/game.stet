@@ -232,8 +232,8 @@ fn Game.running(self, seat: Int) -> Runner {
   fail Refusal.not_running
 }
 
-// A race is saved as its moves, and everything else is worked out from them. Who may take a runner
-// out is the server's to say, so a take-out that a host once made alone still replays.
+// A race is saved as its moves, and a Game is worked out from them. Who may take a runner out is
+// the server's to say, so a take-out that a host once made alone still replays.
 pub data Move { seat: Int, action: Action }
 pub type Action = step(to: Square) | drop_out | take_out
 

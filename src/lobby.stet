@@ -120,5 +120,5 @@ export mutation start(user: User, edit db: State, id: Text, seen: Lineup) {
   if race.players.size < min_runners { fail calls.invalid("A race needs at least two runners.") }
   var started = Race { ..race, is_started: true }
   started.move_bees()
-  db.races.put(id, started)
+  db.races.put(id, started.with_scores())
 }

@@ -4,6 +4,7 @@ import server/backend { User }
 import ../share/asks { seats_with_say }
 import ../share/game { Action, Game, Move, Refusal, may_play }
 import ../share/square { Square }
+import ../share/standings { final_scores }
 import ./access
 import ./race { Race }
 import ./state { State }
@@ -88,7 +89,7 @@ fn save_move(edit db: State, id: Str, take race: Race, move: Move) {
   race.moves.push(move)
   race.asks.clear()
   race.move_bees()
-  db.races.put(id, race)
+  db.races.put(id, race.with_scores())
 }
 
 table explain(refusal: Refusal) -> Str {
@@ -146,10 +147,12 @@ spec fn is_saved(before: State, after: State, id: Str, move: Move) -> Bool {
   after.races.differs_only_at(before.races, id) and gains_move(was, now, move)
 }
 
-// The race gains this move, once, and then just the bees' steps. Its asks are cleared.
+// The race gains this move, once, and then just the bees' steps. Its asks are cleared, and its
+// scores are brought up to date.
 spec fn gains_move(was: Race, now: Race, move: Move) -> Bool {
   (was.moves + [move]).is_prefix_of(now.moves)
     and now.has_only_bee_steps_after(was.moves.size + 1)
     and now.awaits_no_bee()
-    and identical(now, Race { ..was, moves: now.moves, asks: [] })
+    and identical(now, Race { ..was, moves: now.moves, asks: [], scores: now.scores })
+    and any game: Game { now.is_at(game) and now.scores == final_scores(game) }
 }

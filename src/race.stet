@@ -3,7 +3,7 @@ import ../share/asks { asks_needed, seats_with_say }
 import ../share/course { Course }
 import ../share/game { Game, Move, leads_to, replay }
 import ../share/seats { Player, max_runners, min_runners }
-import ../share/standings { Score }
+import ../share/standings { Score, final_scores }
 import ./bees
 
 pub type Title = Text
@@ -18,7 +18,7 @@ pub data Race {
   removed_ids: List<Text> = [],  // the people whom the host has removed
   is_started: Bool = false,
   moves: List<Move> = [],
-  asks: List<Int> = [],  // the seats that have asked to take the next mover out
+  asks: List<Int> = [],      // the seats that have asked to take the next mover out
   scores: List<Score> = [],  // what its moves have led to, which no later release may change
 }
   where are_seated(players, host_id)
@@ -48,6 +48,13 @@ pub fn Race.without(take self, player: Player) -> Race {
 pub fn Race.game(self) -> Game {
   replay(@course, @players.size, @moves)
     else panic("State.invariants only lets fair moves be saved")
+}
+
+pub fn Race.with_scores(take self) -> Race {
+  require @is_started
+
+  scores = final_scores(@game())
+  Race { ..self, scores }
 }
 
 // Whether enough have asked to take the next mover out, once this seat has.

@@ -22,8 +22,19 @@ pub fn only_host_arranges(user_id: Str, old_race: Race?, new_race: Race?) -> Boo
   after = new_race else return false
 
   // A new field won't compile until it's listed here.
-  Race { title, host_id, created, course, removed_ids, is_started, players: _, moves: _, asks: _, scores: _ } =
-    after
+  Race {
+    title,
+    host_id,
+    created,
+    course,
+    removed_ids,
+    is_started,
+    players: _,
+    moves: _,
+    asks: _,
+    scores: _,
+  } = after
+
   title == before.title
     and host_id == before.host_id
     and created == before.created
