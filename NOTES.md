@@ -4,7 +4,6 @@
 SPEC.md leaves these open. Each has the answer that the app gives today.
 
 - **Can someone who was removed come back with another account?** Yes, since anyone can join and a race's code can't be changed. The alternative is a new code at each removal, which would end the links that other friends hold.
-- **Should a finished race keep its result if the rules change?** It doesn't, since only its moves are saved. A release that can't replay a saved race refuses to start, but one that changes what a step costs may give old races other times and winners. The alternative is to save the rules' numbers with each race.
 - **When has a runner left a square?** At the time on their clock as they begin the step, and not when it ends. So no tunnel ever lies in the next mover's future.
 - **Does the eighth second count?** Yes. A square left at 10 s is cheap from 10 s through 18 s.
 - **Do the checkpoints have an order?** The host chooses: 1, 2, 3, which is the default, or any order.
@@ -37,6 +36,7 @@ SPEC.md leaves these open. Each has the answer that the app gives today.
 - A runner's time is the sum of their own steps. Real waiting time never changes a turn, a time or a place.
 - A runner finishes on reaching the last of the three checkpoints, and the lowest finishing time wins.
 - A finisher gets their place as soon as no runner who is still running has a clock below that finisher's time. A place, once it's given, never changes.
+- A race that's over keeps its times and places in every later release, even if its host took someone out alone. So does a runner who has a place, or is out, in a race that's under way. A release whose rules would change any of those refuses to start.
 - A step is made once, even if it's sent twice, and is refused if anyone has stepped since the screen was drawn. An ask from such a screen is refused too.
 
 ## Other rules that a user would notice

@@ -5,7 +5,7 @@ A turn-based race for two to six runners, through air as thick as honey. A step 
     stet run --watch    # serves it at http://127.0.0.1:8081, and prints the mailed code to sign up with
     stet prove --thorough && stet test --thorough --scripts
 
-Those need Node 22.15 or later, and test/upgrade.py needs Python 3.9 or later. NOTES.md has the rules. Start reading at share/game.stet, which both the server (src/) and the page (site/) use. A race is saved as its moves, and times and tunnels are worked out from them.
+Those need Node 22.15 or later, and test/upgrade.py needs Python 3.9 or later. NOTES.md has the rules. Start reading at share/game.stet, which both the server (src/) and the page (site/) use. A race is saved as its moves, and times and tunnels are worked out from them. Each final time and place is saved too, so that no later release can change it.
 
 If someone stops playing on their turn, the other people can take them out, when more than half of them ask, and at least two. That has limits. In a race of two people, with or without bees, you can only wait or drop out. And people who act together, or one person with several accounts, can still put a rival out.
 
@@ -29,13 +29,13 @@ Admins give roles, and can demote or disable each other. Staff can invite member
 - A request to step or drop out is accepted exactly when the race has started and that move is fair for the sender's own seat. Stepping also needs a screen that has seen every step.
 - An ask to take a runner out is accepted exactly when it's that runner's turn, the sender is one of at least two people with a say, and their screen has seen every step. The runner goes out exactly when more than half of those people have asked, and at least two. Until then just the ask is saved, once.
 - Just the move that was sent or agreed is saved, and then the bees' steps until it's a person's turn or the race is over. That clears the asks. A race starts with the course and seats that the host sent.
-- No route or job can break `State.rules` or `State.invariants`, which are checked on every save as well. Each move is fair, is made by someone who may make it, and is never taken back. No one account takes another runner out, or asks for someone else. Only the host names or arranges a race or sets its code, nobody is seated by someone else, and whoever is removed stays out. The start makes the course and the seats final.
+- No route or job can break `State.rules` or `State.invariants`, which are checked on every save as well. Each move is fair, is made by someone who may make it, and is never taken back. No one account takes another runner out, or asks for someone else. Only the host names or arranges a race or sets its code, nobody is seated by someone else, and whoever is removed stays out. The start makes the course and the seats final. Each time and place is saved with the move that makes it final.
 - A race is added exactly when its host's count of recent races is under 50, and hosting changes no other race. That the count is of just their own races from the last 24 hours is only tested.
 - Once a removal succeeds, that runner has no seat, and if they have an account they're kept out. Everyone else keeps their seat. An invitation that's accepted gives a seat in the race that has that code, and changes no other race.
 - Your list has just the races that you have a seat in. Asking for one of them gives its saved course, seats, moves and asks. Whatever id you ask for, that query's reply or refusal doesn't depend on a race that you aren't in.
 - Reading a saved code takes a seat in its race. A code finds only the race that it's filed under, and for someone with no seat, only before the start and if they weren't removed.
 
-**Where the proofs stop.** They say nothing of a call that panics or never ends, and they trust Stet's store and its sign-in to say who is calling. They cover this build's changes. A new release checks as it starts that it can replay the races that others saved, but not that they come out the same. The proofs about what's sent cover those lookups, and not a query that's added later.
+**Where the proofs stop.** They say nothing of a call that panics or never ends, and they trust Stet's store and its sign-in to say who is calling. They cover this build's changes. A new release checks as it starts that it can replay the races that others saved, and that their saved times and places come out the same. The proofs about what's sent cover those lookups, and not a query that's added later.
 
 **Only tested:**
 - All that the page shows, and what its buttons and keys send. It draws from the proved functions, but the drawing and the wording aren't proved.
@@ -43,7 +43,7 @@ Admins give roles, and can demote or disable each other. Staff can invite member
 - That each of `State.rules` is strict enough, and refuses the changes that it's meant to.
 - What an invitation shows, how codes are made, and that no other route tells a stranger about a race.
 - Which square a bee chooses, and that it finishes.
-- Accounts, how names are shown and told apart, simultaneous calls, lost replies, restarts and upgrades.
+- Accounts, how names are shown and told apart, simultaneous calls, lost replies, restarts and upgrades. That includes adding the times and places to races that the first release saved.
 
 **Checked as a race is made or changed,** by its type: it has at most six runners, and at least two once it starts. Its host is one of them, and nobody has two seats.
 
@@ -59,3 +59,5 @@ For a hosting service, run `stet release --verify --target x86_64-linux-gnu` and
 - DATA is the folder that it saves in, which has to be on a disk that lasts. After the first start, set DATA_THERE=1, so that it won't start empty if that disk is missing. Back it up with `out/backup --from FOLDER --to NEW_FOLDER`, and never with cp.
 - ADMIN_EMAIL and ADMIN_PASSWORD add an admin. Use an address that's yours, since its mail can reset the password. If no admin can sign in, a new address adds another.
 - SMTP is the mail relay's HOST:PORT, and SMTP_LOGIN is user:password@HOST if it needs a login. MAIL_FROM is the sender's address, and SITE_URL is where a mail's links lead.
+
+A release that changes the rules of the race has to keep the old rules for old races, or it won't start on them. The first start after the first release adds each old race's times and places. Going back to that release then means dropping those and any asks (`stet doc STORE-MIGRATIONS.back`).

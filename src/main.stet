@@ -13,6 +13,7 @@ import server/http
 import server/private_rows
 import server/saved_state
 import ./access
+import ./old_races
 import ./people
 import ./privacy
 import ./routes
@@ -31,6 +32,11 @@ fn main() {
     // After a deploy, a returning visitor then downloads only what has changed in the scripts.
     earlier_pages.remember(edit page, database.upload_folder().path)
     people.add_first_admin()
+
+    // A full disk mustn't stop people from seeing their races.
+    old_races.save_missing_scores() catch e {
+      Log.line("couldn't save the old races' scores, and will try again at the next start: {e}")
+    }
 
     // Up to four cores serve requests. They share what's provided above, and each has its own
     // copy of anything that's created inside this call (stet doc SERVICE.cores).

@@ -1,7 +1,7 @@
 // Races that the first release saved. first_release/ is its data folder, and is never made again,
 // since every later release has to give these races the same times and places.
 import test_tabs { BrowserTab, css }
-import server/scenarios { TestClient, anonymous, checkpoint, wait }
+import server/scenarios { TestClient, anonymous, checkpoint, stored_rows, wait }
 import ./account { mailed_code, signed_in }
 import ./main { play_on }
 import ./moves { run_steps }
@@ -71,5 +71,21 @@ test "races that were under way go on, by today's rules" {
     wait(2s)
     expect tab.texts(css(".turn-order small"))
       == ["A1 to B1 in 5 s", "A1 to A2 in 5 s", "Taken out", "Taken out"]
+  })
+}
+
+test "the old races' times and places are saved as the server starts" {
+  play_after_upgrade(() => {
+    rows = stored_rows("races")
+    expect rows.size == 5
+    for at, scores in [
+      `[{"seat":0,"seconds":15,"place":1},{"seat":1,"seconds":10,"place":null}]`,
+      `[{"seat":0,"seconds":15,"place":1},{"seat":1,"seconds":17,"place":2}]`,
+      `[{"seat":1,"seconds":15,"place":1}]`,
+      `[{"seat":1,"seconds":0,"place":null}]`,
+      `[]`,
+    ] {
+      expect rows[at].value.contains(`"scores":` + scores)
+    }
   })
 }

@@ -105,7 +105,8 @@ fn scores_today(race: Race) -> List<Score>? {
 
 pub fn moves_only_self(user_id: Str, old_race: Race?, new_race: Race?) -> Bool {
   after = new_race else return true
-  new_moves(old_race, after).all(move => {
+  added = new_moves(old_race, after)
+  added.is_empty() or added.all(move => {
     if move.action is :take_out {
       has_agreement(user_id, old_race)
     } else {

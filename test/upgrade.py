@@ -75,3 +75,9 @@ with tempfile.TemporaryDirectory() as top:
     assert not serves(too_short, data), "a release started on a race that it can't replay"
     assert not serves(cheaper, data), "a release started that changes a finished race's time"
     assert serves(shorter, data) and serves(today, data)
+
+    # Nobody has to open or move in an old race for its result to be kept.
+    old_data = shutil.copytree(PROJECT / "src/first_release", Path(top, "old_data"))
+    assert serves(today, old_data)
+    assert not serves(cheaper, old_data), "a release started that changes an old race's time"
+    assert serves(shorter, old_data)
