@@ -88,7 +88,7 @@ view Runners(race: ShownRace) {
         if race.entrants.size < min_runners {
           "You need a rival. Invite a friend, or add a bee, which moves by itself."
         } else {
-          "On equal times, the higher seat moves first. Drag to reorder."
+          "On equal times, the earlier seat moves first. Drag to reorder."
         }
       </small>
       <button
