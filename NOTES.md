@@ -1,14 +1,7 @@
 # Notes
 
 ## Open questions
-SPEC.md leaves these open. Each has the answer that the app gives today.
-
-- **Can someone who was removed come back with another account?** Yes, since anyone can join and a race's code can't be changed. The alternative is a new code at each removal, which would end the links that other friends hold.
-- **When has a runner left a square?** At the time on their clock as they begin the step, and not when it ends. So no tunnel ever lies in the next mover's future.
-- **Does the eighth second count?** Yes. A square left at 10 s is cheap from 10 s through 18 s.
-- **Do the checkpoints have an order?** The host chooses: 1, 2, 3, which is the default, or any order.
-- **Can runners share a square?** Yes, so nobody is ever boxed in. Someone standing on a square makes it neither cheaper nor dearer.
-- **Who wins on equal times?** They share the place. Seat order only decides who moves next.
+None.
 
 ## Rules that must always hold
 ### Who may see and do what
@@ -41,6 +34,11 @@ SPEC.md leaves these open. Each has the answer that the app gives today.
 
 ## Other rules that a user would notice
 - A race has two to six runners, and its host is one of them. Everyone starts on the same square.
+- A race keeps its code after a removal. Someone who was removed can come back with a second account, which the host can remove too.
+- The host chooses whether the checkpoints count in the order 1, 2, 3, which is the default, or in any order.
+- A runner leaves a square at the time on their clock as they begin the step. The eighth second counts, so a square left at 10 s is cheap from 10 s through 18 s.
+- Runners can share a square. Someone standing on one makes it neither cheaper nor dearer.
+- Equal times share a place. Seat order only decides who moves next.
 - A runner can't pass or wait on their turn.
 - Finishing or dropping out takes a runner off the grid, and opens no tunnel on the square where they stood.
 - A runner can drop out at any time, and then gets no place. The last one left still has to finish to win.

@@ -63,6 +63,18 @@ test "someone who leaves can come back, but not someone who was removed" {
   })
 }
 
+test "a race keeps its code after a removal, and the host can remove a second account" {
+  play(() => {
+    (ann, _, id) = derby()
+    accepting = Server.invitations.accept(code_of(ann, id))
+    ann.send(Server.lobby.remove(id, lineup_of(ann, id).players[1]))
+    second = joined("Bo2")
+    expect second.send(accepting) == id
+    ann.send(Server.lobby.remove(id, lineup_of(ann, id).players[1]))
+    expect second.send(accepting) fails e and e.kind is :forbidden
+  })
+}
+
 test "someone who leaves just before their removal arrives still stays out" {
   play(() => {
     (ann, bo, id) = derby()
