@@ -83,9 +83,11 @@ test "the old races' times and places are saved as the server starts" {
       `[{"seat":0,"seconds":15,"place":1},{"seat":1,"seconds":17,"place":2}]`,
       `[{"seat":1,"seconds":15,"place":1}]`,
       `[{"seat":1,"seconds":0,"place":null}]`,
-      `[]`,
     ] {
       expect rows[at].value.contains(`"scores":` + scores)
     }
+
+    // The race that hadn't started is left as the first release wrote it.
+    expect not rows[4].value.contains("scores")
   })
 }
