@@ -5,7 +5,7 @@ None.
 
 ## Rules that must always hold
 ### Who may see and do what
-- A visitor can join and sign in, and sees no race.
+- A visitor can join and sign in, and sees the game's name and how to play, but no race.
 - Anyone who is signed in can host a race, unless they've hosted 50 that are less than 24 real hours old, and they're then told why. Canceled races don't count. Joining isn't limited, and nobody loses a race to the limit.
 - Only a race's runners can see it, or its invitation code. Staff and admins manage accounts, and have no more say in a race than anyone else.
 - Someone who has the code sees the race's name, course and runners until it starts, and can take a free seat.
@@ -13,6 +13,9 @@ None.
 - Only the host names the race, lays out the course, orders the seats, adds bees, removes others, and starts or cancels the race.
 - Someone whom the host removes before the start can't join that race again, even if they left just before the removal arrived.
 - A race's code is made when it's hosted, and nobody but its host can change or end it.
+- Before the start, nothing that the server sends tells anyone, even the host, which route another person has picked. A runner sees their own pick, and who else has picked.
+- Nobody makes or changes another person's pick, and a pick that stands at the start is the route they run.
+- A pick stays with its person when seats are reordered, and goes if they leave or are removed. Changing the grid, a checkpoint or the choice of "Own routes" clears every pick, and a request that changes nothing clears none.
 - Nobody moves for another person. A bee's step is saved only along with a runner's change, and a bee never drops out.
 - No one person can take another out of a race. The host has no special say, and can be taken out like anyone else.
 - Only the person whose turn it is can be taken out. Those with a say are the other people who are running or have finished, and bees have none. The runner goes out at once when more than half of them have asked, and at least two.
@@ -20,7 +23,11 @@ None.
 
 ### The race
 - A course has a start and three checkpoints, on four different squares of its grid.
-- Once a race has started, its course and seats never change, and it's never deleted.
+- Once a race has started, its course, seats and routes never change, and it's never deleted.
+- A route is one of the six orders of the checkpoints, and a start square with no checkpoint on it. Its length is the fewest steps from that start through the checkpoints in that order.
+- With own routes, the race's length is the greatest that all six orders can have, and routes of that length are fair. Every pick and every runner's route is fair, so all have the same length. If no length fits, picking and starting are refused.
+- At the start, each bee and each person without a pick is dealt a fair route at random, in an order that no other runner has.
+- A runner with a route begins on its start at 0 s, and checkpoints count only in its order.
 - A move is never changed or taken back.
 - Only the unfinished runner with the lowest time may move. Of those who tie, it's the one in the earliest seat.
 - A step goes one square up, down, left or right, and stays on the grid.
@@ -33,9 +40,13 @@ None.
 - A step is made once, even if it's sent twice, and is refused if anyone has stepped since the screen was drawn. An ask from such a screen is refused too.
 
 ## Other rules that a user would notice
-- A race has two to six runners, and its host is one of them. Everyone starts on the same square.
+- A race has two to six runners, and its host is one of them.
 - A race keeps its code after a removal. Someone who was removed can come back with a second account, which the host can remove too.
-- The host chooses whether the checkpoints count in the order 1, 2, 3, which is the default, or in any order.
+- The host chooses "Own routes", which is the default, "1, 2, then 3" or "Any order". With the last two, everyone starts on the same square.
+- With own routes, the shared start is hidden and unused, and a route may start on its square. A checkpoint that's put there swaps places with it.
+- Two people may pick the same route. A pick can be changed until the start, and the host needn't wait for any.
+- A pick is judged by the course as it is when the pick arrives, so one from an old screen stands only if it's fair now.
+- Once the race starts, every runner sees every route. The turn order shows each runner's checkpoints in their own order, and the board marks your next one.
 - A runner leaves a square at the time on their clock as they begin the step. The eighth second counts, so a square left at 10 s is cheap from 10 s through 18 s.
 - Runners can share a square. Someone standing on one makes it neither cheaper nor dearer.
 - Equal times share a place. Seat order only decides who moves next.
@@ -48,6 +59,10 @@ None.
 - Everyone sees a place, and who has won, as soon as it's given, while the rest run on for the other places.
 - Choosing another size of grid puts the start and the checkpoints back in that size's usual places.
 - An arrow key that's held down keeps stepping while it's your turn.
+- Home says of each race "Not started", "Your move", whom it's waiting for, or, once it's over, who won or that nobody finished. Those that await your move come first, and otherwise the newest does.
+- How to play is on the sign-in screen and on home, and a button opens it in the lobby and in the race.
+- The replay opens at the end, with each runner's trail in their color and the cheap steps marked. The results show a dash for no place, and each runner's route where they have one.
+- On a phone, no cost covers a runner, and there's no bottom bar. The game's name leads home.
 - A race's tab says "Your move" in its title. A hidden tab checks for that every ten seconds.
 - A name is shown without any characters that set the direction of text.
 - Runners of one race whose shown names are the same, ignoring the case of A to Z and spaces at either end, are each shown with their seat, as in "Ann (seat 1)". Bees count too, and so does a name that was typed to read like one of those. After a drag, the numbers change once the new order is saved.
