@@ -1,6 +1,7 @@
 // The rules of the race. A Game can only be changed by these methods, and none of them is told the
 // real time. Runners are known by their seats, which count from 0.
 import ./course { Course, checkpoint_count }
+import ./route { Route, Sequence }
 import ./square { Square }
 
 part game_lemmas
@@ -17,6 +18,7 @@ pub const time_limit = 600
 pub type Status = running | finished | dropped_out | taken_out | out_of_time
 
 pub data Runner {
+  route: Route?,  // none if everyone shares the course's start and order
   square: Square,
   seconds: Int = 0,
   reached: [Bool; checkpoint_count] = [false; checkpoint_count],
@@ -25,10 +27,12 @@ pub data Runner {
 
 pub fn Runner.is_running(self) -> Bool { @status is :running }
 
+pub fn Runner.order(self) -> Sequence { @route?.order else :one_two_three }
+
 // Whether stepping on this checkpoint would count.
 pub fn Runner.is_due_at(self, course: Course, checkpoint: Int) -> Bool {
-  not @reached[checkpoint]
-    and (course.order is :free or checkpoint == 0 or @reached[checkpoint - 1])
+  if course.order is :free { return not @reached[checkpoint] }
+  @order().checkpoints().first_where(it => not @reached[it]) == checkpoint
 }
 
 // `left_at` is the runner's time as the step began, and `seconds` is how long it took.
@@ -36,6 +40,8 @@ pub data Step { seat: Int, from: Square, to: Square, left_at: Int, seconds: Int 
 
 pub type Game {
   pub readonly course: Course,
+  // in seat order, or empty if the runners have none of their own
+  pub readonly routes: List<Route>,
   pub readonly runners: List<Runner>,
   pub readonly steps: List<Step> = [],
 }
@@ -61,9 +67,13 @@ pub type Game {
   }
   // Each runner stands where their latest step ended, so no tunnel is left where nobody has been.
   claim every seat in 0..@runners.size {
-    @runners[seat].square == square_after(@course, @steps, seat)
+    @runners[seat].square == square_after(start_of(@course, @routes, seat), @steps, seat)
   }
-  claim every at, step in @steps { step.from == square_after(@course, @steps[..at], step.seat) }
+  claim every at, step in @steps {
+    step.from == square_after(start_of(@course, @routes, step.seat), @steps[..at], step.seat)
+  }
+  // Each runner keeps the route that they set out on.
+  claim every seat, runner in @runners { runner.route == @routes.get(seat) }
   // No step is free, or is made by a runner who isn't in the race.
   claim every step in @steps {
     0 <= step.seat < @runners.size and (step.seconds == 1 or step.seconds == 5)
@@ -74,23 +84,33 @@ pub type Game {
   }
 
 // Where these steps leave a runner.
-spec fn square_after(course: Course, steps: [Step], seat: Int) -> Square {
-  last = steps.last() else return course.start
-  if last.seat == seat { last.to } else { square_after(course, steps[..steps.size - 1], seat) }
+spec fn square_after(start: Square, steps: [Step], seat: Int) -> Square {
+  last = steps.last() else return start
+  if last.seat == seat { last.to } else { square_after(start, steps[..steps.size - 1], seat) }
 }
 
-pub fn Game.new(course: Course, runner_count: Size) -> Game {
-  claim is_new(result, course, runner_count)
-
-  Game { course, runners: List.filled(runner_count, Runner { square: course.start }) }
+spec fn start_of(course: Course, routes: [Route], seat: Int) -> Square {
+  if routes.get(seat) is some(own) { own.start } else { course.start }
 }
 
-spec fn is_new(game: Game, course: Course, runner_count: Int) -> Bool {
+pub fn Game.new(course: Course, runner_count: Size, routes: [Route] = []) -> Game {
+  claim is_new(result, course, runner_count, routes)
+
+  runners = List.filled_by(runner_count, seat => {
+    own = routes.get(seat)
+    Runner { route: own, square: own?.start else course.start }
+  })
+
+  Game { course, routes, runners }
+}
+
+spec fn is_new(game: Game, course: Course, runner_count: Int, routes: [Route]) -> Bool {
   game.course == course
+    and game.routes == routes
     and game.steps.is_empty()
     and game.runners.size == runner_count
-    and every runner in game.runners {
-      runner.square == course.start
+    and every seat, runner in game.runners {
+      runner.square == start_of(course, routes, seat)
         and runner.seconds == 0
         and runner.status is :running
         and every is_reached in runner.reached { not is_reached }
@@ -185,6 +205,7 @@ spec fn is_step(before: Game, after: Game, seat: Int, to: Square) -> Bool {
 
 spec fn changes_only(before: Game, after: Game, seat: Int) -> Bool {
   after.course == before.course
+    and after.routes == before.routes
     and after.runners.size == before.runners.size
     and every other in 0..before.runners.size {
       other == seat or after.runners[other] == before.runners[other]
@@ -197,8 +218,20 @@ spec fn gains_only_due_checkpoint(course: Course, was: Runner, now: Runner) -> B
     now.reached[at]
       == (was.reached[at]
         or (course.checkpoints[at] == now.square
-          and (course.order is :free or at == 0 or was.reached[at - 1])))
+          and (course.order is :free or has_those_before(was, at))))
   }
+}
+
+// "Checkpoints count only in their own order", which without a route is 1, 2, then 3.
+spec fn has_those_before(runner: Runner, checkpoint: Int) -> Bool {
+  (first, second) = if runner.route is some(own) {
+    (own.order.first, own.order.second)
+  } else {
+    (0, 1)
+  }
+
+  checkpoint == first
+    or (runner.reached[first] and (checkpoint == second or runner.reached[second]))
 }
 
 spec fn status_after_step(runner: Runner) -> Status {
@@ -279,29 +312,29 @@ spec fn is_exit(before: Game, after: Game, seat: Int, status: Status) -> Bool {
 }
 
 // This is none if any of the moves is against the rules.
-pub fn replay(course: Course, runner_count: Size, moves: [Move]) -> Game? {
+pub fn replay(course: Course, runner_count: Size, routes: [Route], moves: [Move]) -> Game? {
   claim if result is some(game) {
-    leads_to(course, runner_count, moves, game)
+    leads_to(course, runner_count, routes, moves, game)
   } else {
     any at in 0..moves.size {
       any game: Game {
-        leads_to(course, runner_count, moves[..at], game) and not may_play(game, moves[at])
+        leads_to(course, runner_count, routes, moves[..at], game) and not may_play(game, moves[at])
       }
     }
   }
 
   // Fair moves are never refused, and no other game fits them.
   claim every game: Game {
-    if leads_to(course, runner_count, moves, game) { identical(result, some(game)) }
+    if leads_to(course, runner_count, routes, moves, game) { identical(result, some(game)) }
   }
 
-  var game = Game(course, runner_count)
+  var game = Game(course, runner_count, routes)
   for at, move in moves {
-    invariant leads_to(course, runner_count, moves[..at], game)
+    invariant leads_to(course, runner_count, routes, moves[..at], game)
 
     game.play(move) catch _ {
-      prove every end: Game { not leads_to(course, runner_count, moves, end) } by {
-        every_move_was_allowed(course, runner_count, moves, end, at, game)
+      prove every end: Game { not leads_to(course, runner_count, routes, moves, end) } by {
+        every_move_was_allowed(course, runner_count, routes, moves, end, at, game)
       }
 
       return none
@@ -309,21 +342,29 @@ pub fn replay(course: Course, runner_count: Size, moves: [Move]) -> Game? {
   }
 
   prove every end: Game {
-    if leads_to(course, runner_count, moves, end) { identical(game, end) }
+    if leads_to(course, runner_count, routes, moves, end) { identical(game, end) }
   } by {
-    moves_decide_the_game(course, runner_count, moves, game, end)
+    moves_decide_the_game(course, runner_count, routes, moves, game, end)
   }
 
   game
 }
 
 // Whether each of these moves is allowed in its turn, and together they take a new game to `game`.
-pub spec fn leads_to(course: Course, runner_count: Int, moves: [Move], game: Game) -> Bool {
-  claim if result { game.course == course and game.runners.size == runner_count }
+pub spec fn leads_to(
+  course: Course,
+  runner_count: Int,
+  routes: [Route],
+  moves: [Move],
+  game: Game,
+) -> Bool {
+  claim if result {
+    game.course == course and game.runners.size == runner_count and game.routes == routes
+  }
 
-  last = moves.last() else return is_new(game, course, runner_count)
+  last = moves.last() else return is_new(game, course, runner_count, routes)
   any before: Game {
-    leads_to(course, runner_count, moves[..moves.size - 1], before)
+    leads_to(course, runner_count, routes, moves[..moves.size - 1], before)
       and may_play(before, last)
       and is_move(before, game, last)
   }

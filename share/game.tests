@@ -1,4 +1,5 @@
-import ./course { Order }
+import ./course { Order, usual_course }
+import ./route { route }
 import ./square { square }
 
 // A course on the smallest grid, from labels such as "A1 C1 B1 B2", of which the first is the
@@ -76,6 +77,18 @@ test "on a free course they count in any order, but only once each" {
   expect game.runners[0].status is :finished
 }
 
+test "runners with routes begin on their own starts, and checkpoints count only in their own order" {
+  routes = [route("1-2-3 from A3"), route("3-2-1 from C2")]
+  var game = Game(usual_course(:spoon), 2, routes)
+  expect game.runners.map(it => it.square.label()) == ["A3", "C2"] and times(game) == [0, 0]
+  run(edit game, "B3 D2")
+  expect game.runners.all(it => not it.reached.has(true))
+  run(edit game, "B2 D3 C2 D4 D2 E4")
+  expect game.runners.map(it => it.reached) == [[true, false, false], [false, false, true]]
+  run(edit game, "C2 D4 C3 D3 B3 C3 B3 C3 D3 C3 E3 D3 D2 E4")
+  expect times(game) == [47, 43] and game.runners.all(it => it.status is :finished)
+}
+
 test "a finished runner is passed over, though their time is the lowest" {
   var game = Game(course_of("A1 B1 C1 D1"), 2)
   run(edit game, "B1 A2 C1 A3 D1 A4 A5")
@@ -107,7 +120,7 @@ test "a replay makes every move, and one against the rules spoils it" {
     Move { seat: 0, action: :drop_out },
     Move { seat: 1, action: :step(square("B1")) },
   ]
-  game = replay(course, 2, moves) else never
+  game = replay(course, 2, [], moves) else never
   expect times(game) == [5, 5] and game.runners[0].status is :dropped_out
-  expect replay(course, 2, moves + [moves[each(0, 1)]]) is none
+  expect replay(course, 2, [], moves + [moves[each(0, 1)]]) is none
 }

@@ -13,7 +13,8 @@ with scenarios
 
 pub fn game_of(runner: TestClient, id: Str) -> Game {
   shown = runner.send(Server.races.one(id))
-  replay(shown.course, shown.entrants.size, shown.moves) else panic("a move is against the rules")
+  replay(shown.course, shown.entrants.size, [], shown.moves)
+    else panic("a move is against the rules")
 }
 
 pub fn times_in(runner: TestClient, id: Str) -> List<Int> {

@@ -46,7 +46,7 @@ pub fn Race.without(take self, player: Player) -> Race {
 }
 
 pub fn Race.game(self) -> Game {
-  replay(@course, @players.size, @moves)
+  replay(@course, @players.size, [], @moves)
     else panic("State.invariants only lets fair moves be saved")
 }
 
@@ -84,7 +84,9 @@ pub fn Race.move_bees(edit self) {
   }
 }
 
-pub spec fn Race.is_at(self, game: Game) -> Bool { leads_to(@course, @players.size, @moves, game) }
+pub spec fn Race.is_at(self, game: Game) -> Bool {
+  leads_to(@course, @players.size, [], @moves, game)
+}
 
 spec fn adds_only_bee_steps(before: Race, after: Race) -> Bool {
   identical(after, Race { ..before, moves: after.moves })

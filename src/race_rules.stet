@@ -79,7 +79,7 @@ pub fn keeps_moves(old_race: Race?, new_race: Race?) -> Bool {
 
 pub fn has_fair_moves(new_race: Race?) -> Bool {
   after = new_race else return true
-  replay(after.course, after.players.size, after.moves) is not none
+  replay(after.course, after.players.size, [], after.moves) is not none
 }
 
 // A change that adds a move, or touches the scores, saves every score that's final.
@@ -100,7 +100,7 @@ fn is_same_run(old_race: Race?, after: Race) -> Bool {
 }
 
 fn scores_today(race: Race) -> List<Score>? {
-  final_scores(try replay(race.course, race.players.size, race.moves))
+  final_scores(try replay(race.course, race.players.size, [], race.moves))
 }
 
 pub fn moves_only_self(user_id: Str, old_race: Race?, new_race: Race?) -> Bool {
@@ -118,7 +118,7 @@ pub fn moves_only_self(user_id: Str, old_race: Race?, new_race: Race?) -> Bool {
 fn has_agreement(user_id: Str, old_race: Race?) -> Bool {
   before = old_race else return false
   sender = before.players.find(:person(user_id)) else return false
-  game = replay(before.course, before.players.size, before.moves) else return false
+  game = replay(before.course, before.players.size, [], before.moves) else return false
   seats_with_say(game, before.players).has(sender) and before.is_agreed(game, sender)
 }
 

@@ -162,7 +162,7 @@ fn with_moves(moves: [Move]) -> Race { scored(Race { ..derby(), is_started: true
 
 // The race with the scores that its moves lead to, if they're fair.
 fn scored(race: Race) -> Race {
-  game = replay(race.course, race.players.size, race.moves) else return race
+  game = replay(race.course, race.players.size, [], race.moves) else return race
   Race { ..race, scores: final_scores(game) }
 }
 
