@@ -11,6 +11,7 @@ pub table Grid | side: Int | title: Str {
 pub table Order | title: Str {
   numbered      | "1, 2, then 3"
   free          | "Any order"
+  own           | "Own routes"
 }
 
 pub table Marker | title: Str     | sign: Str {
@@ -67,13 +68,20 @@ pub fn Course.square_of(self, marker: Marker) -> Square {
   if marker is :start { @start } else { @checkpoints[Int(marker) - 1] }
 }
 
-pub fn Course.marker_on(self, square: Square) -> Marker? {
-  Marker.all.first_where(marker => @square_of(marker) == square)
+// With own routes, the shared start is hidden. It keeps a square, in case the host changes back.
+pub fn Course.markers(self) -> List<Marker> {
+  Marker.all.filter(marker => marker is not :start or @order is not :own)
 }
 
-// This is none if the square is off the grid, or has another marker on it.
+pub fn Course.marker_on(self, square: Square) -> Marker? {
+  @markers().first_where(marker => @square_of(marker) == square)
+}
+
+// This is none if the square is off the grid, or has another marker on it. A hidden start swaps
+// places with the marker instead.
 pub fn Course.with_marker(self, marker: Marker, square: Square) -> Course? {
   var start = @start, checkpoints = @checkpoints
+  if @order is :own and square == start { start = @square_of(marker) }
   if marker is :start { start = square } else { checkpoints[Int(marker) - 1] = square }
   if not is_layout(@grid, start, checkpoints) { return none }
   Course { ..self, start, checkpoints }

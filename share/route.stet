@@ -60,6 +60,8 @@ pub fn race_length(course: Course) -> Int? {
   none
 }
 
+pub const no_length_fits = "No length fits all six orders, so this course has no fair routes."
+
 pub fn Route.is_fair(self, course: Course) -> Bool {
   claim result == (may_start_on(course, @start) and is_race_length(course, @length(course)))
 

@@ -1,11 +1,14 @@
 // Getting a race ready: its course, its seats, and the start.
 import calls
-import server/backend { User }
+import random
+import server/backend { After, Tx, User }
 import ../share/course { Course, Grid, Marker, Order, usual_course }
+import ../share/route { Route, no_length_fits, race_length }
 import ../share/seats { Player, min_runners }
 import ../share/square { Square }
 import ./access
 import ./bees
+import ./dealing
 import ./race { Race }
 import ./state { State }
 
@@ -102,23 +105,48 @@ pub data Lineup { course: Course, players: List<Player> }
 
 // `seen` is what the host's screen shows. It isn't a calls.Seen, since that would refuse the first
 // press of every host who has watched their friends arrive.
-export mutation start(user: User, edit db: State, id: Text, seen: Lineup) {
-  claim if succeeds {
-    db.races.row(id) is some(saved)
-      and saved.is_started
-      and saved.course == seen.course
-      and saved.players == seen.players
-      and saved.has_only_bee_steps_after(0)
-      and saved.awaits_no_bee()
-  }
+export mutation start(_: User, id: Text, seen: Lineup) -> After<Start, ()> {
+  After(Start { id, seen, seed: Random.bytes(8).load_le64(0) })
+}
 
-  race = access.to_arrange(db, user, id)
-  if seen.course != race.course or seen.players != race.players {
-    fail calls.invalid("The runners or the course have just changed. Have a look, and start again.")
-  }
+// `seed` decides which routes are dealt.
+data Start { id: Text, seen: Lineup, seed: u64 }
 
-  if race.players.size < min_runners { fail calls.invalid("A race needs at least two runners.") }
-  var started = Race { ..race, is_started: true }
-  started.move_bees()
-  db.races.put(id, started.with_scores())
+Start is backend.Change {
+  fn save(self, user: User, edit db: State, edit _tx: Tx) {
+    claim if succeeds {
+      db.races.row(@id) is some(saved)
+        and saved.is_started
+        and saved.course == @seen.course
+        and saved.players == @seen.players
+        and saved.has_only_bee_steps_after(0)
+        and saved.awaits_no_bee()
+    }
+
+    // Nobody has farther to go than anyone else.
+    claim if succeeds {
+      db.races.row(@id) is some(saved) and every one in saved.routes {
+        every other in saved.routes { one.length(saved.course) == other.length(saved.course) }
+      }
+    }
+
+    race = access.to_arrange(db, user, @id)
+    if @seen.course != race.course or @seen.players != race.players {
+      fail calls.invalid(
+        "The runners or the course have just changed. Have a look, and start again."
+      )
+    }
+
+    if race.players.size < min_runners { fail calls.invalid("A race needs at least two runners.") }
+    var started = Race { ..race, is_started: true, routes: starting_routes(race, @seed) }
+    started.move_bees()
+    db.races.put(@id, started.with_scores())
+  }
+}
+
+fn starting_routes(race: Race, seed: u64) -> List<Route> {
+  if race.course.order is not :own { return [] }
+  if race_length(race.course) is none { fail calls.invalid(no_length_fits) }
+  var rng = random.new(seed)
+  dealing.deal(race.course, List.filled(race.players.size, none), edit rng)
 }

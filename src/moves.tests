@@ -13,7 +13,7 @@ with scenarios
 
 pub fn game_of(runner: TestClient, id: Str) -> Game {
   shown = runner.send(Server.races.one(id))
-  replay(shown.course, shown.entrants.size, [], shown.moves)
+  replay(shown.course, shown.entrants.size, shown.routes, shown.moves)
     else panic("a move is against the rules")
 }
 

@@ -2,6 +2,7 @@
 import ../share/asks { asks_needed, seats_with_say }
 import ../share/course { Course }
 import ../share/game { Game, Move, leads_to, replay }
+import ../share/route { Route }
 import ../share/seats { Player, max_runners, min_runners }
 import ../share/standings { Score, final_scores }
 import ./bees
@@ -20,6 +21,7 @@ pub data Race {
   moves: List<Move> = [],
   asks: List<Int> = [],      // the seats that have asked to take the next mover out
   scores: List<Score> = [],  // what its moves have led to, which no later release may change
+  routes: List<Route> = [],  // in seat order, once a race with own routes has started
 }
   where are_seated(players, host_id)
     and (if is_started {
@@ -27,6 +29,7 @@ pub data Race {
     } else {
       moves.is_empty() and asks.is_empty() and scores.is_empty()
     })
+    and routes.size == (if is_started and course.order is :own { players.size } else { 0 })
 
 fn are_seated(players: [Player], host_id: Str) -> Bool {
   players.size <= max_runners
@@ -46,7 +49,7 @@ pub fn Race.without(take self, player: Player) -> Race {
 }
 
 pub fn Race.game(self) -> Game {
-  replay(@course, @players.size, [], @moves)
+  replay(@course, @players.size, @routes, @moves)
     else panic("State.invariants only lets fair moves be saved")
 }
 
@@ -85,7 +88,7 @@ pub fn Race.move_bees(edit self) {
 }
 
 pub spec fn Race.is_at(self, game: Game) -> Bool {
-  leads_to(@course, @players.size, [], @moves, game)
+  leads_to(@course, @players.size, @routes, @moves, game)
 }
 
 spec fn adds_only_bee_steps(before: Race, after: Race) -> Bool {

@@ -29,6 +29,7 @@ pub fn only_host_arranges(user_id: Str, old_race: Race?, new_race: Race?) -> Boo
     course,
     removed_ids,
     is_started,
+    routes,
     players: _,
     moves: _,
     asks: _,
@@ -41,6 +42,7 @@ pub fn only_host_arranges(user_id: Str, old_race: Race?, new_race: Race?) -> Boo
     and course == before.course
     and removed_ids == before.removed_ids
     and is_started == before.is_started
+    and routes == before.routes
     and others(after, user_id) == others(before, user_id)
 }
 
@@ -68,7 +70,17 @@ pub fn start_is_final(old_race: Race?, new_race: Race?) -> Bool {
   before = old_race else return true
   if not before.is_started { return true }
   after = new_race else return false
-  after.is_started and after.course == before.course and after.players == before.players
+  after.is_started
+    and after.course == before.course
+    and after.players == before.players
+    and after.routes == before.routes
+}
+
+// Fair routes all have the race's length, and `start_is_final` keeps them that way.
+pub fn sets_fair_routes(old_race: Race?, new_race: Race?) -> Bool {
+  after = new_race else return true
+  (old_race is some(before) and before.routes == after.routes)
+    or after.routes.all(route => route.is_fair(after.course))
 }
 
 pub fn keeps_moves(old_race: Race?, new_race: Race?) -> Bool {
@@ -79,7 +91,7 @@ pub fn keeps_moves(old_race: Race?, new_race: Race?) -> Bool {
 
 pub fn has_fair_moves(new_race: Race?) -> Bool {
   after = new_race else return true
-  replay(after.course, after.players.size, [], after.moves) is not none
+  replay(after.course, after.players.size, after.routes, after.moves) is not none
 }
 
 // A change that adds a move, or touches the scores, saves every score that's final.
@@ -100,7 +112,7 @@ fn is_same_run(old_race: Race?, after: Race) -> Bool {
 }
 
 fn scores_today(race: Race) -> List<Score>? {
-  final_scores(try replay(race.course, race.players.size, [], race.moves))
+  final_scores(try replay(race.course, race.players.size, race.routes, race.moves))
 }
 
 pub fn moves_only_self(user_id: Str, old_race: Race?, new_race: Race?) -> Bool {
@@ -118,7 +130,7 @@ pub fn moves_only_self(user_id: Str, old_race: Race?, new_race: Race?) -> Bool {
 fn has_agreement(user_id: Str, old_race: Race?) -> Bool {
   before = old_race else return false
   sender = before.players.find(:person(user_id)) else return false
-  game = replay(before.course, before.players.size, [], before.moves) else return false
+  game = replay(before.course, before.players.size, before.routes, before.moves) else return false
   seats_with_say(game, before.players).has(sender) and before.is_agreed(game, sender)
 }
 

@@ -3,6 +3,7 @@ import calls
 import server/backend { After, Tx, User }
 import ../share/course { Course, usual_course }
 import ../share/game { Move }
+import ../share/route { Route }
 import ../share/seats { Player }
 import ./access
 import ./account
@@ -49,6 +50,7 @@ pub data ShownRace {
   my_seat: Int,
   is_host: Bool,
   is_started: Bool,
+  routes: List<Route>,
   moves: List<Move>,
   asks: List<Int>,
   code: Text?,
@@ -61,6 +63,7 @@ export query one(user: User, db: State, id: Text) -> ShownRace {
   claim if succeeds {
     db.races.row(id) is some(saved)
       and result.course == saved.course
+      and result.routes == saved.routes
       and result.moves == saved.moves
       and result.asks == saved.asks
       and result.is_started == saved.is_started
@@ -77,6 +80,7 @@ export query one(user: User, db: State, id: Text) -> ShownRace {
     my_seat,
     is_host: access.is_host(user, race),
     is_started: race.is_started,
+    routes: race.routes,
     moves: race.moves,
     asks: race.asks,
     code: access.invitation_code(db, user, id),

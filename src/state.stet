@@ -146,8 +146,15 @@ pub State is saved_state.Stored {
     })
 
     kept_start_is_final =
-      tx.keeps_rule("a race that has started keeps its course and seats", start_is_final)
+      tx.keeps_rule("a race that has started keeps its course, seats and routes", start_is_final)
     proved require kept_start_is_final
+
+    routes_are_fair = races.all_changes(before.races, (_, old_race, new_race) => {
+      race_rules.sets_fair_routes(old_race, new_race)
+    })
+
+    kept_routes_are_fair = tx.keeps_rule("every runner's route is fair", routes_are_fair)
+    proved require kept_routes_are_fair
 
     moves_stay = races.all_changes(before.races, (_, old_race, new_race) => {
       race_rules.keeps_moves(old_race, new_race)

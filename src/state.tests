@@ -3,6 +3,7 @@
 
 import ../share/course { usual_course }
 import ../share/game { Move, replay }
+import ../share/route { route }
 import ../share/seats { Player }
 import ../share/square { square }
 import ../share/standings { Score, final_scores }
@@ -158,11 +159,26 @@ test "a race that has started keeps its course and seats" {
   expect not is_allowed("ann", saved: started, current => current.races.remove("1"))
 }
 
+fn crossing() -> Race { Race { ..derby(), course: usual_course(:spoon, :own) } }
+
+// Ann and Bo have fair routes, and Cy has this one.
+fn with_route(label: Str) -> Race {
+  routes = ["1-2-3 from A1", "3-2-1 from C2", label].map(it => route(it))
+  Race { ..crossing(), is_started: true, routes }
+}
+
+test "every runner's route is fair, and is final" {
+  started = with_route("2-1-3 from E1")
+  expect may_save("ann", started, over: crossing())
+  expect not may_save("ann", with_route(each("1-2-3 from B1", "2-3-1 from E4")), over: crossing())
+  expect not may_save(each("ann", "cy"), with_route("2-1-3 from E5"), over: started)
+}
+
 fn with_moves(moves: [Move]) -> Race { scored(Race { ..derby(), is_started: true, moves }) }
 
 // The race with the scores that its moves lead to, if they're fair.
 fn scored(race: Race) -> Race {
-  game = replay(race.course, race.players.size, [], race.moves) else return race
+  game = replay(race.course, race.players.size, race.routes, race.moves) else return race
   Race { ..race, scores: final_scores(game) }
 }
 

@@ -9,7 +9,7 @@ import ./running_view { RunningView }
 
 view RaceScreen(id: Text) at "/races/{id}" in Shell {
   live race = await Server.races.one(id)
-  live game = replay(@race.course, @race.entrants.size, [], @race.moves)
+  live game = replay(@race.course, @race.entrants.size, @race.routes, @race.moves)
     else panic("the server only saves fair moves")
 
   // A hidden tab doesn't follow changes, but its title has to say when it's this runner's move.

@@ -52,7 +52,7 @@ view ResultsTable(game: Game, entrants: List<Entrant>) {
 
 view Replay(race: ShownRace) {
   var shown = 0
-  live game = replay(race.course, race.entrants.size, [], race.moves[..@shown])
+  live game = replay(race.course, race.entrants.size, race.routes, race.moves[..@shown])
     else panic("the server only saves fair moves")
 
   <div class="arena">
