@@ -64,6 +64,11 @@ pub fn usual_course(grid: Grid, order: Order = :numbered) -> Course {
   Course { grid, start, checkpoints, order }
 }
 
+// Whether they differ in nothing but the shared start.
+pub fn Course.has_same_routes(self, other: Course) -> Bool {
+  @grid == other.grid and @checkpoints == other.checkpoints and @order == other.order
+}
+
 pub fn Course.square_of(self, marker: Marker) -> Square {
   if marker is :start { @start } else { @checkpoints[Int(marker) - 1] }
 }

@@ -6,6 +6,7 @@ import server/backend { User }
 import server/private_rows
 import ../share/asks { asks_needed, seats_with_say }
 import ../share/game { Game }
+import ../share/route { Route }
 import ./race { Race }
 import ./state { State }
 
@@ -45,6 +46,16 @@ pub fn to_arrange(db: State, user: User, id: Str) -> Race {
   if race.is_started { fail calls.forbidden(already_started) }
   race
 }
+
+// Returns a race in which the user may still pick their route.
+pub fn to_pick_in(db: State, user: User, id: Str) -> Race {
+  (race, _) = as_runner(db, user, id)
+  if race.is_started { fail calls.forbidden(already_started) }
+  race
+}
+
+// Not even the host is told anyone else's.
+pub fn own_pick(user: User, race: Race) -> Route? { race.picks.get(user.id) }
 
 const already_started = "That race has already started."
 

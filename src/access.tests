@@ -2,6 +2,7 @@ import server/access_test { Customer }
 import server/scenarios { TestClient, anonymous }
 import server/two_worlds
 import ../share/course { Marker }
+import ../share/route { Sequence, fair_routes }
 import ../share/square { Square }
 import ./account { joined, signed_in }
 import ./invitations { code_of }
@@ -103,6 +104,13 @@ fn race_together(host: TestClient, friend: TestClient, third: TestClient) {
   host.send(Server.lobby.add_bee(id))
   host.send(Server.lobby.order_seats(id, lineup_of(host, id).players))
   host.send(Server.lobby.remove(id, :bee("Bumble")))
+  host.send(Server.lobby.set_order(id, :own))
+  fair = fair_routes(lineup_of(host, id).course)
+  for order in Sequence.all {
+    friend.send(Server.lobby.pick_route(id, fair.first_where(it => it.order == order) else never))
+  }
+
+  host.send(Server.lobby.set_order(id, :numbered))
   for marker in Marker.all {
     host.send(Server.lobby.place_marker(id, marker, Square(Int(marker), 6)))
   }

@@ -1,4 +1,4 @@
-// Getting a race ready: its course, its seats, and the start.
+// Getting a race ready: its course, its seats, each person's pick, and the start.
 import calls
 import random
 import server/backend { After, Tx, User }
@@ -16,18 +16,18 @@ export mutation place_marker(user: User, edit db: State, id: Text, marker: Marke
   race = access.to_arrange(db, user, id)
   course = race.course.with_marker(marker, square)
     else fail calls.invalid("Choose a square on the grid that has no other marker.")
-  db.races.put(id, Race { ..race, course })
+  db.races.put(id, race.with_course(course))
 }
 
 export mutation set_grid(user: User, edit db: State, id: Text, grid: Grid) {
   race = access.to_arrange(db, user, id)
   if grid == race.course.grid { return }
-  db.races.put(id, Race { ..race, course: usual_course(grid, race.course.order) })
+  db.races.put(id, race.with_course(usual_course(grid, race.course.order)))
 }
 
 export mutation set_order(user: User, edit db: State, id: Text, order: Order) {
   race = access.to_arrange(db, user, id)
-  db.races.put(id, Race { ..race, course: Course { ..race.course, order } })
+  db.races.put(id, race.with_course(Course { ..race.course, order }))
 }
 
 export mutation order_seats(user: User, edit db: State, id: Text, players: List<Player>) {
@@ -100,7 +100,37 @@ export mutation cancel(user: User, edit db: State, id: Text) {
   db.invitations.remove(id)
 }
 
-// All that the start makes final.
+export mutation pick_route(user: User, edit db: State, id: Text, route: Route) {
+  claim succeeds
+    == (access.has_seat(old db, user, id)
+      and (old db).races.row(id) is some(was)
+      and not was.is_started
+      and was.course.order is :own
+      and route.is_fair(was.course))
+
+  // It becomes the sender's pick, and nothing else changes.
+  claim if succeeds {
+    (old db).races.row(id) is some(was)
+      and db.races.row(id) is some(saved)
+      and db.races.differs_only_at((old db).races, id)
+      and identical(saved, Race { ..was, picks: saved.picks })
+      and every who: Text {
+        saved.picks.get(who) == if who == user.id { some(route) } else { was.picks.get(who) }
+      }
+  }
+
+  var race = access.to_pick_in(db, user, id)
+  if race.course.order is not :own { fail calls.invalid("This race doesn't have own routes.") }
+  if race_length(race.course) is none { fail calls.invalid(no_length_fits) }
+  if not route.is_fair(race.course) {
+    fail calls.invalid("That isn't a fair route on the course as it is now. Pick another.")
+  }
+
+  race.picks[user.id] = route
+  db.races.put(id, race)
+}
+
+// What the host agrees to by starting. The picks are secret, so they're no part of it.
 pub data Lineup { course: Course, players: List<Player> }
 
 // `seen` is what the host's screen shows. It isn't a calls.Seen, since that would refuse the first
@@ -138,7 +168,8 @@ Start is backend.Change {
     }
 
     if race.players.size < min_runners { fail calls.invalid("A race needs at least two runners.") }
-    var started = Race { ..race, is_started: true, routes: starting_routes(race, @seed) }
+    routes = starting_routes(race, @seed)
+    var started = Race { ..race, is_started: true, routes, picks: Map() }
     started.move_bees()
     db.races.put(@id, started.with_scores())
   }
@@ -147,6 +178,7 @@ Start is backend.Change {
 fn starting_routes(race: Race, seed: u64) -> List<Route> {
   if race.course.order is not :own { return [] }
   if race_length(race.course) is none { fail calls.invalid(no_length_fits) }
+  picks = race.players.map(player => if player is :person(id) { race.picks.get(id) } else { none })
   var rng = random.new(seed)
-  dealing.deal(race.course, List.filled(race.players.size, none), edit rng)
+  dealing.deal(race.course, picks, edit rng)
 }

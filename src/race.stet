@@ -19,9 +19,10 @@ pub data Race {
   removed_ids: List<Text> = [],  // the people whom the host has removed
   is_started: Bool = false,
   moves: List<Move> = [],
-  asks: List<Int> = [],      // the seats that have asked to take the next mover out
-  scores: List<Score> = [],  // what its moves have led to, which no later release may change
-  routes: List<Route> = [],  // in seat order, once a race with own routes has started
+  asks: List<Int> = [],             // the seats that have asked to take the next mover out
+  scores: List<Score> = [],         // what its moves have led to, which no later release may change
+  routes: List<Route> = [],         // in seat order, once a race with own routes has started
+  picks: Map<Text, Route> = Map(),  // by person, until the start. Each is that person's secret.
 }
   where are_seated(players, host_id)
     and (if is_started {
@@ -30,6 +31,9 @@ pub data Race {
       moves.is_empty() and asks.is_empty() and scores.is_empty()
     })
     and routes.size == (if is_started and course.order is :own { players.size } else { 0 })
+    and picks.all((id, pick) => {
+      not is_started and course.order is :own and players.has(:person(id)) and pick.is_fair(course)
+    })
 
 fn are_seated(players: [Player], host_id: Str) -> Bool {
   players.size <= max_runners
@@ -45,7 +49,16 @@ pub fn Race.is_full(self) -> Bool { @players.size == max_runners }
 
 pub fn Race.without(take self, player: Player) -> Race {
   players = @players.filter(other => other != player)
-  Race { ..self, players }
+  var picks = copy @picks
+  if player is :person(id) { _ = picks.swap_remove(id) }
+  Race { ..self, players, picks }
+}
+
+pub fn Race.with_course(take self, course: Course) -> Race {
+  require not @is_started
+
+  picks = if course.has_same_routes(@course) { copy @picks } else { Map<Text, Route>() }
+  Race { ..self, course, picks }
 }
 
 pub fn Race.game(self) -> Game {

@@ -15,7 +15,7 @@ pub fn seats_only_self(user_id: Str, old_race: Race?, new_race: Race?) -> Bool {
   })
 }
 
-// Anyone else may only take or give up their own seat.
+// Anyone else may only take or give up their own seat, and make their own pick.
 pub fn only_host_arranges(user_id: Str, old_race: Race?, new_race: Race?) -> Bool {
   before = old_race else return true
   if before.host_id == user_id { return true }
@@ -31,6 +31,7 @@ pub fn only_host_arranges(user_id: Str, old_race: Race?, new_race: Race?) -> Boo
     is_started,
     routes,
     players: _,
+    picks: _,
     moves: _,
     asks: _,
     scores: _,
@@ -74,6 +75,28 @@ pub fn start_is_final(old_race: Race?, new_race: Race?) -> Bool {
     and after.course == before.course
     and after.players == before.players
     and after.routes == before.routes
+}
+
+pub fn picks_only_for_self(user_id: Str, old_race: Race?, new_race: Race?) -> Bool {
+  after = new_race else return true
+  after.picks.all(
+    (id, pick) => id == user_id or (old_race is some(before) and before.picks.get(id) == pick)
+  )
+}
+
+// A new course clears every pick. Otherwise each lasts as long as its person's seat, and at the
+// start it becomes that seat's route.
+pub fn keeps_picks(old_race: Race?, new_race: Race?) -> Bool {
+  before = old_race else return true
+  after = new_race else return true
+  if not after.course.has_same_routes(before.course) {
+    return after.picks.is_empty() and not after.is_started
+  }
+
+  before.picks.all((id, pick) => {
+    seat = after.players.find(:person(id)) else return true
+    if after.is_started { after.routes.get(seat) == pick } else { after.picks.has(id) }
+  })
 }
 
 // Fair routes all have the race's length, and `start_is_final` keeps them that way.

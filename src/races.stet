@@ -50,6 +50,8 @@ pub data ShownRace {
   my_seat: Int,
   is_host: Bool,
   is_started: Bool,
+  my_pick: Route?,
+  picked: List<Player>,  // those who have a pick
   routes: List<Route>,
   moves: List<Move>,
   asks: List<Int>,
@@ -63,6 +65,7 @@ export query one(user: User, db: State, id: Text) -> ShownRace {
   claim if succeeds {
     db.races.row(id) is some(saved)
       and result.course == saved.course
+      and result.my_pick == saved.picks.get(user.id)
       and result.routes == saved.routes
       and result.moves == saved.moves
       and result.asks == saved.asks
@@ -80,6 +83,8 @@ export query one(user: User, db: State, id: Text) -> ShownRace {
     my_seat,
     is_host: access.is_host(user, race),
     is_started: race.is_started,
+    my_pick: access.own_pick(user, race),
+    picked: race.players.filter(player => player is :person(who) and race.picks.has(who)),
     routes: race.routes,
     moves: race.moves,
     asks: race.asks,

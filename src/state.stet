@@ -149,6 +149,21 @@ pub State is saved_state.Stored {
       tx.keeps_rule("a race that has started keeps its course, seats and routes", start_is_final)
     proved require kept_start_is_final
 
+    picks_are_own = races.all_changes(before.races, (_, old_race, new_race) => {
+      race_rules.picks_only_for_self(tx.user_id, old_race, new_race)
+    })
+
+    kept_picks_are_own =
+      tx.keeps_rule("nobody makes or changes another person's pick", picks_are_own)
+    proved require kept_picks_are_own
+
+    picks_stand = races.all_changes(before.races, (_, old_race, new_race) => {
+      race_rules.keeps_picks(old_race, new_race)
+    })
+
+    kept_picks_stand = tx.keeps_rule("a pick is run, unless the course changes first", picks_stand)
+    proved require kept_picks_stand
+
     routes_are_fair = races.all_changes(before.races, (_, old_race, new_race) => {
       race_rules.sets_fair_routes(old_race, new_race)
     })

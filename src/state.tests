@@ -3,7 +3,7 @@
 
 import ../share/course { usual_course }
 import ../share/game { Move, replay }
-import ../share/route { route }
+import ../share/route { fair_routes, route }
 import ../share/seats { Player }
 import ../share/square { square }
 import ../share/standings { Score, final_scores }
@@ -172,6 +172,32 @@ test "every runner's route is fair, and is final" {
   expect may_save("ann", started, over: crossing())
   expect not may_save("ann", with_route(each("1-2-3 from B1", "2-3-1 from E4")), over: crossing())
   expect not may_save(each("ann", "cy"), with_route("2-1-3 from E5"), over: started)
+}
+
+fn with_pick(id: Str, label: Str) -> Race {
+  Race { ..crossing(), picks: Map.of([label], it => (Text(id), route(it))) }
+}
+
+test "nobody makes or changes another person's pick" {
+  saved = each(crossing(), with_pick("cy", "2-1-3 from E5"))
+  user_id = each("ann", "bo", "cy", "mal")
+  expect may_save(user_id, with_pick("cy", "2-1-3 from E1"), over: saved) == (user_id == "cy")
+}
+
+test "a pick is run, unless the course changes first" {
+  picked = with_pick("cy", "2-1-3 from E1")
+  expect may_save("ann", with_route("2-1-3 from E1"), over: picked)
+  expect not may_save("ann", with_route("2-1-3 from E5"), over: picked)
+  expect not may_save(each("ann", "bo"), crossing(), over: picked)
+  expect may_save("cy", picked.without(:person("cy")), over: picked)
+  expect may_save("ann", derby(), over: picked)
+  expect not may_save("ann", Race { ..derby(), is_started: true }, over: picked)
+
+  // This pick would be fair on the new course too.
+  moved = picked.course.with_marker(:third, square("C1")) else never
+  still_fair = fair_routes(moved).first_where(it => it.is_fair(picked.course)) else never
+  kept = with_pick("cy", still_fair.label())
+  expect not may_save("ann", Race { ..kept, course: moved }, over: kept)
 }
 
 fn with_moves(moves: [Move]) -> Race { scored(Race { ..derby(), is_started: true, moves }) }

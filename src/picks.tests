@@ -1,0 +1,155 @@
+// Picking a route before the start.
+import tasks
+import server/scenarios { TestClient, kill, start }
+import ../share/course { usual_course }
+import ../share/route { Route, fair_routes, race_length, route }
+import ../share/square { square }
+import ./account { joined }
+import ./invitations { code_of }
+import ./lobby { lineup_of, start_race }
+import ./main { play }
+import ./moves { game_of }
+import ./own_routes { crossing, leave_no_length, routes_in }
+import ./races
+
+with scenarios
+
+pub fn pick(runner: TestClient, id: Str, label: Str) {
+  runner.send(Server.lobby.pick_route(id, route(label)))
+}
+
+// What each of them is told that their own pick is.
+fn picks_of(runners: [TestClient], id: Str) -> List<Text> {
+  runners.map(runner => runner.send(Server.races.one(id)).my_pick?.label() else "none")
+}
+
+const three_picks: List<Text> = ["1-2-3 from A3", "3-2-1 from C2", "2-1-3 from E1"]
+
+fn all_picked() -> (List<TestClient>, Text) {
+  (runners, id) = crossing(["Ann", "Bo", "Cy"])
+  for seat, label in three_picks { pick(runners[seat], id, label) }
+  (runners, id)
+}
+
+test "a pick can be changed until the start, outlasts a restart, and is the route that's run" {
+  play(() => {
+    (runners, id) = crossing(["Ann", "Bo"])
+    for label in ["2-1-3 from E1", "3-2-1 from C2"] { pick(runners[1], id, label) }
+    kill()
+    start([])
+    expect picks_of(runners, id) == ["none", "3-2-1 from C2"]
+    expect runners[0].send(Server.races.one(id)).picked == [lineup_of(runners[0], id).players[1]]
+
+    pick(runners[0], id, "1-2-3 from A3")
+    start_race(runners[0], id)
+    for runner in runners {
+      expect pick(runner, id, "2-1-3 from E1") fails e and e.message.contains("already started")
+      expect routes_in(runner, id).map(it => it.label()) == ["1-2-3 from A3", "3-2-1 from C2"]
+    }
+  })
+}
+
+test "only a runner can pick, and only a fair route in a race that has own routes" {
+  play(() => {
+    (runners, id) = crossing(["Ann", "Bo"])
+    (ann, bo) = (runners[0], runners[1])
+    pick(bo, id, "3-1-2 from A5")
+    for label in ["1-2-3 from B1", "1-2-3 from F4", "2-3-1 from E4"] {
+      expect pick(bo, id, label) fails e and e.message.contains("isn't a fair route")
+    }
+
+    expect pick(joined("Mal"), id, "1-2-3 from A1") fails e and e.kind is :not_found
+    expect picks_of(runners, id) == ["none", "3-1-2 from A5"]
+
+    ann.send(Server.lobby.set_order(id, each(:numbered, :free)))
+    expect pick(bo, id, "1-2-3 from A1") fails e and e.message.contains("doesn't have own routes")
+    ann.send(Server.lobby.set_order(id, :own))
+    leave_no_length(ann, id)
+    expect pick(bo, id, "1-2-3 from E5") fails e and e.message.starts_with("No length fits")
+  })
+}
+
+test "a pick stays with its person, until they leave or a checkpoint moves" {
+  play(() => {
+    (runners, id) = all_picked()
+    [ann, bo, cy] = runners else never
+    ann.send(Server.lobby.order_seats(id, lineup_of(ann, id).players.reversed()))
+    ann.send(Server.lobby.add_bee(id))
+    ann.send(Server.lobby.place_marker(id, :third, square("E4")))
+    expect picks_of(runners, id) == three_picks
+
+    cy.send(Server.lobby.leave(id))
+    _ = cy.send(Server.invitations.accept(code_of(ann, id)))
+    expect picks_of(runners, id) == ["1-2-3 from A3", "3-2-1 from C2", "none"]
+
+    ann.send(Server.lobby.place_marker(id, :third, square("E5")))
+    expect picks_of(runners, id) == ["none", "none", "none"]
+    expect race_length(lineup_of(ann, id).course) == 12
+    expect pick(bo, id, "1-2-3 from E5") fails e and e.message.contains("isn't a fair route")
+  })
+}
+
+test "another grid or order clears the picks, but not the same one, or a move of the hidden start" {
+  play(() => {
+    (runners, id) = all_picked()
+    ann = runners[0]
+    ann.send(Server.lobby.set_grid(id, :spoon))
+    ann.send(Server.lobby.set_order(id, :own))
+    ann.send(Server.lobby.place_marker(id, :start, square("A3")))
+    expect ann.send(Server.lobby.place_marker(id, :first, square("B3"))) fails _
+    expect picks_of(runners, id) == three_picks
+
+    ann.send(each(Server.lobby.set_grid(id, :jar), Server.lobby.set_order(id, :free)))
+    ann.send(Server.lobby.set_grid(id, :spoon))
+    ann.send(Server.lobby.set_order(id, :own))
+    expect picks_of(runners, id) == ["none", "none", "none"]
+  })
+}
+
+test "after a removal and a new order of seats, the others run their own picks" {
+  play(() => {
+    (runners, id) = all_picked()
+    ann = runners[0]
+    ann.send(Server.lobby.remove(id, lineup_of(ann, id).players[1]))
+    ann.send(Server.lobby.order_seats(id, lineup_of(ann, id).players.reversed()))
+    start_race(ann, id)
+    expect routes_in(ann, id).map(it => it.label()) == ["2-1-3 from E1", "1-2-3 from A3"]
+  })
+}
+
+test "two people can pick the same route, and the rest are dealt other orders" {
+  play(() => {
+    (runners, id) = crossing(["Ann", "Bo", "Cy"])
+    for _ in 0..3 { runners[0].send(Server.lobby.add_bee(id)) }
+    for runner in runners[..2] { pick(runner, id, "1-2-3 from A1") }
+    start_race(runners[0], id)
+    routes = routes_in(runners[0], id)
+    expect game_of(runners[0], id).runners[..2].all(it => it.square == square("A1"))
+    expect Set.of(routes[2..].map(it => it.order)).size == 4
+    expect routes[2..].all(
+      it => it.order is not :one_two_three and fair_routes(usual_course(:spoon)).has(it)
+    )
+
+    kill()
+    start([])
+    expect routes_in(runners[2], id) == routes
+    for runner in runners { runner.send(Server.moves.drop_out(id)) }
+    expect game_of(runners[0], id).runners[3..].all(it => it.status is :finished)
+  })
+}
+
+test "of picks that are sent at once with the start, each is either run or refused" {
+  play(() => {
+    (runners, id) = crossing(["Ann", "Bo", "Cy"])
+    pick(runners[1], id, "1-3-2 from B4")
+    racing = [
+      runners[0].new_call(Server.lobby.start(id, lineup_of(runners[0], id))),
+      runners[1].new_call(Server.lobby.pick_route(id, route("3-2-1 from C2"))),
+      runners[2].new_call(Server.lobby.pick_route(id, route("2-1-3 from E1"))),
+    ]
+    are_made = simulate(only: [], () => tasks.map_index(3, i => racing[i].send().status() == 200))
+    routes = routes_in(runners[0], id).map(it => it.label())
+    expect are_made[0] and routes[1] == if are_made[1] { "3-2-1 from C2" } else { "1-3-2 from B4" }
+    expect not are_made[2] or routes[2] == "2-1-3 from E1"
+  })
+}
