@@ -2,13 +2,14 @@ import server/access_test { Customer }
 import server/scenarios { TestClient, anonymous }
 import server/two_worlds
 import ../share/course { Marker }
-import ../share/route { Sequence, fair_routes }
+import ../share/route { Sequence, fair_routes, route }
 import ../share/square { Square }
 import ./account { joined, signed_in }
 import ./invitations { code_of }
 import ./lobby { lineup_of, start_race }
 import ./main { play }
 import ./moves { run_steps, started_derby }
+import ./own_routes { crossing }
 import ./people { invited }
 import ./races
 
@@ -55,6 +56,30 @@ test "once a race has started, only its runners can tell how it's going" with sc
       () => ann.post_call(Server.moves.drop_out(id)),
     )
   })
+}
+
+// Starting is left out, since that's meant to show every route.
+test "before the start, not even the host can tell which route someone has picked" with scenarios {
+  set_time_limit(5m)
+  two_worlds.run(
+    play,
+    worlds => {
+      ((runners, id), cy) = (crossing(["Ann", "Bo"]), joined("Cy"))
+      (ann, bo) = (runners[0], runners[1])
+      race_together(cy, invited("di").0, joined("ed"))
+      _ = worlds.secretly_either(
+        owner: bo,
+        outsiders: [ann, cy, signed_in("admin"), anonymous()],
+        () => bo.post_call(Server.lobby.pick_route(id, route("3-2-1 from C2"))),
+        () => bo.post_call(Server.lobby.pick_route(id, route("2-1-3 from E1"))),
+      )
+
+      _ = cy.send(Server.invitations.preview(code_of(ann, id)))
+      ann.send(Server.lobby.pick_route(id, route("3-2-1 from C2")))
+      _ = cy.send(Server.invitations.accept(code_of(ann, id)))
+    },
+    except: ["POST /_calls/lobby/start"],
+  )
 }
 
 test "without its code, a stranger can't tell that a race exists" with scenarios {

@@ -1,7 +1,9 @@
-// Proves that asking for a race tells a stranger nothing about it. Nothing calls this code.
+// Proves that asking for a race tells a stranger nothing about it, and tells nobody another's pick.
+// Nothing calls this code.
 import calls { CallError }
 import error
 import server/backend { User }
+import ../share/route { Route }
 import ./race { Race }
 import ./races { ShownRace }
 import ./state { State }
@@ -35,6 +37,28 @@ pub fn hidden_race_changes_no_reply(
 
   before = reply_to(user, db, asked_id)
   if changed is some(race) { db.races.put(hidden_id, race) } else { db.races.remove(hidden_id) }
+  proof_only(identical(before, reply_to(user, db, asked_id)))
+}
+
+// Swapping another person's pick for any other changes no reply or refusal, even for the host.
+pub fn other_pick_changes_no_reply(
+  user: User,
+  edit db: State,
+  asked_id: Text,
+  race_id: Text,
+  picker_id: Text,
+  other_pick: Route,
+) -> ProofOnly<Bool> fails nothing {
+  claim result
+
+  var race = db.races.get(race_id) else return proof_only(true)
+  if picker_id == user.id or not race.picks.has(picker_id) or not other_pick.is_fair(race.course) {
+    return proof_only(true)
+  }
+
+  before = reply_to(user, db, asked_id)
+  race.picks[picker_id] = other_pick
+  db.races.put(race_id, race)
   proof_only(identical(before, reply_to(user, db, asked_id)))
 }
 
