@@ -1,6 +1,7 @@
 // Picking a route before the start.
 import tasks
-import server/scenarios { TestClient, kill, start }
+import test_tabs { BrowserTab, css, role }
+import server/scenarios { TestClient, kill, start, wait }
 import ../share/course { usual_course }
 import ../share/route { Route, fair_routes, race_length, route }
 import ../share/square { square }
@@ -11,6 +12,7 @@ import ./main { play }
 import ./moves { game_of }
 import ./own_routes { crossing, leave_no_length, routes_in }
 import ./races
+import ./running { drawn_on }
 
 with scenarios
 
@@ -151,5 +153,94 @@ test "of picks that are sent at once with the start, each is either run or refus
     routes = routes_in(runners[0], id).map(it => it.label())
     expect are_made[0] and routes[1] == if are_made[1] { "3-2-1 from C2" } else { "1-3-2 from B4" }
     expect not are_made[2] or routes[2] == "2-1-3 from E1"
+  })
+}
+
+// ## Through the page
+
+fn markers_on(tab: BrowserTab) -> List<Text> { tab.texts(css(".marker")) }
+fn who_has_picked(tab: BrowserTab) -> List<Text> { tab.texts(css("li:has(.success) .runner-name")) }
+
+test "the lobby shows the length, and each order's fair starts on their squares" with test_tabs {
+  play(() => {
+    (runners, id) = crossing(["Ann", "Bo"])
+    tab = runners[each(0, 1)].open_tab("/races/{id}")
+    expect tab.is_visible("5 × 5 grid, own routes")
+      and tab.is_visible("Every route is 11 steps long.")
+    expect markers_on(tab) == ["1", "2", "3"]
+    for (order, starts) in [
+      ("1-2-3", "A1 A3 B4 C5 E5"), ("1-3-2", "A1 A3 B4 C5 E5"), ("2-1-3", "E1 E5"),
+      ("2-3-1", "D1 E2 D5"), ("3-1-2", "C1 B2 A3 A5"), ("3-2-1", "D1 C2 A4 B5"),
+    ] {
+      tab.click(order)
+      expect tab.texts(css(".fair-start")).join(" ") == starts
+      for label in starts.words() {
+        expect drawn_on(tab, `[aria-label="Pick ` + "{order} from {label}" + `"]`) == label
+      }
+    }
+  })
+}
+
+test "you see your own pick, and only that the others have one" with test_tabs {
+  play(() => {
+    (runners, id) = crossing(["Ann", "Bo"])
+    (hers, his) = (runners[0].open_tab("/races/{id}"), runners[1].open_tab("/races/{id}"))
+    for target in ["2-1-3", "Pick 2-1-3 from E1"] { his.click(target) }
+    wait(2s)
+    shown = hers.screen()
+    for target in ["3-2-1", "Pick 3-2-1 from C2"] { his.click(target) }
+    wait(2s)
+    expect hers.screen() == shown and hers.count(css(".my-pick strong")) == 0
+    expect who_has_picked(hers) == ["Bo"] and who_has_picked(his) == ["Bo"]
+
+    his.reload()
+    expect his.texts(css(".my-pick strong")) == ["3-2-1 from C2"]
+      and drawn_on(his, ".seat-1") == "C2"
+  })
+}
+
+test "the host can start while their own pick is still being saved" with test_tabs {
+  play(() => {
+    (runners, id) = crossing(["Ann", "Bo"])
+    tab = runners[0].open_tab("/races/{id}")
+    tab.set_network(:late_request(1500ms))
+    for target in ["Pick 1-2-3 from B4", "Start the race"] { tab.click(target) }
+    wait(10s)
+    expect routes_in(runners[0], id)[0] == route("1-2-3 from B4")
+  })
+}
+
+test "the host puts a checkpoint where the start was, and everyone sees their pick go"
+    with test_tabs {
+  play(() => {
+    (runners, id) = all_picked()
+    (hers, his) = (runners[0].open_tab("/races/{id}"), runners[1].open_tab("/races/{id}"))
+    hers.click("Move checkpoints")
+    expect hers.texts(css(".picker button")) == ["1", "2", "3"]
+    hers.click("A5")
+    wait(2s)
+    expect his.is_visible("Every route is 13 steps long.") and who_has_picked(his).is_empty()
+    expect his.count(css(".my-pick strong")) == 0
+    hers.type("Checkpoints", "numbered")
+    wait(2s)
+    expect his.is_visible(role(:img, "Start on D2"))
+      and his.count(css(".race-length, .orders")) == 0
+  })
+}
+
+test "the lobby says when no length fits, and offers no pick or start" with test_tabs {
+  play(() => {
+    (runners, id) = crossing(["Ann", "Bo"])
+    leave_no_length(runners[0], id)
+    tabs = runners.map(runner => runner.open_tab("/races/{id}"))
+    for tab in tabs {
+      expect tab.is_visible("No length fits all six orders, so this course has no fair routes.")
+      expect tab.count(css(".fair-start")) == 0
+    }
+
+    expect tabs[0].is_disabled("Start the race")
+    tabs[0].type("Checkpoints", "free")
+    tabs[0].click("Start the race")
+    expect tabs[0].is_visible("Your move at 0 s. Head for checkpoint 1 or 2 or 3.")
   })
 }

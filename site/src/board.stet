@@ -1,5 +1,5 @@
 // The grid of honey, with its start and checkpoints. Each screen draws its own things on top.
-import ../../share/course { Course, Grid, Marker }
+import ../../share/course { Course, Grid }
 import ../../share/square { Square, column_letter }
 
 // `under` is drawn beneath the markers, and the children above them.
@@ -15,7 +15,7 @@ pub view Board(course: Course, under: view() = view() {}, children: view() = vie
     </div>
     <div class="honey" style.--side={@side}>
       under()
-      for marker in Marker.all key marker {
+      for marker in course.markers() key marker {
         square = course.square_of(marker)
         <Spot grid={course.grid} square={square}>
           <span

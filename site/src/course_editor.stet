@@ -19,7 +19,7 @@ pub view CourseEditor(race_id: Text, course: Course) {
     <div class="row picker">
       <span>"Press a square to move"</span>
       <div class="segmented" role="group" aria-label="Marker to move">
-        for marker in Marker.all key marker {
+        for marker in course.markers() key marker {
           <button
             aria-label={marker.title}
             aria-pressed={@held == marker}

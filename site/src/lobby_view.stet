@@ -4,11 +4,13 @@ import icons { Icon }
 import router
 import widgets/dialog
 import widgets/toasts
+import ../../share/route { race_length }
 import ../../share/seats { max_runners, min_runners }
 import ../../src/lobby { Lineup }
 import ../../src/races { ShownRace }
 import ./board { Board }
 import ./course_editor { CourseEditor, CourseSettings }
+import ./route_picker { HostBoards, RaceLength, RoutePicker }
 import ./seat_list { SeatEditor, SeatList, shown_order }
 import ./wording { describe_course }
 
@@ -29,14 +31,19 @@ pub view LobbyView(race: ShownRace) {
     }
   </header>
   <div class="arena">
-    if race.is_host {
-      <CourseEditor race_id={race.id} course={race.course}/>
-    } else {
-      <div class="stack">
+    <div class="stack" class.picking={race.course.order is :own}>
+      if not race.is_host {
         <p class="banner" role="status">"You have a seat. The host will start the race."</p>
+      }
+      if race.course.order is :own {
+        <RaceLength course={race.course}/>
+        if race.is_host { <HostBoards race={race}/> } else { <RoutePicker race={race}/> }
+      } else if race.is_host {
+        <CourseEditor race_id={race.id} course={race.course}/>
+      } else {
         <Board course={race.course}/>
-      </div>
-    }
+      }
+    </div>
     <aside class="stack">
       <Runners race={race}/>
       if race.code is some(code) { <InviteCard code={code}/> }
@@ -51,6 +58,7 @@ pub view LobbyView(race: ShownRace) {
 
 view HostButtons(race: ShownRace) {
   live lineup = Lineup { course: race.course, players: shown_order(race.id, race.entrants) }
+  live lacks_routes = race.course.order is :own and race_length(race.course) is none
 
   <div class="row">
     <button
@@ -71,7 +79,7 @@ view HostButtons(race: ShownRace) {
     </button>
     <button
       class="primary"
-      disabled={race.entrants.size < min_runners}
+      disabled={race.entrants.size < min_runners or @lacks_routes}
       on.click={await Server.lobby.start(race.id, @lineup)}
     >
       "Start the race"
@@ -83,7 +91,7 @@ view Runners(race: ShownRace) {
   <section class="card stack">
     <h2>"Runners " <small class="muted">"{race.entrants.size} of {max_runners}"</small></h2>
     if race.is_host {
-      <SeatEditor race_id={race.id} entrants={race.entrants}/>
+      <SeatEditor race_id={race.id} entrants={race.entrants} picked={race.picked}/>
       <small class="muted">
         if race.entrants.size < min_runners {
           "You need a rival. Invite a friend, or add a bee, which moves by itself."
@@ -98,7 +106,7 @@ view Runners(race: ShownRace) {
         <Icon name={icons.bug}/>"Add a bee"
       </button>
     } else {
-      <SeatList entrants={race.entrants}/>
+      <SeatList entrants={race.entrants} picked={race.picked}/>
     }
   </section>
 }

@@ -7,17 +7,18 @@ import ../../src/lobby
 import ../../src/races { Entrant }
 import ./token { Token }
 
-pub view SeatList(entrants: List<Entrant>) {
+pub view SeatList(entrants: List<Entrant>, picked: List<Player> = []) {
   <ul class="list" aria-label="Seats">
     for seat, entrant in entrants key entrant.player {
-      <li><Seated entrant={entrant} seat={seat}/></li>
+      <li><Seated entrant={entrant} seat={seat} has_picked={picked.has(entrant.player)}/></li>
     }
   </ul>
 }
 
-view Seated(entrant: Entrant, seat: Int) {
+view Seated(entrant: Entrant, seat: Int, has_picked: Bool) {
   <Token entrant={entrant} seat={seat}/>
   <span class="runner-name">{entrant.name}</span>
+  if has_picked { <span class="badge success">"Picked"</span> }
   if entrant.is_host { <span class="badge">"Host"</span> }
   if entrant.player is :bee(_) { <span class="badge">"Bee"</span> }
 }
@@ -29,7 +30,7 @@ pub fn shown_order(race_id: Text, entrants: [Entrant]) -> List<Player> {
 }
 
 // The host's list, in which runners can be dragged or removed.
-pub view SeatEditor(race_id: Text, entrants: List<Entrant>) {
+pub view SeatEditor(race_id: Text, entrants: List<Entrant>, picked: List<Player>) {
   live players = shown_order(race_id, entrants)
   live in_order = entrants.sorted_by(entrant => @players.find(entrant.player) else entrants.size)
 
@@ -48,7 +49,7 @@ pub view SeatEditor(race_id: Text, entrants: List<Entrant>) {
   >
     view row(entrant) {
       <div class="seated">
-        <Seated entrant={entrant} seat={@players.find(entrant.player) else 0}/>
+        <Seated entrant={entrant} seat={@players.find(entrant.player) else 0} has_picked={picked.has(entrant.player)}/>
         if not entrant.is_host { <RemoveButton race_id={race_id} entrant={entrant}/> }
       </div>
     }

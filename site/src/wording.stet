@@ -1,7 +1,12 @@
 // Phrases that several screens use.
-import ../../share/course { Course }
+import ../../share/course { Course, Order }
 
 pub fn describe_course(course: Course) -> Text {
-  order = if course.order is :free { "in any order" } else { "in order" }
-  "{course.grid.side} × {course.grid.side} grid, checkpoints {order}"
+  "{course.grid.side} × {course.grid.side} grid, {describe_order(course.order)}"
+}
+
+table describe_order(order: Order) -> Str {
+  :numbered => "checkpoints in order"
+  :free => "checkpoints in any order"
+  :own => "own routes"
 }
