@@ -129,7 +129,6 @@ fn race_together(host: TestClient, friend: TestClient, third: TestClient) {
   host.send(Server.lobby.add_bee(id))
   host.send(Server.lobby.order_seats(id, lineup_of(host, id).players))
   host.send(Server.lobby.remove(id, :bee("Bumble")))
-  host.send(Server.lobby.set_order(id, :own))
   fair = fair_routes(lineup_of(host, id).course)
   for order in Sequence.all {
     friend.send(Server.lobby.pick_route(id, fair.first_where(it => it.order == order) else never))

@@ -117,6 +117,7 @@ test "a bee moves whenever it's its turn, from the start to the finish" {
   play(() => {
     ann = joined("Ann")
     id = ann.send(Server.races.host("Practice"))
+    ann.send(Server.lobby.set_order(id, :numbered))
     ann.send(Server.lobby.add_bee(id))
     ann.send(Server.lobby.order_seats(id, lineup_of(ann, id).players.reversed()))
     start_race(ann, id)

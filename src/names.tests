@@ -16,6 +16,7 @@ test "runners with the same name are shown with their seats" with scenarios, tes
   play(() => {
     people = [joined("Ann"), invited("other", full_name: "ann").0, joined("Bumble"), joined("Bo")]
     id = people[0].send(Server.races.host("Derby"))
+    people[0].send(Server.lobby.set_order(id, :numbered))
     code = code_of(people[0], id)
     for friend in people[1..3] { _ = friend.send(Server.invitations.accept(code)) }
     people[0].send(Server.lobby.add_bee(id))

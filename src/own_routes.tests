@@ -1,4 +1,5 @@
 // Races in which each runner has their own route.
+import test_tabs { css }
 import server/scenarios { TestClient, kill, start }
 import ../share/course { Marker, usual_course }
 import ../share/route { Route, fair_routes, race_length }
@@ -18,7 +19,6 @@ pub fn crossing_of(runners: [TestClient], title: Str = "Crossing") -> Text {
   accepting = Server.invitations.accept(code_of(runners[0], id))
   for friend in runners[1..] { _ = friend.send(accepting) }
   runners[0].send(Server.lobby.set_grid(id, :spoon))
-  runners[0].send(Server.lobby.set_order(id, :own))
   id
 }
 
@@ -30,6 +30,18 @@ pub fn crossing(names: [Str]) -> (List<TestClient>, Text) {
 
 pub fn routes_in(runner: TestClient, id: Str) -> List<Route> {
   runner.send(Server.races.one(id)).routes
+}
+
+test "a race that has just been hosted has own routes on the 7 × 7 grid, 16 steps long"
+    with test_tabs {
+  play(() => {
+    tab = joined("Ann").open_tab("/")
+    tab.type("Name of the race", "Derby")
+    tab.click("Host a race")
+    expect tab.is_visible("7 × 7 grid, own routes") and tab.value("Checkpoints") == "own"
+    expect tab.is_visible("Every route is 16 steps long.")
+    expect tab.texts(css("label:last-child option")) == ["1, 2, then 3", "Any order", "Own routes"]
+  })
 }
 
 test "six runners are dealt the six orders, which outlast a restart" {

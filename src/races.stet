@@ -115,7 +115,7 @@ NewRace is backend.Change {
     }
 
     id = tx.new_id()
-    db.races.insert(id, Race(@title, user.id, tx.now, usual_course(:jar)))
+    db.races.insert(id, Race(@title, user.id, tx.now, usual_course(:jar, :own)))
     invitations.add(edit db, id, @code)
     id
   }

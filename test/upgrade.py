@@ -55,7 +55,7 @@ def serves(program, data, visit=lambda: None):
 
 
 def save_race():
-    """A bee finishes the usual course in 90 s."""
+    """A bee finishes its own route on the usual course in 80 s."""
     call("account/sign_in", email="admin@example.com", password="a-long-password")
     id = call("races/host", title="Derby")
     call("lobby/add_bee", id=id)

@@ -26,7 +26,13 @@ table HostTask | title: Str {
 pub view HostBoards(race: ShownRace) {
   var doing = HostTask.pick
 
-  <tabs.Tabs id="boards" aria-label="Board" items={HostTask.all} selected={@doing} on.select={@doing = value}>
+  <tabs.Tabs
+    id="boards"
+    aria-label="Board"
+    items={HostTask.all}
+    selected={@doing}
+    on.select={@doing = value}
+  >
     view label(item) { {item.title} }
   </tabs.Tabs>
   <tabs.Panel id="boards" class="stack">
@@ -56,7 +62,11 @@ pub view RoutePicker(race: ShownRace) {
   </p>
   <div class="segmented orders" role="group" aria-label="Order of checkpoints">
     for choice in Sequence.all key choice {
-      <button aria-pressed={@order == choice} disabled={@fair.is_empty()} on.click={@order = choice}>
+      <button
+        aria-pressed={@order == choice}
+        disabled={@fair.is_empty()}
+        on.click={@order = choice}
+      >
         {choice.label()}
       </button>
     }

@@ -49,7 +49,11 @@ pub view SeatEditor(race_id: Text, entrants: List<Entrant>, picked: List<Player>
   >
     view row(entrant) {
       <div class="seated">
-        <Seated entrant={entrant} seat={@players.find(entrant.player) else 0} has_picked={picked.has(entrant.player)}/>
+        <Seated
+          entrant={entrant}
+          seat={@players.find(entrant.player) else 0}
+          has_picked={picked.has(entrant.player)}
+        />
         if not entrant.is_host { <RemoveButton race_id={race_id} entrant={entrant}/> }
       </div>
     }

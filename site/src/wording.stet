@@ -7,6 +7,6 @@ pub fn describe_course(course: Course) -> Text {
 
 table describe_order(order: Order) -> Str {
   :numbered => "checkpoints in order"
-  :free => "checkpoints in any order"
-  :own => "own routes"
+  :free     => "checkpoints in any order"
+  :own      => "own routes"
 }
