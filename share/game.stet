@@ -29,10 +29,14 @@ pub fn Runner.is_running(self) -> Bool { @status is :running }
 
 pub fn Runner.order(self) -> Sequence { @route?.order else :one_two_three }
 
+// The first in their order that they haven't reached.
+pub fn Runner.next_checkpoint(self) -> Int? {
+  @order().checkpoints().first_where(it => not @reached[it])
+}
+
 // Whether stepping on this checkpoint would count.
 pub fn Runner.is_due_at(self, course: Course, checkpoint: Int) -> Bool {
-  if course.order is :free { return not @reached[checkpoint] }
-  @order().checkpoints().first_where(it => not @reached[it]) == checkpoint
+  if course.order is :free { not @reached[checkpoint] } else { @next_checkpoint() == checkpoint }
 }
 
 // `left_at` is the runner's time as the step began, and `seconds` is how long it took.

@@ -1,6 +1,6 @@
 // Races in which each runner has their own route.
-import test_tabs { css }
-import server/scenarios { TestClient, kill, start }
+import test_tabs { css, role }
+import server/scenarios { TestClient, kill, start, wait }
 import ../share/course { Marker, usual_course }
 import ../share/route { Route, fair_routes, race_length }
 import ../share/square { square }
@@ -8,8 +8,10 @@ import ./account { joined }
 import ./invitations { code_of }
 import ./lobby { lineup_of, start_race }
 import ./main { play }
-import ./moves { game_of }
+import ./moves { game_of, run_steps }
+import ./picks { pick }
 import ./races
+import ./running { drawn_on }
 
 with scenarios
 
@@ -98,5 +100,48 @@ test "if no length fits, a race can't start with own routes, but can in any orde
     runners[0].send(Server.lobby.set_order(id, :free))
     start_race(runners[0], id)
     expect runners[0].send(Server.races.one(id)).is_started
+  })
+}
+
+// Ann runs 1-2-3 from A3, and Bo runs 3-2-1 from C2.
+pub fn start_crossing(runners: [TestClient], id: Str) {
+  pick(runners[0], id, "1-2-3 from A3")
+  pick(runners[1], id, "3-2-1 from C2")
+  start_race(runners[0], id)
+}
+
+// After these, Bo has won in 43 s, and Ann is second in 47 s.
+pub const crossing_steps = "B3 D2 B2 D3 C2 D4 D2 E4 C2 D4 C3 D3 B3 C3 B3 C3 D3 C3 E3 D3 D2 E4"
+
+test "everyone sees each route and its progress, and their own next checkpoint" with test_tabs {
+  play(() => {
+    (runners, id) = crossing(["Ann", "Bo"])
+    start_crossing(runners, id)
+    tabs = runners.map(runner => runner.open_tab("/races/{id}"))
+    for tab in tabs {
+      expect tab.texts(css(".turn-order .route")) == ["1-2-3 from A3", "3-2-1 from C2"]
+      expect tab.texts(css(".checkpoints")) == ["1 2 3", "3 2 1"]
+        and tab.texts(css(".clock")) == ["0 s", "0 s"]
+      expect drawn_on(tab, ".piece .seat-0") == "A3" and drawn_on(tab, ".piece .seat-1") == "C2"
+      expect tab.count(css(".marker.start")) == 0
+    }
+
+    steps = crossing_steps.words().list()
+    run_steps(runners, id, steps[..2].join(" "))
+    wait(2s)
+    expect tabs[0].count(css(".reached")) == 0
+    expect tabs.map(tab => drawn_on(tab, ".goal")) == ["D2", "E4"]
+
+    run_steps(runners, id, steps[2..9].join(" "))
+    wait(2s)
+    expect tabs[1].is_visible("Your move at 20 s. Head for checkpoint 2.")
+    expect tabs[1].texts(css(".reached")) == ["3", "1"]
+    expect tabs[1].is_visible(role(:img, "Your next checkpoint is 2, on B3"))
+
+    run_steps(runners, id, steps[9..].join(" "))
+    wait(2s)
+    tabs[0].type("Replay, move by move", "22")
+    expect tabs[0].texts(css(".verdict")) == ["Bo wins in 43 s"]
+      and tabs[0].count(css(".goal")) == 0
   })
 }

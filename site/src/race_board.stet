@@ -13,6 +13,7 @@ pub view RaceBoard(game: Game, entrants: List<Entrant>, viewer: Int, children: v
   <Board course={game.course}>
     view under() {
       <TunnelDrawing grid={game.course.grid} tunnels={@tunnels}/>
+      <NextCheckpoint game={game} seat={viewer}/>
     }
     for tunnel in @tunnels {
       <Spot grid={game.course.grid} square={tunnel.square}>
@@ -30,6 +31,22 @@ pub view RaceBoard(game: Game, entrants: List<Entrant>, viewer: Int, children: v
     }
     children()
   </Board>
+}
+
+// With own routes, a checkpoint's number doesn't say when it's due.
+view NextCheckpoint(game: Game, seat: Int) {
+  runner = game.runners[seat]
+
+  if runner.is_running() and runner.route is not none and runner.next_checkpoint() is some(at) {
+    square = game.course.checkpoints[at]
+    <Spot grid={game.course.grid} square={square}>
+      <span
+        class="goal seat-{seat}"
+        role="img"
+        aria-label="Your next checkpoint is {at + 1}, on {square.label()}"
+      ></span>
+    </Spot>
+  }
 }
 
 // A tunnel narrows as it oozes shut. One unit here is one square.

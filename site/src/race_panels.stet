@@ -38,6 +38,7 @@ pub view TurnOrder(game: Game, entrants: List<Entrant>, viewer: Int) {
             <span class="runner-name">
               {entrants[seat].name} if seat == viewer { " (you)" }
             </span>
+            if runner.route is some(route) { <small class="route">{route.label()}</small> }
             <small>{latest_news(game, seat)}</small>
           </div>
           <Progress runner={runner}/>
@@ -69,8 +70,8 @@ view Progress(runner: Runner) {
     role="img"
     aria-label="{runner.reached.count(it => it)} of 3 checkpoints"
   >
-    for at, is_reached in runner.reached key at {
-      <span class.reached={is_reached}>"{at + 1}"</span>
+    for at in runner.order().checkpoints() key at {
+      <span class.reached={runner.reached[at]}>"{at + 1}"</span>
     }
   </span>
 }
