@@ -1,6 +1,7 @@
-// Races that the first release saved. first_release/ is its data folder, and is never made again,
-// since every later release has to give these races the same times and places.
-import test_tabs { BrowserTab, css }
+// Races that earlier releases saved. first_release/ and second_release/ are their data folders, and
+// are never made again, since every later release has to give these races the same times and
+// places.
+import test_tabs { BrowserTab, css, role }
 import server/scenarios { TestClient, anonymous, checkpoint, stored_rows, wait }
 import ./account { mailed_code, signed_in }
 import ./main { play_on }
@@ -89,5 +90,41 @@ test "the old races' times and places are saved as the server starts" {
 
     // The race that hadn't started is left as the first release wrote it.
     expect not rows[4].value.contains("scores")
+  })
+}
+
+// ## The second release, which was the last before own routes
+
+const later_first_part: [u8] = embed "second_release/state.0"
+const later_second_part: [u8] = embed "second_release/state.1"
+const later_end_mark: [u8] = embed "second_release/state.end"
+
+// Each of its races is from A1 through B1, C1 and D1.
+test "races from before own routes keep their results, their rules and their shared start" {
+  files: [(Str, [u8])] = [
+    ("data/state.0", later_first_part),
+    ("data/state.1", later_second_part),
+    ("data/state.end", later_end_mark),
+  ]
+
+  play_on(files, () => {
+    runners = [returning("ann"), returning("bo")]
+
+    // B1 A2 C1 A1 B1 C1 D1 D1.
+    tab = runners[0].open_tab("/races/{id_of(runners[0], "Over")}")
+    expect rows_on(tab) == ["Ann, 1, 15 s, 3, 0", "Bo, 2, 17 s, 5, 2"]
+
+    // B1 A2 C1. Bo then crosses checkpoint 2 too early, and has to go back to it.
+    id = id_of(runners[0], "Under way")
+    tab.visit("/races/{id}")
+    expect tab.texts(css(".clock")) == ["5 s", "10 s"] and tab.count(css(".route, .goal")) == 0
+    run_steps(runners, id, "B2 D1 C2 C1 B1 C1 D1")
+    wait(2s)
+    expect rows_on(tab) == ["Ann, 1, 15 s, 3, 0", "Bo, 2, 31 s, 7, 1"]
+
+    tab.visit("/races/{id_of(runners[0], "Not started")}")
+    expect tab.value("Checkpoints") == "numbered" and tab.is_visible(role(:img, "Start on A1"))
+    tab.click("Start the race")
+    expect tab.is_visible(role(:img, "Ann on A1")) and tab.is_visible(role(:img, "Bo on A1"))
   })
 }
