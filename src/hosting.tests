@@ -25,7 +25,7 @@ test "an account hosts 50 races in a day, not counting those that it cancels or 
     tab = ann.open_tab("/")
     tab.type("Name of the race", "One more")
     tab.click("Host a race")
-    expect tab.is_visible(too_many) and tab.count(css("main li")) == 50
+    expect tab.is_visible(too_many) and tab.count(css(".races li")) == 50
     tab.close()
 
     _ = ann.send(Server.invitations.accept(code_of(bo, host_many(bo, 1)[0])))

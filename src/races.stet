@@ -5,6 +5,7 @@ import ../share/course { Course, usual_course }
 import ../share/game { Move }
 import ../share/route { Route }
 import ../share/seats { Player }
+import ../share/standings { Score, final_scores }
 import ./access
 import ./account
 import ./invitations
@@ -14,8 +15,16 @@ import ./state { State, max_recent_races }
 
 pub type Title = race.Title
 
-pub data ListedRace { key id: Text, title: Text }
+pub type Stage =
+  | not_started
+  | my_move
+  | waiting_for(name: Text)
+  | won(names: List<Text>, seconds: Int)
+  | nobody_finished
 
+pub data ListedRace { key id: Text, title: Text, stage: Stage }
+
+// Those that await the user's move come first, and otherwise the newest does.
 export query mine(user: User, db: State) -> List<ListedRace> {
   claim if succeeds {
     every id: Text {
@@ -23,7 +32,30 @@ export query mine(user: User, db: State) -> List<ListedRace> {
     }
   }
 
-  access.own_races(db, user).map(((id, race)) => ListedRace { id, title: race.title })
+  access.own_races(db, user)
+    .map(((id, race)) => ListedRace { id, title: race.title, stage: stage_of(db, user, race) })
+    .sorted_by(listed => listed.stage is not :my_move)
+}
+
+fn stage_of(db: State, user: User, race: Race) -> Stage {
+  if not race.is_started { return :not_started }
+
+  // Most of a list is races that are over, and their saved scores spare it replaying them.
+  if race.scores.size == race.players.size { return result_of(db, race, race.scores) }
+  game = race.game()
+  turn = game.turn() else return result_of(db, race, final_scores(game))
+  if access.seat_of(user, race) == turn {
+    :my_move
+  } else {
+    :waiting_for(entrants_of(db, race)[turn].name)
+  }
+}
+
+fn result_of(db: State, race: Race, scores: [Score]) -> Stage {
+  best = scores.filter(score => score.place == 1)
+  first = best.first() else return :nobody_finished
+  entrants = entrants_of(db, race)
+  :won(best.map(score => copy entrants[score.seat].name), first.seconds)
 }
 
 pub data Entrant { player: Player, name: Text, is_host: Bool }

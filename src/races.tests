@@ -40,7 +40,7 @@ test "a race is listed for its host, and for nobody else" with scenarios, test_t
     tab.type("Name of the race", "Derby")
     tab.click("Host a race")
     tab.click("Races")
-    expect tab.texts(css("main li")) == ["Derby"]
+    expect tab.texts(css(".races li a")) == ["Derby"]
     expect joined("bo").send(Server.races.mine()).is_empty()
     expect anonymous().send(Server.races.mine()) fails e and e.kind is :signed_out
   })

@@ -1,6 +1,6 @@
 // The first screen has your races, and forms to host or join another.
 import router
-import ../../src/races
+import ../../src/races { Stage }
 import ./layout { Field, Shell }
 
 view HomeScreen() at "/" in Shell {
@@ -8,11 +8,31 @@ view HomeScreen() at "/" in Shell {
 
   <h1>"Your races"</h1>
   <div class="arena">
-    <ul class="list">
-      for race in @my_races { <li><a href="/races/{race.id}">{race.title}</a></li> }
+    <ul class="list races">
+      for race in @my_races {
+        <li>
+          <div>
+            <a href="/races/{race.id}">{race.title}</a>
+            <small class.my-move={race.stage is :my_move}>{describe_stage(race.stage)}</small>
+          </div>
+        </li>
+      }
     </ul>
     <aside class="stack"><HostForm/><JoinForm/></aside>
   </div>
+}
+
+fn describe_stage(stage: Stage) -> Text {
+  match stage {
+    :not_started => "Not started"
+    :my_move => "Your move"
+    :waiting_for(name) => "Waiting for {name}"
+    :won(names, seconds) => {
+      verb = if names.size == 1 { "won" } else { "shared the win" }
+      "{names.join(" and ")} {verb} in {seconds} s"
+    }
+    :nobody_finished => "Nobody finished"
+  }
 }
 
 view HostForm() {

@@ -1,0 +1,51 @@
+// What home says of each race.
+import test_tabs { BrowserTab, css }
+import server/scenarios { wait }
+import ./account { joined }
+import ./main { play }
+import ./moves { run_steps, started_sprint }
+import ./own_routes { crossing_of, crossing_steps, start_crossing }
+
+with scenarios, test_tabs
+
+fn races_on(tab: BrowserTab) -> List<Text> {
+  tab.texts(css(".races a, .races small")).chunks(2).map(row => row.join(": "))
+}
+
+test "each race says how it stands, and those that await your move come first" {
+  play(() => {
+    runners = [joined("Ann"), joined("Bo")]
+    ids = ["Hers", "Over", "His", "Later"].map(title => crossing_of(runners, title))
+    for id in ids[..3] { start_crossing(runners, id) }
+    run_steps(runners, ids[1], crossing_steps)
+    run_steps(runners, ids[2], "B3")
+    (hers, his) = (runners[0].open_tab("/"), runners[1].open_tab("/"))
+    expect races_on(hers)
+      == ["Hers: Your move", "Later: Not started", "His: Waiting for Bo", "Over: Bo won in 43 s"]
+
+    run_steps(runners, ids[0], "B3")
+    wait(2s)
+    expect races_on(his)
+      == ["His: Your move", "Hers: Your move", "Later: Not started", "Over: Bo won in 43 s"]
+  })
+}
+
+test "a race is waiting until it's over, even once it has winners" {
+  play(() => {
+    (runners, id) = started_sprint(["Ann", "Bo", "Cy"])
+    run_steps(runners, id, "A2 B1 B1 A3 C1 C1 A4 D1 D1")
+    tab = runners[1].open_tab("/")
+    expect races_on(tab) == ["Sprint: Waiting for Ann"]
+    runners[0].send(Server.moves.drop_out(id))
+    wait(2s)
+    expect races_on(tab) == ["Sprint: Bo and Cy shared the win in 15 s"]
+  })
+}
+
+test "a race that everyone dropped out of says that nobody finished" {
+  play(() => {
+    (runners, id) = started_sprint(["Ann", "Bo"])
+    for runner in runners { runner.send(Server.moves.drop_out(id)) }
+    expect races_on(runners[0].open_tab("/")) == ["Sprint: Nobody finished"]
+  })
+}
