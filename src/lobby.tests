@@ -197,7 +197,7 @@ test "the host can start while their new order of seats is still being saved" wi
 
 // The seats and the course, on a lobby's screen or an invitation's.
 fn lineup_on(tab: BrowserTab) -> List<Text> {
-  tab.texts(css(".runner-name, hgroup p"))
+  tab.texts(css(".runner-name, .course"))
     + [tab.attribute(css(`.marker[aria-label^="Checkpoint 1"]`), "aria-label") else never]
 }
 

@@ -148,9 +148,13 @@ test "the arrow keys work whichever of the race's buttons had the focus" {
     made = each(0, 1)
     if made == 1 { run_steps(runners, id, "B1") }
     wait(2s)
-    buttons = ["Drop out", if made == 0 { "Step to A2, 5 s" } else { "Stop waiting" }]
-    expect tab.count(css("main button")) == 3 - made
-    tab.focus(buttons[each(0, 1)])
+    buttons = [
+      "How to play",
+      "Drop out",
+      if made == 0 { "Step to A2, 5 s" } else { "Stop waiting" },
+    ]
+    expect tab.count(css("main button")) == 4 - made
+    tab.focus(buttons[each(0, 1, 2)])
     run_steps(runners, id, if made == 0 { "B1 A2 A2" } else { "A2 A2" })
     wait(2s)
     tab.press("right")

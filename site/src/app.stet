@@ -5,6 +5,7 @@ import site
 import ./layout { Layout }
 import ./account_screen
 import ./home_screen
+import ./how_to_play { HowToPlay }
 import ./invitation_screen
 import ./people_screen
 import ./race_screen
@@ -21,6 +22,7 @@ view ErrorPage(error: CallError) at else in Layout {
     // If a session has just ended, the layout is already offering a sign-in.
     if error.kind is :signed_out and not Server.session_ended {
       <SignInForm/>
+      <HowToPlay class="card sign-in"/>
     } else {
       <h1>{error.message}</h1>
       <a href="/">"Go to your races"</a>

@@ -1,6 +1,7 @@
 // The first screen has your races, and forms to host or join another.
 import router
 import ../../src/races { Stage }
+import ./how_to_play { HowToPlay }
 import ./layout { Field, Shell }
 
 view HomeScreen() at "/" in Shell {
@@ -18,7 +19,7 @@ view HomeScreen() at "/" in Shell {
         </li>
       }
     </ul>
-    <aside class="stack"><HostForm/><JoinForm/></aside>
+    <aside class="stack"><HostForm/><JoinForm/><HowToPlay class="card"/></aside>
   </div>
 }
 

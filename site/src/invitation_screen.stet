@@ -12,7 +12,8 @@ view InvitationScreen(code: Text) at "/join/{code}" in Shell {
   <title>"Join {@race.title}"</title>
   <header>
     <hgroup>
-      <h1>"You're invited to {@race.title}"</h1><p>{describe_course(@race.course)}</p>
+      <h1>"You're invited to {@race.title}"</h1>
+      <p class="course">{describe_course(@race.course)}</p>
     </hgroup>
     if @race.has_seat {
       <a class="button primary" href="/races/{@race.race_id}">"Go to the race"</a>

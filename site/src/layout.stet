@@ -5,6 +5,7 @@ import router
 import widgets/dialog
 import widgets/toasts
 import ../../src/account
+import ./how_to_play { HowToPlayDialog }
 import ./sign_in { SignInAgain }
 
 // Goes around every screen.
@@ -48,6 +49,7 @@ pub view Shell(children: view()) in Layout {
     </header>
     <main class="flow">children()</main>
   </div>
+  <HowToPlayDialog/>
   <dialog.ConfirmDialog/>
   <toasts.ToastList/>
 }

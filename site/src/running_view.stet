@@ -8,6 +8,7 @@ import ../../share/square { Direction, Square }
 import ../../share/standings { winners }
 import ../../src/moves
 import ../../src/races { ShownRace }
+import ./how_to_play { HowToPlayButton }
 import ./race_board { RaceBoard, StepButtons }
 import ./race_panels { TunnelList, TurnOrder, Verdict }
 import ./wording { describe_course }
@@ -46,7 +47,10 @@ pub view RunningView(race: ShownRace, game: Game, turn: Int) {
     }
   >
     <header class="row">
-      <hgroup><h1>{race.title}</h1><p>{describe_course(race.course)}</p></hgroup>
+      <hgroup>
+        <h1>{race.title}</h1>
+        <p><span class="course">{describe_course(race.course)}</span> " · " <HowToPlayButton/></p>
+      </hgroup>
       <div class="row">
         if @with_say.has(race.my_seat) and @with_say.size >= @needed {
           <TakeOutButton race={race} seat={turn} steps_seen={game.steps.size} needed={@needed}/>
