@@ -140,7 +140,6 @@ test "everyone sees each route and its progress, and their own next checkpoint" 
 
     run_steps(runners, id, steps[9..].join(" "))
     wait(2s)
-    tabs[0].type("Replay, move by move", "22")
     expect tabs[0].texts(css(".verdict")) == ["Bo wins in 43 s"]
       and tabs[0].count(css(".goal")) == 0
   })

@@ -1,8 +1,9 @@
 // The screen of a race that's over. Every figure here was worked out by hand.
-import test_tabs { css }
+import test_tabs { BrowserTab, css }
 import server/scenarios
 import ./main { play }
 import ./moves { run_steps, started_sprint }
+import ./own_routes { crossing, crossing_steps, start_crossing }
 import ./running { drawn_on }
 
 with scenarios, test_tabs
@@ -51,5 +52,37 @@ test "the replay puts each runner where they were after that move" {
 
     tab.type("Replay, move by move", "8")
     expect tab.texts(css(".clock")) == ["15 s", "17 s"] and tab.count(css(".piece")) == 0
+  })
+}
+
+fn trail_of(tab: BrowserTab, seat: Int) -> Text {
+  tab.attribute(css(".trail.seat-{seat} polyline"), "points") else never
+}
+
+// Each mark is halfway along its step, as a column and a row that count from 0.
+fn cheap_marks(tab: BrowserTab, seat: Int) -> List<Text> {
+  List.filled_by(tab.count(css(".trail.seat-{seat} circle")), at => {
+    mark = css(".trail.seat-{seat} circle:nth-of-type({at + 1})")
+    ["cx", "cy"].map(name => tab.attribute(mark, name) else never).join(",")
+  })
+}
+
+test "the replay opens at the end, with each runner's trail and cheap steps" {
+  play(() => {
+    (runners, id) = crossing(["Ann", "Bo"])
+    start_crossing(runners, id)
+    run_steps(runners, id, crossing_steps)
+    tab = runners[0].open_tab("/races/{id}")
+    expect tab.value("Replay, move by move") == "22"
+      and tab.texts(css(".clock")) == ["43 s", "47 s"]
+
+    // Ann goes A3 B3 B2 C2 D2 C2 C3 B3 C3 D3 E3 E4, and Bo C2 D2 D3 D4 E4 D4 D3 C3 B3 C3 D3 D2.
+    expect trail_of(tab, 0) == "0,2 1,2 1,1 2,1 3,1 2,1 2,2 1,2 2,2 3,2 4,2 4,3"
+    expect trail_of(tab, 1) == "2,1 3,1 3,2 3,3 4,3 3,3 3,2 2,2 1,2 2,2 3,2 3,1"
+    expect cheap_marks(tab, 0) == ["1.5,2", "2.5,2"]
+    expect cheap_marks(tab, 1) == ["2.5,2", "1.5,2", "2.5,2"]
+
+    tab.type("Replay, move by move", "1")
+    expect trail_of(tab, 0) == "0,2 1,2" and tab.count(css(".trail")) == 1
   })
 }

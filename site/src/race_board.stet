@@ -6,13 +6,21 @@ import ../../share/tunnels { Tunnel, open_tunnels }
 import ../../src/races { Entrant }
 import ./board { Board, Spot }
 import ./token { Token }
+import ./trails { Trails }
 
-pub view RaceBoard(game: Game, entrants: List<Entrant>, viewer: Int, children: view() = view() {}) {
+pub view RaceBoard(
+  game: Game,
+  entrants: List<Entrant>,
+  viewer: Int,
+  has_trails: Bool = false,
+  children: view() = view() {},
+) {
   live tunnels = open_tunnels(game, viewer)
 
   <Board course={game.course}>
     view under() {
       <TunnelDrawing grid={game.course.grid} tunnels={@tunnels}/>
+      if has_trails { <Trails game={game}/> }
       <NextCheckpoint game={game} seat={viewer}/>
     }
     for tunnel in @tunnels {

@@ -51,7 +51,7 @@ view ResultsTable(game: Game, entrants: List<Entrant>) {
 }
 
 view Replay(race: ShownRace) {
-  var shown = 0
+  var shown: Int = race.moves.size
   live game = replay(race.course, race.entrants.size, race.routes, race.moves[..@shown])
     else panic("the server only saves fair moves")
 
@@ -61,7 +61,10 @@ view Replay(race: ShownRace) {
         "Replay, move by move"
         <input type="range" min="0" max={race.moves.size} value={edit @shown}/>
       </label>
-      <RaceBoard game={@game} entrants={race.entrants} viewer={race.my_seat}/>
+      <RaceBoard game={@game} entrants={race.entrants} viewer={race.my_seat} has_trails/>
+      <small class="muted hint">
+        "Each trail begins at a square dot. A white dot marks a cheap step."
+      </small>
     </div>
     <aside><TurnOrder game={@game} entrants={race.entrants} viewer={race.my_seat}/></aside>
   </div>
