@@ -41,3 +41,15 @@ h1, .banner, .asks, dialog { overflow-wrap: anywhere }  /* These can hold a name
 .hint { text-align: center }
 .verdict { display: flex; align-items: center; justify-content: center; gap: .75rem; max-width: none; padding: 1.25rem; border-radius: 1rem; background: linear-gradient(120deg, #ffd45e, #f5ac22); color: var(--treacle); font: 700 1.6rem var(--font-heading); overflow-wrap: anywhere }
 .verdict svg { flex: none; width: 1.3em; height: 1.3em }
+
+/* The results stay a table on a phone, since cards for six runners would fill two screens. */
+.results .route { display: block; font-weight: 400; white-space: nowrap }
+.results tbody :is(th, td):first-child { white-space: normal; overflow-wrap: anywhere }
+@media (max-width: 40rem) {
+  .results table { min-width: 0 }
+  .results tr > :is(th, td) { min-width: 0; padding-inline: .35rem; white-space: normal }
+  .results tbody :is(th, td) { height: auto; padding-block: .3rem }
+  .results tr > :nth-child(2) { padding-inline-end: .8rem }
+  .results th button { margin: 0; padding-inline: 0 }
+  .results th:not([aria-sort]) button svg { display: none }
+}

@@ -45,7 +45,7 @@ test "races that were over keep their times and places, even if the host took so
     // B1 B1 C1 C1 D1, and then Ann took Bo out.
     tab = bo.open_tab("/races/{id_of(bo, "Taken out")}")
     expect tab.texts(css(".verdict")) == ["Ann wins in 15 s"]
-    expect rows_on(tab) == ["Ann, 1, 15 s, 3, 0", "Bo, None, Taken out, 2, 0"]
+    expect rows_on(tab) == ["Ann, 1, 15 s, 3, 0", "Bo, –, Taken out, 2, 0"]
 
     // B1 A2 C1 A1 B1 C1 D1 D1.
     tab.visit("/races/{id_of(bo, "Tunnels")}")

@@ -5,6 +5,7 @@ import ./main { play }
 import ./moves { run_steps, started_sprint }
 import ./own_routes { crossing, crossing_steps, start_crossing }
 import ./running { drawn_on }
+import ./lobby
 
 with scenarios, test_tabs
 
@@ -31,9 +32,9 @@ test "if nobody finishes, nobody wins, and the table says what stopped each" {
     tab = runners[0].open_tab("/races/{id}")
     expect tab.texts(css(".verdict")) == ["Nobody finished. The honey wins."]
     expect tab.texts(css(cells)).chunks(5).map(row => row.join(", ")) == [
-      "Bo, None, Taken out, 0, 0",
-      "Cy, None, Dropped out, 0, 0",
-      "Ann, None, Stuck when the honey set, 120, 0",
+      "Bo, –, Taken out, 0, 0",
+      "Cy, –, Dropped out, 0, 0",
+      "Ann, –, Stuck when the honey set, 120, 0",
     ]
   })
 }
@@ -84,5 +85,31 @@ test "the replay opens at the end, with each runner's trail and cheap steps" {
 
     tab.type("Replay, move by move", "1")
     expect trail_of(tab, 0) == "0,2 1,2" and tab.count(css(".trail")) == 1
+  })
+}
+
+test "the results have each runner's route" {
+  play(() => {
+    (runners, id) = crossing(["Ann", "Bo"])
+    start_crossing(runners, id)
+    run_steps(runners, id, crossing_steps)
+    expect runners[0].open_tab("/races/{id}").texts(css(cells)).chunks(5).map(row => row.join(", "))
+      == ["Bo 3-2-1 from C2, 1, 43 s, 11, 3", "Ann 1-2-3 from A3, 2, 47 s, 11, 2"]
+  })
+}
+
+test "on a phone, six runners' results take a short row each, and no place sorts last" {
+  play(() => {
+    (runners, id) = crossing(["Ann", "Bo"])
+    for _ in 0..4 { runners[0].send(Server.lobby.add_bee(id)) }
+    start_crossing(runners, id)
+    for runner in runners { runner.send(Server.moves.drop_out(id)) }
+    tab = runners[0].open_tab("/races/{id}")
+    tab.resize(360, 640)
+    table = tab.bounding_box(css("table"))
+    expect table.height < 400.0 and table.x + table.width <= 360.0
+    tab.click("Place")
+    expect tab.texts(css(cells)).chunks(5).map(row => row[1] == "–")
+      == [false, false, false, false, true, true]
   })
 }

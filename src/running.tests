@@ -323,7 +323,7 @@ test "the results name the winner, and the replay goes back through the race" {
     tab = ann.open_tab("/races/{id}")
     expect tab.is_visible("Bo wins in 92 s")
     expect tab.texts(css("tbody td, tbody th"))
-      == ["Bo", "1", "92 s", "20", "2", "Ann", "None", "Dropped out", "2", "0"]
+      == ["Bo", "1", "92 s", "20", "2", "Ann", "–", "Dropped out", "2", "0"]
     tab.type("Replay, move by move", "4")
     expect tab.texts(css(".clock")) == ["6 s", "10 s"]
   })

@@ -15,7 +15,7 @@ pub view ResultsView(race: ShownRace, game: Game) {
   <Replay race={race}/>
 }
 
-data Outcome { seat: Int, place: Text, runner: Text, time: Text, steps: Int, tunnels: Int }
+data Outcome { seat: Int, place: Int?, runner: Text, time: Text, steps: Int, tunnels: Int }
 
 Outcome is fields.Fields
 
@@ -24,7 +24,7 @@ fn outcome_of(game: Game, seat: Int, name: Str) -> Outcome {
   steps = game.steps.filter(step => step.seat == seat)
   Outcome {
     seat,
-    place: if place(game.runners, runner) is some(rank) { "{rank}" } else { "None" },
+    place: place(game.runners, runner),
     runner: name,
     time: if runner.status is :finished {
       "{runner.seconds} s"
@@ -43,11 +43,24 @@ view ResultsTable(game: Game, entrants: List<Entrant>) {
     column("place", "Place"),
     column("time", "Time", sortable: false),
     column("steps", "Steps", numeric: true),
-    column("tunnels", "Tunnels taken", numeric: true),
+    column("tunnels", "Tunnels", numeric: true),
   ]
   live table = data_table.table(@outcomes, outcome => "{outcome.seat}", @columns)
 
-  <data_table.Table table={@table} label="Results"/>
+  <data_table.Table table={@table} label="Results" cards={false} class="results">
+    view cell(outcome, field) {
+      match field {
+        "runner" => {
+          {outcome.runner}
+          if game.runners[outcome.seat].route is some(route) {
+            <small class="route muted">{route.label()}</small>
+          }
+        }
+        "place" if outcome.place is none => "–"
+        else => "{@table.cell_text(outcome, field)}"
+      }
+    }
+  </data_table.Table>
 }
 
 view Replay(race: ShownRace) {
