@@ -1,12 +1,14 @@
 // What has to be true of every screen about a race, in a real browser.
-import test_tabs { BrowserTab, css }
+import test_tabs { BoundingBox, BrowserTab, css }
 import unicode
 import server/scenarios { TestClient, wait }
+import ../share/course { Grid }
 import ./account { joined, signed_in }
 import ./invitations { code_of, derby, derby_with, names_in }
-import ./lobby { start_race }
+import ./lobby { lineup_of, start_race }
 import ./main { play }
-import ./moves { run_steps }
+import ./moves { game_of, run_steps, started_sprint }
+import ./races
 
 with scenarios, test_tabs
 
@@ -92,5 +94,60 @@ test "the longest name and title fit on a phone, on every screen and in every qu
         tab.press("escape")
       }
     })
+  })
+}
+
+fn overlap(one: BoundingBox, other: BoundingBox) -> Bool {
+  across = min(one.x + one.width, other.x + other.width) - max(one.x, other.x)
+  down = min(one.y + one.height, other.y + other.height) - max(one.y, other.y)
+  across > 0.1 and down > 0.1
+}
+
+test "on a phone, no cost covers a runner, however many share its square" {
+  set_time_limit(2m)
+  play(() => {
+    runners = ["Ann", "Bo", "Cy", "Di", "Ed", "Flo"].map(name => joined(name))
+    id = runners[0].send(Server.races.host("Crowd"))
+    accepting = Server.invitations.accept(code_of(runners[0], id))
+    for friend in runners[1..] { _ = friend.send(accepting) }
+    runners[0].send(Server.lobby.set_order(id, :numbered))
+    runners[0].send(Server.lobby.set_grid(id, each(Grid.spoon, Grid.jar, Grid.barrel)))
+    start_race(runners[0], id)
+
+    // Each in turn steps up, to where the others are gathering.
+    above = game_of(runners[0], id).course.start.toward(:up) else never
+    for crowd in 1..=5 {
+      run_steps(runners, id, above.label())
+      tab = runners[crowd].open_tab("/races/{id}")
+      tab.resize(360, 640)
+      (costs, pieces) = (tab.bounding_boxes(css(".step span")), tab.bounding_boxes(css(".piece")))
+      expect costs.size >= 2 and pieces.size == 6 and tab.count(css(".in-reach")) == crowd
+      for piece in pieces {
+        expect piece.width >= 8.5 and not costs.any(cost => overlap(cost, piece))
+      }
+
+      gathered = tab.bounding_boxes(css(".in-reach"))
+      for piece in gathered { expect gathered.count(other => overlap(piece, other)) == 1 }
+      tab.close()
+    }
+  })
+}
+
+test "a phone has no bottom bar, and the game's name leads home" {
+  play(() => {
+    (runners, id) = started_sprint(["Ann", "Bo", "Cy"])
+    tab = runners[1].open_tab("/races/{id}")
+    tab.resize(360, 640)
+    expect tab.count(css("nav")) == 0 and not tab.is_visible("Races")
+    tab.click("Running Through Honey")
+    expect tab.is_visible("Your races")
+  })
+}
+
+test "the buttons for dropping out and for not waiting look like buttons" {
+  play(() => {
+    (runners, id) = started_sprint(["Ann", "Bo", "Cy"])
+    tab = runners[1].open_tab("/races/{id}")
+    expect tab.texts(css("main button:not(.ghost, .link, .plain)")) == ["Stop waiting", "Drop out"]
   })
 }

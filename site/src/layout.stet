@@ -34,12 +34,15 @@ pub view Shell(children: view()) in Layout {
   <div class="shell">
     <header>
       <a class="brand" href="/"><Icon name={icons.hexagon}/>"Running Through Honey"</a>
-      <nav>
-        <a href="/" aria-current={if router.segments().is_empty() { "page" }}>
-          <Icon name={icons.flag}/>
-          "Races"
-        </a>
-      </nav>
+      // The look would make a nav a bar along the bottom of a phone, where the name leads home too.
+      <a
+        class="button ghost wide-only"
+        href="/"
+        aria-current={if router.segments().is_empty() { "page" }}
+      >
+        <Icon name={icons.flag}/>
+        "Races"
+      </a>
       <div class="row">
         <a href="/account" aria-label="Your account"><Avatar name={@name}/></a>
         <button class="ghost icon" aria-label="Sign out" on.click={Server.sign_out("/")}>

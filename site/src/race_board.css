@@ -9,14 +9,18 @@
 
 .goal { position: absolute; inset: -4%; border: max(7cqw, 3px) solid var(--seat); border-radius: 50%; box-shadow: 0 0 0 2px #fff, inset 0 0 0 2px #fff }
 
-.piece { display: grid; border-radius: 50%; font-size: 32cqw }
+.piece { position: relative; z-index: 2; display: grid; border-radius: 50%; font-size: 32cqw }
 .piece.crowded { font-size: 25cqw; transform: rotate(var(--angle)) translateX(-22cqw) rotate(calc(-1 * var(--angle))) }
 .piece.packed { font-size: 18cqw; transform: rotate(var(--angle)) translateX(-29cqw) rotate(calc(-1 * var(--angle))) }
 .piece.next { box-shadow: 0 0 0 .14em var(--treacle) }
 
-.step { position: relative; width: 94%; height: 94%; min-height: 0; padding: 0; border: 2px dashed #42230a99; border-radius: 20%; pointer-events: auto; cursor: pointer }
+/* The bottom third of a square that you can step to is for its cost. Rows fill upward from there. */
+:global(.honey):has(.step) .piece.in-reach { --size: min(58cqw, 96cqw / var(--across)); font-size: calc(var(--size) / 2); transform: translate(calc((var(--column) - (var(--across) - 1) / 2) * var(--size)), calc(14cqw - (var(--row) + .5) * var(--size))) }
+
+.step { width: 94%; height: 94%; min-height: 0; padding: 0; border: 2px dashed #42230a99; border-radius: 20%; pointer-events: auto; cursor: pointer }
 .step:hover { background: #fff5 }
-.step span { position: absolute; bottom: 3%; left: 50%; translate: -50%; padding: .15em .5em; border-radius: 1em; background: var(--treacle); color: var(--cream); box-shadow: 0 0 0 1px var(--cream); font-size: max(18cqw, 10px); font-weight: 700; line-height: 1 }
+.step span { position: absolute; bottom: 8%; left: 50%; translate: -50%; padding: .15em .5em; border-radius: 1em; background: var(--treacle); color: var(--cream); box-shadow: 0 0 0 1px var(--cream); font-size: max(18cqw, 10px); font-weight: 700; line-height: 1 }
+.step.occupied span { bottom: 0; padding-block: 0; font-size: max(18cqw, 9px); line-height: max(26cqw, 9px) }
 .step.cheap { border: 3px solid #0b7a55 }
 .step.cheap span { background: #0b7a55 }
 

@@ -77,18 +77,23 @@ view TunnelDrawing(grid: Grid, tunnels: List<Tunnel>) {
   </svg>
 }
 
-// Runners who share a square stand in a ring.
+// Runners who share a square stand in a ring, or in rows if it has to show what a step there costs.
 view Piece(game: Game, seat: Int, entrant: Entrant) {
   live square = game.runners[seat].square
   live crowd = game.runners.count(it => it.is_running() and it.square == @square)
   live position = game.runners[..seat].count(it => it.is_running() and it.square == @square)
+  live is_in_reach = game.turn() is some(next) and game.runners[next].square.distance(@square) == 1
 
   <span
     class="piece"
     class.crowded={@crowd > 1}
     class.packed={@crowd > 3}
+    class.in-reach={@is_in_reach}
     class.next={game.turn() == seat}
     style.--angle="{360 * @position / max(@crowd, 1)}deg"
+    style.--across={min(@crowd, 3)}
+    style.--column={@position % 3}
+    style.--row={@position / 3}
     role="img"
     aria-label="{entrant.name} on {@square.label()}"
   >
@@ -103,6 +108,7 @@ pub view StepButtons(game: Game, seat: Int, on.step: Square) {
     <Spot grid={game.course.grid} square={square}>
       <button
         class="plain step"
+        class.occupied={game.runners.any(it => it.is_running() and it.square == square)}
         class.cheap={seconds == tunnel_seconds}
         aria-label="Step to {square.label()}, {seconds} s"
         on.click={on.step(square)}

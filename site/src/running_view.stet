@@ -107,7 +107,6 @@ fn describe_asks(race: ShownRace, turn: Int, needed: Int) -> Text {
 
 view DropOutButton(race_id: Text) {
   <button
-    class="ghost"
     on.click={
       if await dialog.confirm(
         "Drop out of this race?",
@@ -126,7 +125,6 @@ view DropOutButton(race_id: Text) {
 
 view TakeOutButton(race: ShownRace, seat: Int, steps_seen: Int, needed: Int) {
   <button
-    class="ghost"
     on.click={
       // The race may go on while the question is open, and the server then has to refuse.
       (asked_seat, asked_steps) = (seat, steps_seen)
