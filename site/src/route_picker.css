@@ -1,6 +1,3 @@
-.picking, .picking .stack { gap: .75rem }
-.picking [role=tabpanel] { margin: 0; padding: 0 }
-.picking .board { max-width: max(24rem, 100dvh - 23rem) }
 .orders { display: flex; width: 100%; max-width: 28rem; margin-inline: auto }
 .orders button { flex: 1; min-width: 0; padding-inline: 0; white-space: nowrap; font-variant-numeric: tabular-nums }
 .no-length { background: #fbd985; color: var(--treacle) }
