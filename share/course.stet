@@ -39,9 +39,19 @@ pub fn Grid.has(self, square: Square) -> Bool { square.column < @side and square
 
 // Every square, in reading order.
 pub fn Grid.squares(self) -> List<Square> {
+  claim every square: Square { result.has(square) == @has(square) }
+
   var squares = List<Square>()
   for row in 0..@side {
-    for column in 0..@side { squares.push(Square(column, row)) }
+    invariant every square: Square { squares.has(square) == (@has(square) and square.row < row) }
+
+    for column in 0..@side {
+      invariant every square: Square {
+        squares.has(square) == (@has(square) and (square.row, square.column) < (row, column))
+      }
+
+      squares.push(Square(column, row))
+    }
   }
 
   squares

@@ -39,6 +39,12 @@ pub fn Route.length(self, course: Course) -> Int {
   @start.distance(first) + first.distance(second) + second.distance(third)
 }
 
+fn starts_of(course: Course) -> List<Square> {
+  claim every square: Square { result.has(square) == may_start_on(course, square) }
+
+  course.grid.squares().filter(square => not course.checkpoints.has(square))
+}
+
 // This is none if no length fits all six orders.
 pub fn race_length(course: Course) -> Int? {
   claim if result is some(length) {
@@ -47,7 +53,7 @@ pub fn race_length(course: Course) -> Int? {
     every length: Int { not fits_every_order(course, length) }
   }
 
-  starts = course.grid.squares().filter(square => not course.checkpoints.has(square))
+  starts = starts_of(course)
   longest_leg = 2 * (course.grid.side - 1)
   for length in reverse 0..=checkpoint_count * longest_leg {
     if Sequence.all.all(
@@ -75,10 +81,15 @@ pub fn fair_routes(course: Course) -> List<Route> {
   claim every route: Route { result.has(route) == route.is_fair(course) }
 
   length = race_length(course) else return []
-  starts = course.grid.squares().filter(square => not course.checkpoints.has(square))
-  Sequence.all
-    .flat_map(order => starts.map(start => Route { order, start }))
-    .filter(route => route.length(course) == length)
+  starts = starts_of(course)
+  routes = Sequence.all.flat_map(order => starts.map(start => Route { order, start }))
+  prove every route: Route { routes.has(route) == starts.has(route.start) } by {
+    prove Sequence.all.has(route.order)
+    prove starts.map(start => Route { order: route.order, start }).has(route)
+      == starts.has(route.start)
+  }
+
+  routes.filter(route => route.length(course) == length)
 }
 
 // "The race's length is the greatest that all six orders can have."

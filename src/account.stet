@@ -11,7 +11,10 @@ pub type UserName = state.UserName
 // Screens put a name in a sentence, where a direction control could have the times after it drawn
 // backward. So those are left out.
 pub fn name_of(db: State, user_id: Str) -> Text {
-  saved = db.names.get(user_id) else return ""
+  without_direction_controls(db.names.get(user_id) else return "")
+}
+
+fn without_direction_controls(saved: Str) -> Text {
   var name = ""
   for letter in saved.chars {
     if not is_direction_control(letter) { name.push_char(letter) }

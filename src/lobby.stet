@@ -160,6 +160,13 @@ Start is backend.Change {
       }
     }
 
+    // A runner who hadn't picked gets an order that no other runner has.
+    claim if succeeds {
+      (old db).races.row(@id) is some(was)
+        and db.races.row(@id) is some(saved)
+        and deals_apart(was, saved.routes)
+    }
+
     race = access.to_arrange(db, user, @id)
     if @seen.course != race.course or @seen.players != race.players {
       fail calls.invalid(
@@ -176,9 +183,20 @@ Start is backend.Change {
 }
 
 fn starting_routes(race: Race, seed: u64) -> List<Route> {
+  claim if succeeds {
+    (every route in result { route.is_fair(race.course) }) and deals_apart(race, result)
+  }
+
   if race.course.order is not :own { return [] }
   if race_length(race.course) is none { fail calls.invalid(no_length_fits) }
   picks = race.players.map(player => if player is :person(id) { race.picks.get(id) } else { none })
   var rng = random.new(seed)
   dealing.deal(race.course, picks, edit rng)
+}
+
+spec fn deals_apart(race: Race, routes: [Route]) -> Bool {
+  every seat, route in routes {
+    (race.players.get(seat) is some(player) and race.has_pick(player))
+      or every other in 0..routes.size { other == seat or routes[other].order != route.order }
+  }
 }

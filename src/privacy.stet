@@ -4,11 +4,12 @@ import calls { CallError }
 import error
 import server/backend { User }
 import ../share/route { Route }
+import ./invitations { Preview }
 import ./race { Race }
 import ./races { ShownRace }
 import ./state { State }
 
-type Reply = shown(ShownRace) | refused(CallError) | failed(error.Error)
+type Reply = shown(ShownRace) | invited(Preview) | refused(CallError) | failed(error.Error)
 
 fn reply_to(user: User, db: State, id: Text) -> Reply {
   shown = races.one(user, db, id) catch failure {
@@ -19,6 +20,17 @@ fn reply_to(user: User, db: State, id: Text) -> Reply {
   }
 
   :shown(shown)
+}
+
+fn reply_to_code(user: User, db: State, code: Text) -> Reply {
+  preview = invitations.preview(user, db, code) catch failure {
+    return match failure {
+      CallError(refusal) => :refused(refusal)
+      error.Error(other) => :failed(other)
+    }
+  }
+
+  :invited(preview)
 }
 
 // Adding, changing or deleting a race that the user has no seat in changes no reply or refusal.
@@ -40,11 +52,13 @@ pub fn hidden_race_changes_no_reply(
   proof_only(identical(before, reply_to(user, db, asked_id)))
 }
 
-// Swapping another person's pick for any other changes no reply or refusal, even for the host.
+// Swapping another person's pick for any other changes no reply or refusal about a race or an
+// invitation, even for the host.
 pub fn other_pick_changes_no_reply(
   user: User,
   edit db: State,
   asked_id: Text,
+  code: Text,
   race_id: Text,
   picker_id: Text,
   other_pick: Route,
@@ -56,10 +70,12 @@ pub fn other_pick_changes_no_reply(
     return proof_only(true)
   }
 
-  before = reply_to(user, db, asked_id)
+  before = (reply_to(user, db, asked_id), reply_to_code(user, db, code))
+  spec was = race
   race.picks[picker_id] = other_pick
+  proof filter_same(was.players, player => was.has_pick(player), player => race.has_pick(player))
   db.races.put(race_id, race)
-  proof_only(identical(before, reply_to(user, db, asked_id)))
+  proof_only(identical(before, (reply_to(user, db, asked_id), reply_to_code(user, db, code))))
 }
 
 // This doesn't use access.stet, or a mistake there would change the rule along with the code.

@@ -47,6 +47,8 @@ pub fn Race.new(title: Title, host_id: Str, created: Moment, course: Course) -> 
 
 pub fn Race.is_full(self) -> Bool { @players.size == max_runners }
 
+pub fn Race.has_pick(self, player: Player) -> Bool { player is :person(id) and @picks.has(id) }
+
 pub fn Race.without(take self, player: Player) -> Race {
   players = @players.filter(other => other != player)
   var picks = copy @picks

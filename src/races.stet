@@ -32,6 +32,12 @@ export query mine(user: User, db: State) -> List<ListedRace> {
     }
   }
 
+  claim if succeeds {
+    every at in 1..result.size {
+      result[at - 1].stage is :my_move or result[at].stage is not :my_move
+    }
+  }
+
   access.own_races(db, user)
     .map(((id, race)) => ListedRace { id, title: race.title, stage: stage_of(db, user, race) })
     .sorted_by(listed => listed.stage is not :my_move)
@@ -116,7 +122,7 @@ export query one(user: User, db: State, id: Text) -> ShownRace {
     is_host: access.is_host(user, race),
     is_started: race.is_started,
     my_pick: access.own_pick(user, race),
-    picked: race.players.filter(player => player is :person(who) and race.picks.has(who)),
+    picked: race.players.filter(player => race.has_pick(player)),
     routes: race.routes,
     moves: race.moves,
     asks: race.asks,
