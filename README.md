@@ -2,6 +2,8 @@
 
 A turn-based race for two to six runners, through air as thick as honey. A step into fresh honey takes five game seconds, and one into a rival's tunnel takes one. Whoever has used the least time moves next. The host lays out three checkpoints, invites friends by a code or a link, and can fill seats with bees, which move by themselves.
 
+A new race has own routes. Each person secretly picks a start and an order of the checkpoints, from those that are equally long, and anyone who doesn't is dealt one. The host can instead have everyone share a start, and run "1, 2, then 3" or in any order.
+
     stet run --watch    # serves it at http://127.0.0.1:8081, and prints the mailed code to sign up with
     stet prove --thorough && stet test --thorough --scripts
 
@@ -16,7 +18,8 @@ Admins give roles, and can demote or disable each other. Staff can invite member
 - A step is accepted exactly when its runner is the unfinished one with the lowest time, with ties in seat order, and it goes to a neighboring square of the grid.
 - It takes one second if another runner left that square within the previous eight game seconds, and otherwise five. It's recorded with the square and the time that its runner really left, and changes no other runner.
 - A runner's time is the sum of their own steps, and game time never runs backward. A runner whose clock reaches 600 seconds without finishing is out, so nobody makes more than 600 steps.
-- A checkpoint counts just when it's stepped on in an order that the course allows, and a runner has finished exactly when they have all three.
+- A runner who has a route begins on its start, at 0 s, and keeps that route. The rest begin on the shared start.
+- A checkpoint counts just when it's stepped on in its runner's own order, or without a route, in an order that the course allows, and a runner has finished exactly when they have all three.
 - Anyone still running can drop out, and only the next to move can be taken out. Either changes that runner's status and nothing else. A refused move changes nothing, and a runner who is out or has finished never changes again.
 - Those with a say in a take-out are just the people, other than the next mover, who are running or have finished.
 - Replaying a race's moves gives the one game that those rules lead to, and fails only if a move breaks them.
@@ -24,31 +27,36 @@ Admins give roles, and can demote or disable each other. Staff can invite member
 - A finisher has a place exactly when nobody who is still running has a clock below their time. It's one more than the number who finished in less time, and the winners are just those in first place. No later move changes a place, or adds to the winners.
 - The list of tunnels has each open square once, with the step that opened it and its last second. It calls one cheap exactly when it would be, at the time on the viewer's clock.
 - A course's start and checkpoints are on four different squares of its grid.
+- A race's length is the greatest that all six orders can have from a square with no checkpoint, and there's none exactly when no length fits. The list of fair routes has just the routes of that length. That a route's length is the fewest steps it can take is only tested.
 
 **Proved about the server,** in src/:
 - A request to step or drop out is accepted exactly when the race has started and that move is fair for the sender's own seat. Stepping also needs a screen that has seen every step.
 - An ask to take a runner out is accepted exactly when it's that runner's turn, the sender is one of at least two people with a say, and their screen has seen every step. The runner goes out exactly when more than half of those people have asked, and at least two. Until then just the ask is saved, once.
 - Just the move that was sent or agreed is saved, and then the bees' steps until it's a person's turn or the race is over. That clears the asks. A race starts with the course and seats that the host sent.
-- No route or job can break `State.rules` or `State.invariants`, which are checked on every save as well. Each move is fair, is made by someone who may make it, and is never taken back. No one account takes another runner out, or asks for someone else. Only the host names or arranges a race or sets its code, nobody is seated by someone else, and whoever is removed stays out. The start makes the course and the seats final. Each time and place is saved with the move that makes it final.
+- A pick is accepted exactly when its sender has a seat, the race has own routes and hasn't started, and the route is fair. It becomes the sender's pick, and nothing else changes.
+- With own routes, every runner starts with a fair route, so all have the same length. Each runner who hadn't picked gets an order that no other runner has.
+- No request or job can break `State.rules` or `State.invariants`, which are checked on every save as well. Each move is fair, is made by someone who may make it, and is never taken back. No one account takes another runner out, or asks for someone else. Only the host names or arranges a race or sets its code, nobody is seated by someone else, and whoever is removed stays out. Nobody makes or changes another person's pick. A pick lasts until its person's seat goes, or the grid, a checkpoint or the choice of own routes changes, which clears them all. One that stands at the start is that person's route. The start makes the course, the seats and the routes final. Each time and place is saved with the move that makes it final.
 - A race is added exactly when its host's count of recent races is under 50, and hosting changes no other race. That the count is of just their own races from the last 24 hours is only tested.
 - Once a removal succeeds, that runner has no seat, and if they have an account they're kept out. Everyone else keeps their seat. An invitation that's accepted gives a seat in the race that has that code, and changes no other race.
-- Your list has just the races that you have a seat in. Asking for one of them gives its saved course, seats, moves and asks. Whatever id you ask for, that query's reply or refusal doesn't depend on a race that you aren't in.
+- Your list has just the races that you have a seat in, and those that it says await your move come first. Asking for one of them gives its saved course, seats, routes, moves and asks, and your own pick. Whatever id you ask for, that query's reply or refusal doesn't depend on a race that you aren't in.
+- Before the start, the reply or refusal when you ask for a race or open an invitation is the same whichever route another person has picked, even if you're the host.
 - Reading a saved code takes a seat in its race. A code finds only the race that it's filed under, and for someone with no seat, only before the start and if they weren't removed.
 
 **Where the proofs stop.** They say nothing of a call that panics or never ends, and they trust Stet's store and its sign-in to say who is calling. They cover this build's changes. A new release checks as it starts that it can replay the races that others saved, and that their saved times and places come out the same. The proofs about what's sent cover those lookups, and not a query that's added later.
 
 **Only tested:**
 - All that the page shows, and what its buttons and keys send. It draws from the proved functions, but the drawing and the wording aren't proved.
-- That joining, leaving, arranging, removing and starting are accepted when they should be, and that hosting, leaving and arranging do what was asked.
+- That joining, leaving, arranging, removing and starting are accepted when they should be, and that hosting, leaving and arranging do what was asked. That includes a checkpoint's swap with the hidden start.
 - That each of `State.rules` is strict enough, and refuses the changes that it's meant to.
-- What an invitation shows, how codes are made, and that no other route tells a stranger about a race.
+- What an invitation shows, how codes are made, and that no other request tells a stranger about a race, or tells anyone another's pick.
+- That dealing is random and always finds a route, who is shown as having picked, and what home says of each race.
 - Which square a bee chooses, and that it finishes.
 - Accounts, how names are shown and told apart, simultaneous calls, lost replies, restarts and upgrades. That includes adding the times and places to races that the first release saved.
 
-**Checked as a race is made or changed,** by its type: it has at most six runners, and at least two once it starts. Its host is one of them, and nobody has two seats.
+**Checked as a race is made or changed,** by its type: it has at most six runners, and at least two once it starts. Its host is one of them, and nobody has two seats. Only a person with a seat has a pick, and it's fair. Every runner has a route just if the race has own routes and has started.
 
 ## Parts
-The page uses Stet's look, icons, dialog, toasts, shortcuts, sortable and data_table. It leaves out zoomable and panes, since the whole grid fits on the screen. The turn order and the tunnels are lists and not data tables, since the rules fix their order.
+The page uses Stet's look, icons, dialog, toasts, tabs, shortcuts, sortable and data_table. It leaves out zoomable and panes, since the whole grid fits on the screen. The turn order and the tunnels are lists and not data tables, since the rules fix their order, and so are the races on home.
 
 ## Putting it online
 Stet's pages are experimental, and `stet doc KNOWN.pages` lists their known bugs.
@@ -60,4 +68,4 @@ For a hosting service, run `stet release --verify --target x86_64-linux-gnu` and
 - ADMIN_EMAIL and ADMIN_PASSWORD add an admin. Use an address that's yours, since its mail can reset the password. If no admin can sign in, a new address adds another.
 - SMTP is the mail relay's HOST:PORT, and SMTP_LOGIN is user:password@HOST if it needs a login. MAIL_FROM is the sender's address, and SITE_URL is where a mail's links lead.
 
-A release that changes the rules of the race has to keep the old rules for old races, or it won't start on them. The first start after the first release adds each old race's times and places. Going back to that release then means dropping those and any asks (`stet doc STORE-MIGRATIONS.back`).
+A release that changes the rules of the race has to keep the old rules for old races, or it won't start on them. The first start after the first release adds each old race's times and places. Going back to that release then means dropping those and any asks (`stet doc STORE-MIGRATIONS.back`). Once a race has been saved by a release that has own routes, going back to one without them takes a backup.
