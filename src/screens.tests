@@ -3,10 +3,13 @@ import test_tabs { BoundingBox, BrowserTab, css }
 import unicode
 import server/scenarios { TestClient, wait }
 import ../share/course { Grid }
+import ../share/route { route }
 import ./account { joined, signed_in }
 import ./invitations { code_of, derby, derby_with, names_in }
 import ./lobby { lineup_of, start_race }
 import ./main { play }
+import ./own_routes { crossing_of, crossing_steps, start_crossing }
+import ./people { invited }
 import ./moves { game_of, run_steps, started_sprint }
 import ./races
 
@@ -94,6 +97,26 @@ test "the longest name and title fit on a phone, on every screen and in every qu
         tab.press("escape")
       }
     })
+  })
+}
+
+test "with own routes, the longest name fits on a phone from the lobby to the results" {
+  play(() => {
+    runners = [joined("Ann"), invited("friend", full_name: "W".repeat(100)).0]
+    id = crossing_of(runners)
+    runners[1].send(Server.lobby.pick_route(id, route("3-2-1 from C2")))
+    tab = runners[0].open_tab("/races/{id}")
+    tab.resize(360, 640)
+    expect not tab.overflows_horizontally(css("html"))
+    start_crossing(runners, id)
+    wait(2s)
+    expect not tab.overflows_horizontally(css("html"))
+    run_steps(runners, id, crossing_steps)
+    wait(2s)
+    expect not tab.overflows_horizontally(css("html"))
+      and not tab.overflows_horizontally(css(".results"))
+    tab.visit("/")
+    expect not tab.overflows_horizontally(css(".races small"))
   })
 }
 
