@@ -136,6 +136,8 @@ pub data Lineup { course: Course, players: List<Player> }
 // `seen` is what the host's screen shows. It isn't a calls.Seen, since that would refuse the first
 // press of every host who has watched their friends arrive.
 export mutation start(_: User, id: Text, seen: Lineup) -> After<Start, ()> {
+  claim if succeeds { result.value.id == id and result.value.seen == seen }
+
   After(Start { id, seen, seed: Random.bytes(8).load_le64(0) })
 }
 
