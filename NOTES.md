@@ -6,12 +6,12 @@ None.
 ## Rules that must always hold
 ### Who may see and do what
 - A visitor can join and sign in, and sees the game's name and how to play, but no race.
-- Anyone who is signed in can host a race, unless they've hosted 50 that are less than 24 real hours old, and they're then told why. Canceled races don't count. Joining isn't limited, and nobody loses a race to the limit.
-- Only a race's runners can see it, or its invitation code. Staff and admins manage accounts, and have no more say in a race than anyone else.
+- Anyone who is signed in can host a race, unless they've hosted 50 that are less than 24 real hours old, and they're then told why. Making a rematch is hosting, and canceled races don't count. Joining isn't limited, and nobody loses a race to the limit.
+- Only a race's runners can see it, or its invitation code. Of a rematch that they have no seat in, the old race's runners are told just who made it, until it starts, and why a press is refused. Staff and admins manage accounts, and have no more say in a race than anyone else.
 - Someone who has the code sees the race's name, course and runners until it starts, and can take a free seat.
 - Nobody is given a seat by someone else, and nobody has two seats in a race.
 - Only the host names the race, lays out the course, orders the seats, adds bees, removes others, and starts or cancels the race.
-- Someone whom the host removes before the start can't join that race again, even if they left just before the removal arrived.
+- Someone whom the host removes before the start can't join that race again, by its code or by "Race again", even if they left just before the removal arrived.
 - A race's code is made when it's hosted, and nobody but its host can change or end it.
 - Before the start, nothing that the server sends tells anyone, even the host, which route another person has picked. A runner sees their own pick, and who else has picked.
 - Nobody makes or changes another person's pick, and a pick that stands at the start is the route they run.
@@ -39,6 +39,11 @@ None.
 - A race that's over keeps its times and places in every later release, even if its host took someone out alone. So does a runner who has a place, or is out, in a race that's under way. A release whose rules would change any of those refuses to start.
 - A step is made once, even if it's sent twice, and is refused if anyone has stepped since the screen was drawn. An ask from such a screen is refused too.
 
+### Racing again
+- Only a person who ran in a race can race again from it, and only once it's over. That includes one who dropped out or was taken out. Anyone else is refused just as for a race that doesn't exist.
+- A race has at most one rematch at a time, even if several people press at once. It's the rematch until it's canceled, even once it has started or is over.
+- Racing again never changes the old race's moves, times or places.
+
 ## Other rules that a user would notice
 - A race has two to six runners, and its host is one of them.
 - A race keeps its code after a removal. Someone who was removed can come back with a second account, which the host can remove too.
@@ -62,6 +67,11 @@ None.
 - Home says of each race "Not started", "Your move", whom it's waiting for, or, once it's over, who won or that nobody finished. Those that await your move come first, and otherwise the newest does.
 - How to play is on the sign-in screen and on home, and a button opens it in the lobby and in the race.
 - The replay opens at the end, with each runner's trail in their color and the cheap steps marked. The results show a dash for no place, and each runner's route where they have one.
+- The first press of "Race again" makes the rematch, hosted by whoever pressed, with the old race's name and course and a code of its own. Its host has the first seat, then come the old race's bees in their old order, and nobody has a pick.
+- A later press takes the next seat, or is told that the rematch has started or is full. For someone who has a seat there, it just opens the rematch.
+- Until the rematch starts or is canceled, the old results say "Bo wants to race again" to every runner, Bo included, with his name as those results show it.
+- A rematch is a new race, so someone who was removed from the old race's lobby can join it by its code. It can have a rematch of its own.
+- A tunnel on a checkpoint is as plain to see as any other, and the checkpoint's number can still be read.
 - On a phone, no cost covers a runner, and there's no bottom bar. The game's name leads home.
 - A race's tab says "Your move" in its title. A hidden tab checks for that every ten seconds.
 - A name is shown without any characters that set the direction of text.
