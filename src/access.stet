@@ -102,11 +102,26 @@ pub spec fn is_code_of(db: State, id: Str, typed: Str) -> Bool {
   db.invitations.rows_with(it => it.code_hash, sha256.sha256(typed.trim().upper_ascii())).has(id)
 }
 
-fn check_welcome(user: User, race: Race) {
+// Returns a race that the user may race again.
+pub fn to_race_again(db: State, user: User, id: Str) -> Race {
+  (race, _) = as_runner(db, user, id)
+  if not race.is_over() { fail calls.forbidden("That race isn't over yet.") }
+  race
+}
+
+// Returns a race's rematch and its id, if it has one. Having run in that race does for a code.
+pub fn rematch_to_join(db: State, user: User, old_id: Str) -> (Text, Race)? {
+  _ = as_runner(db, user, old_id)
+  (id, rematch) = try db.races.find(it => it.rematch_of, old_id)
+  check_welcome(user, rematch, called: "rematch")
+  (id, rematch)
+}
+
+fn check_welcome(user: User, race: Race, called: Str = "race") {
   if seat_of(user, race) is not none { return }
   if race.removed_ids.has(user.id) {
-    fail calls.forbidden("The host has removed you from that race.")
+    fail calls.forbidden("The host has removed you from that {called}.")
   }
 
-  if race.is_started { fail calls.forbidden(already_started) }
+  if race.is_started { fail calls.forbidden("That {called} has already started.") }
 }

@@ -12,6 +12,7 @@ import ./moves { run_steps, started_derby }
 import ./own_routes { crossing }
 import ./people { invited }
 import ./races
+import ./rematches
 
 // This fails if a user can see or change what's another's, or use what's only for staff. It finds
 // each export by itself. If the app is meant to share something, list that here.
@@ -142,5 +143,6 @@ fn race_together(host: TestClient, friend: TestClient, third: TestClient) {
   start_race(host, id)
   run_steps([host, friend], id, "B7")
   for runner in [host, third] { runner.send(Server.moves.take_out(id, 1, 1)) }
-  host.send(Server.moves.drop_out(id))
+  for runner in [host, third] { runner.send(Server.moves.drop_out(id)) }
+  for runner in [host, friend] { _ = runner.send(Server.rematches.race_again(id)) }
 }

@@ -10,10 +10,10 @@ import ./races
 
 with scenarios, test_tabs
 
-const too_many =
+pub const too_many =
   "You've hosted 50 races in the last 24 hours. Wait a while, or cancel one that hasn't started."
 
-fn host_many(host: TestClient, count: Size) -> List<Text> {
+pub fn host_many(host: TestClient, count: Size) -> List<Text> {
   List.filled_by(count, _ => host.send(Server.races.host("Heat")))
 }
 

@@ -4,7 +4,6 @@ import server/backend { User }
 import server/private_rows { Private }
 import ../share/course { Course }
 import ./access
-import ./race { Race }
 import ./races { Entrant }
 import ./state { Invitation, State }
 
@@ -55,6 +54,6 @@ export mutation accept(user: User, edit db: State, code: Text) -> Text {
   (id, race) = access.by_code(db, user, code)
   if access.seat_of(user, race) is not none { return id }
   if race.is_full() { fail calls.invalid("Every seat in this race is taken.") }
-  db.races.put(id, Race { ..race, players: race.players + [:person(user.id)] })
+  db.races.put(id, race.with_seat_for(user.id))
   id
 }

@@ -23,6 +23,7 @@ pub data Race {
   scores: List<Score> = [],         // what its moves have led to, which no later release may change
   routes: List<Route> = [],         // in seat order, once a race with own routes has started
   picks: Map<Text, Route> = Map(),  // by person, until the start. Each is that person's secret.
+  rematch_of: Text? = none,         // the id of the race that this one runs again
 }
   where are_seated(players, host_id)
     and (if is_started {
@@ -45,9 +46,22 @@ pub fn Race.new(title: Title, host_id: Str, created: Moment, course: Course) -> 
   Race { title, host_id, created, course, players: [:person(host_id)] }
 }
 
+// The new race that `host_id` makes by racing this one again. `id` is this one's.
+pub fn Race.rematch(self, id: Str, host_id: Str, created: Moment) -> Race {
+  players = [Player.person(host_id)] + @players.filter(player => player is :bee(_))
+  Race { title: @title, host_id, created, course: @course, players, rematch_of: Text(id) }
+}
+
+pub fn Race.is_over(self) -> Bool { @is_started and @game().is_over() }
+
 pub fn Race.is_full(self) -> Bool { @players.size == max_runners }
 
 pub fn Race.has_pick(self, player: Player) -> Bool { player is :person(id) and @picks.has(id) }
+
+pub fn Race.with_seat_for(take self, person_id: Str) -> Race {
+  players = @players + [:person(person_id)]
+  Race { ..self, players }
+}
 
 pub fn Race.without(take self, player: Player) -> Race {
   players = @players.filter(other => other != player)

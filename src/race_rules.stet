@@ -30,6 +30,7 @@ pub fn only_host_arranges(user_id: Str, old_race: Race?, new_race: Race?) -> Boo
     removed_ids,
     is_started,
     routes,
+    rematch_of,
     players: _,
     picks: _,
     moves: _,
@@ -44,6 +45,7 @@ pub fn only_host_arranges(user_id: Str, old_race: Race?, new_race: Race?) -> Boo
     and removed_ids == before.removed_ids
     and is_started == before.is_started
     and routes == before.routes
+    and rematch_of == before.rematch_of
     and others(after, user_id) == others(before, user_id)
 }
 

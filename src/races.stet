@@ -146,15 +146,20 @@ NewRace is backend.Change {
 
     claim if succeeds { db.races.differs_only_at((old db).races, result) }
 
-    if db.recent_races(user.id, tx.now) >= max_recent_races {
-      fail calls.invalid(
-        "You've hosted {max_recent_races} races in the last 24 hours. Wait a while, or cancel one that hasn't started."
-      )
-    }
-
-    id = tx.new_id()
-    db.races.insert(id, Race(@title, user.id, tx.now, usual_course(:jar, :own)))
-    invitations.add(edit db, id, @code)
-    id
+    add(edit db, edit tx, Race(@title, user.id, tx.now, usual_course(:jar, :own)), @code)
   }
+}
+
+// Saves a new race and its code, unless its host is at their limit. Returns its id.
+pub fn add(edit db: State, edit tx: Tx, take race: Race, code: Str) -> Text {
+  if db.recent_races(race.host_id, tx.now) >= max_recent_races {
+    fail calls.invalid(
+      "You've hosted {max_recent_races} races in the last 24 hours. Wait a while, or cancel one that hasn't started."
+    )
+  }
+
+  id = tx.new_id()
+  db.races.insert(id, race)
+  invitations.add(edit db, id, code)
+  id
 }

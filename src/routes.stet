@@ -8,6 +8,7 @@ import ./lobby
 import ./moves
 import ./people
 import ./races
+import ./rematches
 import ./reset
 import ./state { database }
 
@@ -26,6 +27,7 @@ pub fn add(edit router: backend.Router) {
   moves.add_routes(edit router)
   people.add_routes(edit router)
   races.add_routes(edit router)
+  rematches.add_routes(edit router)
   reset.add_routes(edit router)
   backend.add_sign_out(edit router, database)
   router.background(() => account_mail.send_codes(database))

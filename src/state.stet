@@ -13,7 +13,11 @@ import ./roles { Role }
 pub type UserName = Text
   where not it.is_blank() and it.char_count() <= 100, "Enter a name of up to 100 characters."
 
-pub data RaceIndexes { runner: store.Index<Text>, hosted: store.Index<(Text, Moment)> }
+pub data RaceIndexes {
+  runner: store.Index<Text>,
+  hosted: store.Index<(Text, Moment)>,
+  rematch_of: store.Index<Text>,
+}
 
 pub RaceIndexes is store.Indexes<Text, Race> {
   fn add_keys(edit self, _id: Text, race: Race) {
@@ -22,6 +26,9 @@ pub RaceIndexes is store.Indexes<Text, Race> {
     }
 
     @hosted.add((race.host_id, race.created))
+
+    // This key is unique, so the store refuses a second rematch. One that's canceled is deleted.
+    if race.rematch_of is some(old_id) { @rematch_of.add_unique(old_id) }
     for player in race.players {
       if player is :person(id) { @runner.add(id) }
     }

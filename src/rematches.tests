@@ -1,0 +1,176 @@
+// Who gets which seat by racing again.
+import tasks
+import server/scenarios { TestClient, kill, start, stored_rows }
+import ../share/course { Marker, usual_course }
+import ../share/seats { Player }
+import ../share/square { square }
+import ./account { joined, signed_in }
+import ./hosting { host_many, too_many }
+import ./invitations { code_of, derby, names_in }
+import ./lobby { lineup_of, start_race }
+import ./main { play }
+import ./moves { game_of, run_steps, started_sprint }
+
+with scenarios
+
+pub fn again(runner: TestClient, id: Str) -> Text { runner.send(Server.rematches.race_again(id)) }
+
+// Any bees then run on to the finish.
+pub fn all_drop_out(runners: [TestClient], id: Str) {
+  for runner in runners { runner.send(Server.moves.drop_out(id)) }
+}
+
+pub fn ended_sprint(names: [Str], bees: Int = 0) -> (List<TestClient>, Text) {
+  (runners, id) = started_sprint(names, bees: bees)
+  all_drop_out(runners, id)
+  (runners, id)
+}
+
+test "a rematch has the old course, and seats its host, the bees in their order, and the rest" {
+  play(() => {
+    (ann, bo, id) = derby()
+    ann.send(Server.lobby.set_grid(id, :pot))
+    ann.send(Server.lobby.set_order(id, :free))
+    for at, label in ["A1", "C3", "E5", "G7"] {
+      ann.send(Server.lobby.place_marker(id, Marker.all[at], square(label)))
+    }
+
+    // The bees aren't in the order that they were added in.
+    for _ in 0..2 { ann.send(Server.lobby.add_bee(id)) }
+    people = lineup_of(ann, id).players[..2].list()
+    ann.send(Server.lobby.order_seats(id, [Player.bee("Clover")] + people + [:bee("Bumble")]))
+    start_race(ann, id)
+    all_drop_out([ann, bo], id)
+    old_row = stored_rows("races")[0].value
+
+    rematch = again(bo, id)
+    expect again(ann, id) == rematch and rematch != id
+    expect names_in(ann, rematch) == ["Bo", "Clover", "Bumble", "Ann"]
+    course = lineup_of(ann, rematch).course
+    expect course.grid is :pot and course.order is :free
+    expect Marker.all.map(it => course.square_of(it).label()).join(" ") == "A1 C3 E5 G7"
+    expect start_race(ann, rematch) fails e and e.message == "Only the host can do that."
+    start_race(bo, rematch)
+    expect stored_rows("races")[0].value == old_row
+  })
+}
+
+test "people who press at the same moment get one rematch, which outlasts a restart" {
+  play(() => {
+    (runners, id) = ended_sprint(["Ann", "Bo", "Cy"])
+    ids = tasks.map_index(6, at => again(runners[at % 3], id))
+    expect ids.all(it => it == ids[0]) and stored_rows("races").size == 2
+    seats = names_in(runners[0], ids[0])
+    expect seats.sorted() == ["Ann", "Bo", "Cy"]
+    expect runners.count(it => it.send(Server.races.one(ids[0])).is_host) == 1
+    kill()
+    start([])
+    expect again(runners[2], id) == ids[0] and names_in(runners[2], ids[0]) == seats
+  })
+}
+
+test "a rematch that has started is only for those with a seat, even once it's over" {
+  play(() => {
+    (runners, id) = ended_sprint(["Ann", "Bo", "Cy"])
+    rematch = again(runners[0], id)
+    _ = again(runners[1], id)
+    start_race(runners[0], rematch)
+    for is_over in [false, true] {
+      if is_over { all_drop_out(runners[..2], rematch) }
+      expect again(runners[2], id) fails e and e.message == "That rematch has already started."
+      expect again(runners[1], id) == rematch
+    }
+
+    third = again(runners[1], rematch)
+    expect third != rematch and names_in(runners[1], third) == ["Bo"]
+    expect again(runners[2], rematch) fails e and e.kind is :not_found
+  })
+}
+
+test "a rematch that its code has filled is refused until a seat is free" {
+  play(() => {
+    ((runners, id), di) = (ended_sprint(["Ann", "Bo"], bees: 4), joined("Di"))
+    rematch = again(runners[0], id)
+    _ = di.send(Server.invitations.accept(code_of(runners[0], rematch)))
+    expect again(runners[1], id) fails e and e.message == "That rematch is full."
+    expect again(runners[0], id) == rematch
+    expect again(di, id) fails e and e.kind is :not_found
+    di.send(Server.lobby.leave(rematch))
+    expect again(runners[1], id) == rematch
+    expect names_in(runners[1], rematch) == ["Ann", "Bumble", "Clover", "Nectar", "Pollen", "Bo"]
+  })
+}
+
+test "after a rematch is canceled, the next press makes one from the old race" {
+  play(() => {
+    (ann, bo, id) = derby()
+    start_race(ann, id)
+    all_drop_out([ann, bo], id)
+    first = again(ann, id)
+    _ = again(bo, id)
+    ann.send(Server.lobby.set_grid(first, :barrel))
+    ann.send(Server.lobby.cancel(first))
+    second = bo.send(Server.races.one(again(bo, id)))
+    expect second.id != first and second.is_host and second.course == usual_course(:jar)
+    expect names_in(bo, second.id) == ["Bo"]
+  })
+}
+
+test "racing again is refused until the race is over, and to anyone who didn't run" {
+  play(() => {
+    (ann, bo, lobby_id) = derby()
+    expect again(ann, lobby_id) fails e and e.message == "That race isn't over yet."
+    bo.send(Server.lobby.leave(lobby_id))
+    expect again(bo, lobby_id) fails e and e.kind is :not_found
+
+    (runners, id) = started_sprint(["Cy", "Ed"])
+    run_steps(runners, id, "B1 A2 C1 A1 B1 C1 D1")
+    expect game_of(runners[0], id).runners.map(it => it.status) == [:finished, :running]
+    for runner in runners {
+      expect again(runner, id) fails e and e.message == "That race isn't over yet."
+    }
+
+    run_steps(runners, id, "D1")
+    for has_rematch in [false, true] {
+      if has_rematch { _ = again(runners[0], id) }
+      for stranger in [ann, signed_in("admin")] {
+        real = stranger.post_call(Server.rematches.race_again(id))
+        made_up = stranger.post_call(Server.rematches.race_again("no-such-race"))
+        expect real.status() == 404 and made_up.status() == 404 and real.body == made_up.body
+      }
+    }
+  })
+}
+
+test "a runner who was taken out can race again" {
+  play(() => {
+    (runners, id) = started_sprint(["Ann", "Bo", "Cy"])
+    for runner in runners[1..] { runner.send(Server.moves.take_out(id, 0, 0)) }
+    all_drop_out(runners[1..], id)
+    expect names_in(runners[0], again(runners[0], id)) == ["Ann"]
+  })
+}
+
+test "someone who left a rematch can press again, but not someone who was removed" {
+  play(() => {
+    (runners, id) = ended_sprint(["Ann", "Bo"])
+    rematch = again(runners[0], id)
+    _ = again(runners[1], id)
+    runners[1].send(Server.lobby.leave(rematch))
+    expect again(runners[1], id) == rematch
+    runners[0].send(Server.lobby.remove(rematch, lineup_of(runners[0], rematch).players[1]))
+    expect again(runners[1], id) fails e
+      and e.message == "The host has removed you from that rematch."
+  })
+}
+
+test "making a rematch counts toward the 50 races in a day, and joining one doesn't" {
+  play(() => {
+    (runners, id) = ended_sprint(["Ann", "Bo"])
+    for runner in runners { _ = host_many(runner, 49) }
+    expect again(runners[0], id) fails e and e.message == too_many
+    rematch = again(runners[1], id)
+    expect host_many(runners[1], 1) fails e and e.message == too_many
+    expect again(runners[0], id) == rematch
+  })
+}
