@@ -1,12 +1,14 @@
-// Races that earlier releases saved. first_release/ and second_release/ are their data folders, and
-// are never made again, since every later release has to give these races the same times and
-// places.
+// Races that earlier releases saved. The folders named *_release/ are their data, and are never
+// made again, since every later release has to give these races the same times and places.
 import test_tabs { BrowserTab, css, role }
 import server/scenarios { TestClient, anonymous, checkpoint, stored_rows, wait }
+import ../share/course { usual_course }
 import ./account { mailed_code, signed_in }
+import ./invitations { names_in }
 import ./main { play_on }
 import ./moves { run_steps }
 import ./races
+import ./rematches { again }
 import ./reset
 
 with scenarios, test_tabs
@@ -93,6 +95,14 @@ test "the old races' times and places are saved as the server starts" {
   })
 }
 
+test "a race that the first release saved can be raced again, by whoever was taken out too" {
+  play_after_upgrade(() => {
+    bo = returning("bo")
+    expect names_in(bo, again(bo, id_of(bo, "Taken out"))) == ["Bo"]
+    expect again(bo, id_of(bo, "Under way")) fails e and e.message == "That race isn't over yet."
+  })
+}
+
 // ## The second release, which was the last before own routes
 
 const later_first_part: [u8] = embed "second_release/state.0"
@@ -126,5 +136,29 @@ test "races from before own routes keep their results, their rules and their sha
     expect tab.value("Checkpoints") == "numbered" and tab.is_visible(role(:img, "Start on A1"))
     tab.click("Start the race")
     expect tab.is_visible(role(:img, "Ann on A1")) and tab.is_visible(role(:img, "Bo on A1"))
+  })
+}
+
+// ## The third release, which was the last before rematches
+
+const third_first_part: [u8] = embed "third_release/state.0"
+const third_second_part: [u8] = embed "third_release/state.1"
+const third_end_mark: [u8] = embed "third_release/state.end"
+
+test "a race from before rematches can be raced again, and keeps its results" {
+  files: [(Str, [u8])] = [
+    ("data/state.0", third_first_part),
+    ("data/state.1", third_second_part),
+    ("data/state.end", third_end_mark),
+  ]
+
+  play_on(files, () => {
+    (ann, bo) = (returning("ann"), returning("bo"))
+    id = id_of(ann, "Crossing")
+    rematch = bo.send(Server.races.one(again(bo, id)))
+    expect rematch.title == "Crossing" and rematch.course == usual_course(:spoon, :own)
+    expect names_in(ann, again(ann, id)) == ["Bo", "Ann"]
+    expect rows_on(ann.open_tab("/races/{id}"))
+      == ["Bo 3-2-1 from C2, 1, 43 s, 11, 3", "Ann 1-2-3 from A3, 2, 47 s, 11, 2"]
   })
 }
