@@ -79,6 +79,17 @@ pub fn start_is_final(old_race: Race?, new_race: Race?) -> Bool {
     and after.routes == before.routes
 }
 
+// Only a new race becomes a rematch. Otherwise its host could make way for a second one.
+pub fn keeps_rematch_of(old_race: Race?, new_race: Race?) -> Bool {
+  before = old_race else return true
+  after = new_race else return true
+  after.rematch_of == before.rematch_of
+}
+
+pub fn may_race_again(user_id: Str, raced: Race?) -> Bool {
+  raced is some(race) and race.players.has(:person(user_id)) and race.is_over()
+}
+
 pub fn picks_only_for_self(user_id: Str, old_race: Race?, new_race: Race?) -> Bool {
   after = new_race else return true
   after.picks.all(

@@ -213,6 +213,18 @@ pub State is saved_state.Stored {
 
     kept_scores_are_saved = tx.keeps_rule("each final time and place is saved", scores_are_saved)
     proved require kept_scores_are_saved
+
+    rematches_are_earned = races.all_changes(before.races, (_, old_race, new_race) => {
+      if old_race is not none { return race_rules.keeps_rematch_of(old_race, new_race) }
+      raced_id = new_race?.rematch_of else return true
+      race_rules.may_race_again(tx.user_id, before.races.get(raced_id))
+    })
+
+    kept_rematches_are_earned = tx.keeps_rule(
+      "a rematch is made by a runner of a race that's over, and stays that race's",
+      rematches_are_earned,
+    )
+    proved require kept_rematches_are_earned
   }
 
   // A release tests this on the rows that others have saved, and doesn't start if it's false. So

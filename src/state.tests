@@ -313,3 +313,25 @@ test "staff and admins have no say in a race" {
   rank = each(Role.staff, Role.admin).rank()
   expect not is_allowed("mal", rank, saved: saved, current => current.races.put("1", changed))
 }
+
+fn rematch_by(host_id: Str) -> Race { derby().rematch("1", host_id, Moment.epoch()) }
+
+test "a rematch is made by a runner of a race that's over" {
+  drop_outs = [0, 1, 2].map(seat => Move { seat, action: :drop_out })
+  over = with_moves(drop_outs)
+  user_id = each("ann", "bo", "mal")
+  for saved in [derby(), with_moves(drop_outs[..2]), over] {
+    expect is_allowed(user_id, saved: saved, db => db.races.insert("2", rematch_by(user_id)))
+      == (saved == over and user_id != "mal")
+  }
+
+  expect not allows(State {}, "ann", db => db.races.insert("2", rematch_by("ann")))
+}
+
+test "not even its host changes which race a rematch runs again" {
+  rematch = Race { ..derby(), rematch_of: "0" }
+  expect may_save("ann", Race { ..rematch, course: usual_course(:pot) }, over: rematch)
+  expect not may_save("ann", derby(), over: rematch)
+  expect not may_save("ann", Race { ..rematch, rematch_of: "2" }, over: rematch)
+  expect not may_save("ann", rematch, over: derby())
+}
