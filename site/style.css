@@ -41,6 +41,9 @@ h1, .banner, .asks, dialog { overflow-wrap: anywhere }  /* These can hold a name
 .hint { text-align: center }
 .verdict { display: flex; align-items: center; justify-content: center; gap: .75rem; max-width: none; padding: 1.25rem; border-radius: 1rem; background: linear-gradient(120deg, #ffd45e, #f5ac22); color: var(--treacle); font: 700 1.6rem var(--font-heading); overflow-wrap: anywhere }
 .verdict svg { flex: none; width: 1.3em; height: 1.3em }
+.race-again { flex: 1 1 18rem; flex-wrap: nowrap; justify-content: end }
+.race-again [role=status] { font-weight: 550; overflow-wrap: anywhere }
+.race-again button { flex: none }
 .picking, .picking .stack { gap: .75rem }
 .picking [role=tabpanel] { margin: 0; padding: 0 }
 .picking .board { max-width: max(24rem, 100dvh - 23rem) }

@@ -117,6 +117,13 @@ pub fn rematch_to_join(db: State, user: User, old_id: Str) -> (Text, Race)? {
   (id, rematch)
 }
 
+// The seat in this race of whoever made its rematch, until that starts. Its runners are shown no
+// more of the rematch, since they may have no seat in it.
+pub fn rematch_maker(db: State, id: Str, race: Race) -> Int? {
+  (_, rematch) = try db.races.find(it => it.rematch_of, id)
+  if rematch.is_started { none } else { race.players.find(:person(rematch.host_id)) }
+}
+
 fn check_welcome(user: User, race: Race, called: Str = "race") {
   if seat_of(user, race) is not none { return }
   if race.removed_ids.has(user.id) {

@@ -94,6 +94,7 @@ pub data ShownRace {
   moves: List<Move>,
   asks: List<Int>,
   code: Text?,
+  rematch_maker: Int?,  // the seat of whoever has made a rematch that hasn't started
 }
 
 export query one(user: User, db: State, id: Text) -> ShownRace {
@@ -127,6 +128,7 @@ export query one(user: User, db: State, id: Text) -> ShownRace {
     moves: race.moves,
     asks: race.asks,
     code: access.invitation_code(db, user, id),
+    rematch_maker: access.rematch_maker(db, id, race),
   }
 }
 

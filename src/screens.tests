@@ -12,10 +12,11 @@ import ./own_routes { crossing_of, crossing_steps, start_crossing }
 import ./people { invited }
 import ./moves { game_of, run_steps, started_sprint }
 import ./races
+import ./rematches { again }
 
 with scenarios, test_tabs
 
-// Takes a race from its invitation to its results, and calls `look` at each screen that its host or
+// Takes a race from its invitation to its rematch, and calls `look` at each screen that its host or
 // their friend sees on the way. A third runner joins, so that the host can ask to take one out.
 fn walk_through(host: TestClient, friend: TestClient, id: Str, look: fn(BrowserTab)) {
   third = joined("Cy")
@@ -30,13 +31,14 @@ fn walk_through(host: TestClient, friend: TestClient, id: Str, look: fn(BrowserT
     }
   }
 
-  for stage in 0..5 {
+  for stage in 0..6 {
     match stage {
       0 => start_race(host, id)
       1 => run_steps(runners, id, "B7 A6 A6 C7")
       2 => third.send(Server.moves.take_out(id, 1, 4))
       3 => for leaver in [host, third] { leaver.send(Server.moves.drop_out(id)) }
-      else => run_steps(runners, id, "A5 A4 A3 B3 C3 D3 E3 D3 C3 B3 B4 C4 D4 E4 F4 F5 F6")
+      4 => run_steps(runners, id, "A5 A4 A3 B3 C3 D3 E3 D3 C3 B3 B4 C4 D4 E4 F4 F5 F6")
+      else => _ = again(friend, id)
     }
 
     wait(2s)

@@ -1,18 +1,42 @@
-// A race that's over: who won, and a replay.
+// A race that's over: who won, a replay, and a way to race again.
 import fields
+import icons { Icon }
+import router
 import extra/data_table { column }
 import ../../share/game { Game, replay, tunnel_seconds }
 import ../../share/standings { finishing_order, place }
 import ../../src/races { Entrant, ShownRace }
+import ../../src/rematches
 import ./race_board { RaceBoard }
 import ./race_panels { TurnOrder, Verdict, status_label }
 import ./wording { describe_course }
 
 pub view ResultsView(race: ShownRace, game: Game) {
-  <header><hgroup><h1>{race.title}</h1><p>{describe_course(race.course)}</p></hgroup></header>
+  <header>
+    <hgroup><h1>{race.title}</h1><p>{describe_course(race.course)}</p></hgroup>
+    <RaceAgain race={race}/>
+  </header>
   <Verdict game={game} entrants={race.entrants}/>
   <ResultsTable game={game} entrants={race.entrants}/>
   <Replay race={race}/>
+}
+
+view RaceAgain(race: ShownRace) {
+  <div class="row race-again">
+    // This is there even while it's empty, so that a screen reader hears it change.
+    <span role="status">
+      if race.rematch_maker is some(seat) { "{race.entrants[seat].name} wants to race again" }
+    </span>
+    <button
+      class="primary"
+      on.click={
+        id = await Server.rematches.race_again(race.id)
+        router.push("/races/{id}")
+      }
+    >
+      <Icon name={icons.rotate_ccw}/>"Race again"
+    </button>
+  </div>
 }
 
 data Outcome { seat: Int, place: Int?, runner: Text, time: Text, steps: Int, tunnels: Int }
