@@ -5,6 +5,7 @@ import ./invitations { derby, derby_with }
 import ./lobby { start_race }
 import ./main { play }
 import ./moves { game_of, run_steps, started_derby, started_sprint, times_in }
+import ./own_routes { crossing, crossing_steps, start_crossing }
 import ./races
 
 with scenarios, test_tabs
@@ -326,5 +327,37 @@ test "the results name the winner, and the replay goes back through the race" {
       == ["Bo", "1", "92 s", "20", "2", "Ann", "–", "Dropped out", "2", "0"]
     tab.type("Replay, move by move", "4")
     expect tab.texts(css(".clock")) == ["6 s", "10 s"]
+  })
+}
+
+test "a checkpoint is hollow while there's a tunnel on it, on a wide screen and on a phone" {
+  play(() => {
+    (runners, id) = crossing(["Ann", "Bo"])
+    start_crossing(runners, id)
+    steps = crossing_steps.words().list()
+    run_steps(runners, id, steps[..10].join(" "))
+    tab = runners[0].open_tab("/races/{id}")
+    tab.resize(each(1280, 360), 800)
+    expect tab.is_visible("Your move at 25 s. Head for checkpoint 2.")
+    expect tab.texts(css(".marker.hollow")) == ["1", "3"]
+    expect tab.texts(css(".marker:not(.hollow)")) == ["2"]
+
+    // Bo's tunnel is drawn as cheap and her own isn't, each in the middle of its checkpoint.
+    for (tunnel, checkpoint) in [("g.cheap", "3 on E4"), ("g:not(.cheap)", "1 on D2")] {
+      hole = tab.bounding_box(css(".tunnels {tunnel} circle"))
+      marker = tab.bounding_box(role(:img, "Checkpoint {checkpoint}"))
+      expect (hole.x + hole.width / 2.0 - marker.x - marker.width / 2.0).abs() < 1.0
+      expect (hole.y + hole.height / 2.0 - marker.y - marker.height / 2.0).abs() < 1.0
+    }
+
+    // Both have shut by 30 s.
+    run_steps(runners, id, steps[10..12].join(" "))
+    wait(2s)
+    expect tab.count(css(".marker.hollow")) == 0
+
+    run_steps(runners, id, steps[12..].join(" "))
+    wait(2s)
+    tab.type("Replay, move by move", "10")
+    expect tab.texts(css(".marker.hollow")) == ["1", "3"]
   })
 }

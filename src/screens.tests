@@ -4,6 +4,7 @@ import unicode
 import server/scenarios { TestClient, wait }
 import ../share/course { Grid }
 import ../share/route { route }
+import ../share/square { square }
 import ./account { joined, signed_in }
 import ./invitations { code_of, derby, derby_with, names_in }
 import ./lobby { lineup_of, start_race }
@@ -155,6 +156,21 @@ test "on a phone, no cost covers a runner, however many share its square" {
       for piece in gathered { expect gathered.count(other => overlap(piece, other)) == 1 }
       tab.close()
     }
+  })
+}
+
+test "on a phone, a tunnel's deadline leaves the middle of its checkpoint clear for the number" {
+  play(() => {
+    (ann, bo, id) = derby()
+    ann.send(Server.lobby.set_grid(id, each(Grid.spoon, Grid.jar, Grid.pot, Grid.barrel)))
+    ann.send(Server.lobby.place_marker(id, :start, square("A1")))
+    ann.send(Server.lobby.place_marker(id, :first, square("B1")))
+    start_race(ann, id)
+    run_steps([ann, bo], id, "B1 A2 C1 A3")
+    tab = bo.open_tab("/races/{id}")
+    tab.resize(360, 640)
+    (marker, deadline) = (tab.bounding_box(css(".hollow")), tab.bounding_box(css(".on-checkpoint")))
+    expect deadline.y + deadline.height <= marker.y + 0.3 * marker.height
   })
 }
 

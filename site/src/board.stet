@@ -2,8 +2,14 @@
 import ../../share/course { Course, Grid }
 import ../../share/square { Square, column_letter }
 
-// `under` is drawn beneath the markers, and the children above them.
-pub view Board(course: Course, under: view() = view() {}, children: view() = view() {}) {
+// `under` is drawn beneath the markers, and the children above them. A checkpoint on one of the
+// `see_through` squares is just an outline and its number.
+pub view Board(
+  course: Course,
+  see_through: List<Square> = [],
+  under: view() = view() {},
+  children: view() = view() {},
+) {
   live side = course.grid.side
 
   <div class="board" role="group" aria-label="The course">
@@ -21,6 +27,7 @@ pub view Board(course: Course, under: view() = view() {}, children: view() = vie
           <span
             class="marker"
             class.start={marker is :start}
+            class.hollow={marker is not :start and see_through.has(square)}
             role="img"
             aria-label="{marker.title} on {square.label()}"
           >

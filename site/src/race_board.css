@@ -6,6 +6,7 @@
 
 .deadline { position: absolute; z-index: 1; top: 3%; right: 3%; padding: .15em .35em; border-radius: 1em; background: #fbd985; color: var(--treacle); font-size: max(16cqw, 9px); font-weight: 600; line-height: 1 }
 .deadline.cheap { background: #fff; color: #0b6646; box-shadow: 0 0 0 1px #0b664655 }
+.deadline.on-checkpoint { top: min(3%, 30cqw - 12px) }  /* On a small square it rises, clear of the number. */
 
 .goal { position: absolute; inset: -4%; border: max(7cqw, 3px) solid var(--seat); border-radius: 50%; box-shadow: 0 0 0 2px #fff, inset 0 0 0 2px #fff }
 

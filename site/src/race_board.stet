@@ -17,7 +17,7 @@ pub view RaceBoard(
 ) {
   live tunnels = open_tunnels(game, viewer)
 
-  <Board course={game.course}>
+  <Board course={game.course} see_through={@tunnels.map(tunnel => tunnel.square)}>
     view under() {
       <TunnelDrawing grid={game.course.grid} tunnels={@tunnels}/>
       if has_trails { <Trails game={game}/> }
@@ -25,7 +25,12 @@ pub view RaceBoard(
     }
     for tunnel in @tunnels {
       <Spot grid={game.course.grid} square={tunnel.square}>
-        <span class="deadline" class.cheap={tunnel.is_cheap} aria-hidden="true">
+        <span
+          class="deadline"
+          class.cheap={tunnel.is_cheap}
+          class.on-checkpoint={game.course.checkpoints.has(tunnel.square)}
+          aria-hidden="true"
+        >
           "{tunnel.open_through}"
         </span>
       </Spot>
