@@ -120,6 +120,16 @@ pub fn rematch_to_join(db: State, user: User, old_id: Str) -> (Text, Race)? {
 // The seat in this race of whoever made its rematch, until that starts. Its runners are shown no
 // more of the rematch, since they may have no seat in it.
 pub fn rematch_maker(db: State, id: Str, race: Race) -> Int? {
+  claim result is none or any other: Text {
+    db.races.row(other) is some(rematch) and rematch.rematch_of == Text(id)
+  }
+
+  claim every other: Text {
+    if db.races.row(other) is some(rematch) and rematch.rematch_of == Text(id) {
+      result == if rematch.is_started { none } else { race.players.find(:person(rematch.host_id)) }
+    }
+  }
+
   (_, rematch) = try db.races.find(it => it.rematch_of, id)
   if rematch.is_started { none } else { race.players.find(:person(rematch.host_id)) }
 }

@@ -33,7 +33,8 @@ fn reply_to_code(user: User, db: State, code: Text) -> Reply {
   :invited(preview)
 }
 
-// Adding, changing or deleting a race that the user has no seat in changes no reply or refusal.
+// Adding, changing or deleting a race that the user has no seat in changes no reply or refusal,
+// apart from who is waiting in a rematch of a race that the user ran in.
 pub fn hidden_race_changes_no_reply(
   user: User,
   edit db: State,
@@ -47,9 +48,16 @@ pub fn hidden_race_changes_no_reply(
     return proof_only(true)
   }
 
+  if is_seated(user, db.races.get(asked_id))
+      and waiting_host(db.races.get(hidden_id), asked_id) != waiting_host(changed, asked_id) {
+    return proof_only(true)
+  }
+
   before = reply_to(user, db, asked_id)
   if changed is some(race) { db.races.put(hidden_id, race) } else { db.races.remove(hidden_id) }
-  proof_only(identical(before, reply_to(user, db, asked_id)))
+  after = reply_to(user, db, asked_id)
+  prove name_same_maker(before, after)
+  proof_only(identical(before, after))
 }
 
 // Swapping another person's pick for any other changes no reply or refusal about a race or an
@@ -75,10 +83,42 @@ pub fn other_pick_changes_no_reply(
   race.picks[picker_id] = other_pick
   proof filter_same(was.players, player => was.has_pick(player), player => race.has_pick(player))
   db.races.put(race_id, race)
-  proof_only(identical(before, (reply_to(user, db, asked_id), reply_to_code(user, db, code))))
+  after = (reply_to(user, db, asked_id), reply_to_code(user, db, code))
+
+  // Comparing the replies a part at a time keeps this proof quick.
+  prove name_same_maker(before.0, after.0)
+  prove (before.0 is :shown(_)) == (after.0 is :shown(_))
+  prove if before.0 is :shown(one) and after.0 is :shown(other) {
+    identical(one.picked, other.picked)
+  }
+
+  prove if before.0 is :shown(one) and after.0 is :shown(other) {
+    identical(one.entrants, other.entrants)
+  }
+
+  prove if before.0 is :shown(one) and after.0 is :shown(other) { identical(one.code, other.code) }
+  prove if before.0 is :shown(one) and after.0 is :shown(other) { identical(one, other) }
+  prove identical(before.0, after.0)
+  prove identical(before.1, after.1)
+  proof_only(identical(before, after))
+}
+
+// A proof has to be told to compare this part by itself, since it's found by an index.
+spec fn name_same_maker(one: Reply, other: Reply) -> Bool {
+  if one is :shown(first) and other is :shown(second) {
+    first.rematch_maker == second.rematch_maker
+  } else {
+    true
+  }
 }
 
 // This doesn't use access.stet, or a mistake there would change the rule along with the code.
 fn is_seated(user: User, race: Race?) -> Bool {
   race is some(found) and found.players.has(:person(user.id))
+}
+
+// Who hosts this race, if it's a rematch of `old_id` that hasn't started.
+fn waiting_host(race: Race?, old_id: Text) -> Text? {
+  found = try race
+  if found.rematch_of == old_id and not found.is_started { found.host_id } else { none }
 }

@@ -113,6 +113,18 @@ export query one(user: User, db: State, id: Text) -> ShownRace {
       and saved.players.get(result.my_seat) == :person(user.id)
   }
 
+  // It names a runner just while a rematch that they host is waiting to start.
+  claim if succeeds {
+    every seat, entrant in result.entrants {
+      (result.rematch_maker == seat) == any rematch_id: Text {
+        db.races.row(rematch_id) is some(rematch)
+          and rematch.rematch_of == id
+          and not rematch.is_started
+          and entrant.player == :person(rematch.host_id)
+      }
+    }
+  }
+
   (race, my_seat) = access.as_runner(db, user, id)
   ShownRace {
     id,

@@ -25,6 +25,10 @@ pub RaceIndexes is store.Indexes<Text, Race> {
       @runner.has(id) == ((old @runner).has(id) or race.players.has(:person(id)))
     }
 
+    claim every id: Text {
+      @rematch_of.has(id) == ((old @rematch_of).has(id) or race.rematch_of == id)
+    }
+
     @hosted.add((race.host_id, race.created))
 
     // This key is unique, so the store refuses a second rematch. One that's canceled is deleted.
