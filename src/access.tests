@@ -12,7 +12,7 @@ import ./moves { run_steps, started_derby }
 import ./own_routes { crossing }
 import ./people { invited }
 import ./races
-import ./rematches
+import ./rematches { again, ended_sprint }
 
 // This fails if a user can see or change what's another's, or use what's only for staff. It finds
 // each export by itself. If the app is meant to share something, list that here.
@@ -81,6 +81,39 @@ test "before the start, not even the host can tell which route someone has picke
     },
     except: ["POST /_calls/lobby/start"],
   )
+}
+
+// Racing again is left out, since that's meant to give Bo a seat. The code isn't in this scene.
+test "without a seat in a rematch, nobody can tell how it's arranged" with scenarios {
+  set_time_limit(5m)
+  two_worlds.run(
+    play,
+    worlds => {
+      ((runners, id), mal) = (ended_sprint(["Ann", "Bo"]), joined("mal"))
+      race_together(mal, invited("cy").0, joined("di"))
+      rematch = again(runners[0], id)
+      _ = worlds.secretly_either(
+        owner: runners[0],
+        outsiders: [runners[1], mal, signed_in("admin"), anonymous()],
+        () => runners[0].post_call(Server.lobby.set_grid(rematch, :barrel)),
+        () => runners[0].post_call(Server.lobby.add_bee(rematch)),
+      )
+    },
+    except: ["POST /_calls/rematches/race_again"],
+  )
+}
+
+test "someone who didn't run in a race can't tell that it has a rematch" with scenarios {
+  set_time_limit(5m)
+  two_worlds.run(play, worlds => {
+    ((runners, id), mal) = (ended_sprint(["Ann", "Bo"]), joined("mal"))
+    race_together(mal, invited("cy").0, joined("di"))
+    _ = worlds.secretly(
+      owner: runners[0],
+      outsiders: [mal, signed_in("admin"), anonymous()],
+      () => runners[0].post_call(Server.rematches.race_again(id)),
+    )
+  })
 }
 
 test "without its code, a stranger can't tell that a race exists" with scenarios {
