@@ -71,7 +71,7 @@ None.
 - A later press takes the next seat, or is told that the rematch has started or is full. For someone who has a seat there, it just opens the rematch.
 - Until the rematch starts or is canceled, the old results say "Bo wants to race again" to every runner, Bo included, with his name as those results show it.
 - A rematch is a new race, so someone who was removed from the old race's lobby can join it by its code. It can have a rematch of its own.
-- A tunnel on a checkpoint is as plain to see as any other, and the checkpoint's number can still be read.
+- While a checkpoint has a tunnel on it, it's drawn as an outline and its number, so that the tunnel is as plain to see as any other.
 - On a phone, no cost covers a runner, and there's no bottom bar. The game's name leads home.
 - A race's tab says "Your move" in its title. A hidden tab checks for that every ten seconds.
 - A name is shown without any characters that set the direction of text.

@@ -4,6 +4,8 @@ A turn-based race for two to six runners, through air as thick as honey. A step 
 
 A new race has own routes. Each person secretly picks a start and an order of the checkpoints, from those that are equally long, and anyone who doesn't is dealt one. The host can instead have everyone share a start, and run "1, 2, then 3" or in any order.
 
+Once a race is over, anyone who ran in it can press "Race again". The first press makes a rematch with the same course and bees, and the others take their seats in it with no code.
+
     stet run --watch    # serves it at http://127.0.0.1:8081, and prints the mailed code to sign up with
     stet prove --thorough && stet test --thorough --scripts
 
@@ -35,10 +37,12 @@ Admins give roles, and can demote or disable each other. Staff can invite member
 - Just the move that was sent or agreed is saved, and then the bees' steps until it's a person's turn or the race is over. That clears the asks. A race starts with the course and seats that the host sent.
 - A pick is accepted exactly when its sender has a seat, the race has own routes and hasn't started, and the route is fair. It becomes the sender's pick, and nothing else changes.
 - With own routes, every runner starts with a fair route, so all have the same length. Each runner who hadn't picked gets an order that no other runner has.
-- No request or job can break `State.rules` or `State.invariants`, which are checked on every save as well. Each move is fair, is made by someone who may make it, and is never taken back. No one account takes another runner out, or asks for someone else. Only the host names or arranges a race or sets its code, nobody is seated by someone else, and whoever is removed stays out. Nobody makes or changes another person's pick. A pick lasts until its person's seat goes, or the grid, a checkpoint or the choice of own routes changes, which clears them all. One that stands at the start is that person's route. The start makes the course, the seats and the routes final. Each time and place is saved with the move that makes it final.
+- No request or job can break `State.rules` or `State.invariants`, which are checked on every save as well. Each move is fair, is made by someone who may make it, and is never taken back. No one account takes another runner out, or asks for someone else. Only the host names or arranges a race or sets its code, nobody is seated by someone else, and whoever is removed stays out. Nobody makes or changes another person's pick. A pick lasts until its person's seat goes, or the grid, a checkpoint or the choice of own routes changes, which clears them all. One that stands at the start is that person's route. The start makes the course, the seats and the routes final. Each time and place is saved with the move that makes it final. A rematch is made only by a runner of a race that's over, and stays that race's.
 - A race is added exactly when its host's count of recent races is under 50, and hosting changes no other race. That the count is of just their own races from the last 24 hours is only tested.
 - Once a removal succeeds, that runner has no seat, and if they have an account they're kept out. Everyone else keeps their seat. An invitation that's accepted gives a seat in the race that has that code, and changes no other race.
-- Your list has just the races that you have a seat in, and those that it says await your move come first. Asking for one of them gives its saved course, seats, routes, moves and asks, and your own pick. Whatever id you ask for, that query's reply or refusal doesn't depend on a race that you aren't in.
+- Racing again is accepted exactly when the sender ran in that race, it's over, and there's a seat for them. With no rematch, that takes being under the limit of 50. With one, they have a seat already, or it hasn't started, isn't full and hasn't removed them.
+- After a press, that race has exactly one rematch, and the sender has a seat in it. A new one is theirs to host, with the old name and course, their seat and then the old bees in order, and no picks. In one that was there, they get the next seat unless they have one, and nothing else changes. The old race is untouched, and so is every other.
+- Your list has just the races that you have a seat in, and those that it says await your move come first. Asking for one of them gives its saved course, seats, routes, moves and asks, and your own pick. It names a runner just while they host a rematch of it that hasn't started. Apart from that, whatever id you ask for, that query's reply or refusal doesn't depend on a race that you aren't in.
 - Before the start, the reply or refusal when you ask for a race or open an invitation is the same whichever route another person has picked, even if you're the host.
 - Reading a saved code takes a seat in its race. A code finds only the race that it's filed under, and for someone with no seat, only before the start and if they weren't removed.
 
@@ -48,12 +52,12 @@ Admins give roles, and can demote or disable each other. Staff can invite member
 - All that the page shows, and what its buttons and keys send. It draws from the proved functions, but the drawing and the wording aren't proved.
 - That joining, leaving, arranging, removing and starting are accepted when they should be, and that hosting, leaving and arranging do what was asked. That includes a checkpoint's swap with the hidden start.
 - That each of `State.rules` is strict enough, and refuses the changes that it's meant to.
-- What an invitation shows, how codes are made, and that no other request tells a stranger about a race, or tells anyone another's pick.
+- What an invitation shows, how codes are made, that a rematch gets one, what a refused "Race again" says, and that no other request tells a stranger about a race, or tells anyone another's pick.
 - That dealing is random and always finds a route, who is shown as having picked, and what home says of each race.
 - Which square a bee chooses, and that it finishes.
 - Accounts, how names are shown and told apart, simultaneous calls, lost replies, restarts and upgrades. That includes adding the times and places to races that the first release saved.
 
-**Checked as a race is made or changed,** by its type: it has at most six runners, and at least two once it starts. Its host is one of them, and nobody has two seats. Only a person with a seat has a pick, and it's fair. Every runner has a route just if the race has own routes and has started.
+**Checked as a race is made or changed,** by its type: it has at most six runners, and at least two once it starts. Its host is one of them, and nobody has two seats. Only a person with a seat has a pick, and it's fair. Every runner has a route just if the race has own routes and has started. The store also refuses any change that would give a race two rematches.
 
 ## Parts
 The page uses Stet's look, icons, dialog, toasts, tabs, shortcuts, sortable and data_table. It leaves out zoomable and panes, since the whole grid fits on the screen. The turn order and the tunnels are lists and not data tables, since the rules fix their order, and so are the races on home.
@@ -68,4 +72,4 @@ For a hosting service, run `stet release --verify --target x86_64-linux-gnu` and
 - ADMIN_EMAIL and ADMIN_PASSWORD add an admin. Use an address that's yours, since its mail can reset the password. If no admin can sign in, a new address adds another.
 - SMTP is the mail relay's HOST:PORT, and SMTP_LOGIN is user:password@HOST if it needs a login. MAIL_FROM is the sender's address, and SITE_URL is where a mail's links lead.
 
-A release that changes the rules of the race has to keep the old rules for old races, or it won't start on them. The first start after the first release adds each old race's times and places. Going back to that release then means dropping those and any asks (`stet doc STORE-MIGRATIONS.back`). Once a race has been saved by a release that has own routes, going back to one without them takes a backup.
+A release that changes the rules of the race has to keep the old rules for old races, or it won't start on them. The first start after the first release adds each old race's times and places. Going back to that release then means dropping those and any asks (`stet doc STORE-MIGRATIONS.back`). Once a race has been saved by a release that has own routes, going back to one without them takes a backup. Going back to the release before rematches works until one is made, and then means dropping which race each is a rematch of.
