@@ -58,7 +58,7 @@ test "a rematch has the old course, and seats its host, the bees in their order,
 test "people who press at the same moment get one rematch, which outlasts a restart" {
   play(() => {
     (runners, id) = ended_sprint(["Ann", "Bo", "Cy"])
-    ids = tasks.map_index(6, at => again(runners[at % 3], id))
+    ids = simulate(only: [], () => tasks.map_index(6, at => again(runners[at % 3], id)))
     expect ids.all(it => it == ids[0]) and stored_rows("races").size == 2
     seats = names_in(runners[0], ids[0])
     expect seats.sorted() == ["Ann", "Bo", "Cy"]
@@ -66,6 +66,23 @@ test "people who press at the same moment get one rematch, which outlasts a rest
     kill()
     start([])
     expect again(runners[2], id) == ids[0] and names_in(runners[2], ids[0]) == seats
+  })
+}
+
+test "a press that crosses a cancel ends with its sender hosting a rematch, or with none" {
+  play(() => {
+    (runners, id) = ended_sprint(["Ann", "Bo"])
+    first = again(runners[0], id)
+    racing = [
+      runners[0].new_call(Server.lobby.cancel(first)),
+      runners[1].new_call(Server.rematches.race_again(id)),
+    ]
+    replies = simulate(only: [], () => tasks.map_index(2, at => racing[at].send()))
+    expect replies.all(it => it.status() == 200)
+    was_first = replies[1].contains(first)
+    expect stored_rows("races").size == if was_first { 1 } else { 2 }
+    maker = runners[0].send(Server.races.one(id)).rematch_maker
+    expect maker == if was_first { none } else { some(1) }
   })
 }
 
