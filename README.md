@@ -11,7 +11,7 @@ Once a race is over, anyone who ran in it can press "Race again". The first pres
 
 Those need Node 22.15 or later, and test/upgrade.py needs Python 3.9 or later. NOTES.md has the rules. Start reading at share/game.stet, which both the server (src/) and the page (site/) use. A race is saved as its moves, and times and tunnels are worked out from them. Each final time and place is saved too, so that no later release can change it.
 
-If someone stops playing on their turn, the other people can take them out, when more than half of them ask, and at least two. That has limits. In a race of two people, with or without bees, you can only wait or drop out. And people who act together, or one person with several accounts, can still put a rival out.
+If someone stops playing on their turn, the other people can take them out, when more than half of them ask, and at least two. That has limits. If you're the only other person who is running or has finished, as in a race of two, you can only wait or drop out. And people who act together, or one person with several accounts, can still put a rival out.
 
 Admins give roles, and can demote or disable each other. Staff can invite members and disable them.
 
@@ -19,45 +19,63 @@ Admins give roles, and can demote or disable each other. Staff can invite member
 **Proved about the race,** in share/, which both the server and the page run:
 - A step is accepted exactly when its runner is the unfinished one with the lowest time, with ties in seat order, and it goes to a neighboring square of the grid.
 - It takes one second if another runner left that square within the previous eight game seconds, and otherwise five. It's recorded with the square and the time that its runner really left, and changes no other runner.
-- A runner's time is the sum of their own steps, and game time never runs backward. A runner whose clock reaches 600 seconds without finishing is out, so nobody makes more than 600 steps.
+- A runner's time is the sum of their own steps, and game time never runs backward. A step that takes a runner's clock to 600 seconds or more puts them out, unless it's the step that finishes their race. So nobody makes more than 600 steps.
 - A runner who has a route begins on its start, at 0 s, and keeps that route. The rest begin on the shared start.
-- A checkpoint counts just when it's stepped on in its runner's own order, or without a route, in an order that the course allows, and a runner has finished exactly when they have all three.
+- A checkpoint counts just when it's stepped on in the right order, which is the runner's own if they have a route, and otherwise the one that the host chose. A runner has finished exactly when they have all three.
 - Anyone still running can drop out, and only the next to move can be taken out. Either changes that runner's status and nothing else. A refused move changes nothing, and a runner who is out or has finished never changes again.
 - Those with a say in a take-out are just the people, other than the next mover, who are running or have finished.
 - Replaying a race's moves gives the one game that those rules lead to, and fails only if a move breaks them.
 - The turn order has each runner who is still running, once, by time and then by seat. The finishing order has the rest, with the finishers first.
 - A finisher has a place exactly when nobody who is still running has a clock below their time. It's one more than the number who finished in less time, and the winners are just those in first place. No later move changes a place, or adds to the winners.
-- The list of tunnels has each open square once, with the step that opened it and its last second. It calls one cheap exactly when it would be, at the time on the viewer's clock.
+- The list of tunnels has each open square once, with the step that opened it and its last second. It calls one cheap exactly when it would take you one second, at the time on your own clock.
 - A course's start and checkpoints are on four different squares of its grid.
-- A race's length is the greatest that all six orders can have from a square with no checkpoint, and there's none exactly when no length fits. The list of fair routes has just the routes of that length. That a route's length is the fewest steps it can take is only tested.
+- With own routes, a race's length is the greatest that all six orders can have, each from some square with no checkpoint. The fair routes are just those of that length, and there are none if no length fits all six. That a route's length is the fewest steps it can take is only tested.
 
-**Proved about the server,** in src/:
-- A request to step or drop out is accepted exactly when the race has started and that move is fair for the sender's own seat. Stepping also needs a screen that has seen every step.
+**Proved about each request,** in src/:
+- A step or a drop-out is accepted exactly when the race has started and the rules above allow the sender that move. Stepping also needs a screen that has seen every step.
 - An ask to take a runner out is accepted exactly when it's that runner's turn, the sender is one of at least two people with a say, and their screen has seen every step. The runner goes out exactly when more than half of those people have asked, and at least two. Until then just the ask is saved, once.
-- Just the move that was sent or agreed is saved, and then the bees' steps until it's a person's turn or the race is over. That clears the asks. A race starts with the course and seats that the host sent.
+- Just the move that was sent or agreed is saved, and then the bees' steps until it's a person's turn or the race is over. That clears the asks.
 - A pick is accepted exactly when its sender has a seat, the race has own routes and hasn't started, and the route is fair. It becomes the sender's pick, and nothing else changes.
-- With own routes, every runner starts with a fair route, so all have the same length. Each runner who hadn't picked gets an order that no other runner has.
-- No request or job can break `State.rules` or `State.invariants`, which are checked on every save as well. Each move is fair, is made by someone who may make it, and is never taken back. No one account takes another runner out, or asks for someone else. Only the host names or arranges a race or sets its code, nobody is seated by someone else, and whoever is removed stays out. Nobody makes or changes another person's pick. A pick lasts until its person's seat goes, or the grid, a checkpoint or the choice of own routes changes, which clears them all. One that stands at the start is that person's route. The start makes the course, the seats and the routes final. Each time and place is saved with the move that makes it final. A rematch is made only by a runner of a race that's over, and stays that race's.
-- A race is added exactly when its host's count of recent races is under 50, and hosting changes no other race. That the count is of just their own races from the last 24 hours is only tested.
-- Once a removal succeeds, that runner has no seat, and if they have an account they're kept out. Everyone else keeps their seat. An invitation that's accepted gives a seat in the race that has that code, and changes no other race.
-- Racing again is accepted exactly when the sender ran in that race, it's over, and there's a seat for them. With no rematch, that takes being under the limit of 50. With one, they have a seat already, or it hasn't started, isn't full and hasn't removed them.
-- After a press, that race has exactly one rematch, and the sender has a seat in it. A new one is theirs to host, with the old name and course, their seat and then the old bees in order, and no picks. In one that was there, they get the next seat unless they have one, and nothing else changes. The old race is untouched, and so is every other.
-- Your list has just the races that you have a seat in, and those that it says await your move come first. Asking for one of them gives its saved course, seats, routes, moves and asks, and your own pick. It names a runner just while they host a rematch of it that hasn't started. Apart from that, whatever id you ask for, that query's reply or refusal doesn't depend on a race that you aren't in.
-- Before the start, the reply or refusal when you ask for a race or open an invitation is the same whichever route another person has picked, even if you're the host.
-- Reading a saved code takes a seat in its race. A code finds only the race that it's filed under, and for someone with no seat, only before the start and if they weren't removed.
+- A race starts with the course and seats that the host sent. With own routes, every runner's route is fair, so all have the same length. Each runner who hadn't picked gets an order that no other runner has.
+- You can host a race exactly when you have fewer than 50 recent ones, and hosting changes no other race.
+- Once a removal succeeds, that runner has no seat, and a person is kept out. Everyone else keeps their seat.
+- An invitation that's accepted gives you a seat in the race that its code is filed under, and changes no other race. If you have no seat, a code works only before the start, and only if you weren't removed.
+- "Race again" is accepted exactly when you ran in that race, it's over, and one of these is true:
+  - It has no rematch, and you have fewer than 50 recent races. You then host a new one, with the old name and course, your seat and then the old bees in order, and no picks.
+  - You have a seat in its rematch, which stays as it is.
+  - Its rematch hasn't started, isn't full and hasn't removed you. You get the next seat, and nothing else in it changes.
+- Once a press is accepted, the old race has exactly one rematch. No other race has changed, including the old one.
 
-**Where the proofs stop.** They say nothing of a call that panics or never ends, and they trust Stet's store and its sign-in to say who is calling. They cover this build's changes. A new release checks as it starts that it can replay the races that others saved, and that their saved times and places come out the same. The proofs about what's sent cover those lookups, and not a query that's added later.
+**Proved about what's saved,** whichever request or job saves it. These are `State.rules` and `State.invariants`, which are checked on every save as well:
+- Every move follows the rules of the race, and is never changed or taken back. Each time and place is saved with the move that makes it final.
+- Nobody steps, drops out, asks or picks for another person, and no one account takes a runner out.
+- Only the host names or arranges a race, or sets its code. Nobody is seated by someone else, and whoever is removed stays out.
+- A pick lasts until its person's seat goes or the course changes, and one that stands at the start is that person's route.
+- The start makes the course, the seats and the routes final.
+- A rematch is made only by a runner of a race that's over, and stays that race's rematch.
+
+**Proved about what you're sent:**
+- Your list has just the races that you have a seat in, and those marked "Your move" come first.
+- You can open a race, and so read its code, exactly when you have a seat in it. You get its saved course, seats, routes, moves and asks, and your own pick.
+- You're told that a runner wants to race again exactly while they host a rematch of it that hasn't started.
+- Apart from that, opening a race, or trying to, tells you nothing about one that you aren't in. That it never gives you that other race's code is only tested.
+- Before the start, opening a race or an invitation tells you nothing about which route another person has picked, even if you're the host.
+
+**Where the proofs stop.** They say nothing of a call that panics or never ends, and they trust Stet's store and its sign-in to say who is calling. The proofs that keep things secret cover just the requests named above. Those about what's saved cover just what this release saves. For older races, a release checks as it starts that it can replay them, to the times and places that were saved.
 
 **Only tested:**
 - All that the page shows, and what its buttons and keys send. It draws from the proved functions, but the drawing and the wording aren't proved.
 - That joining, leaving, arranging, removing and starting are accepted when they should be, and that hosting, leaving and arranging do what was asked. That includes a checkpoint's swap with the hidden start.
 - That each of `State.rules` is strict enough, and refuses the changes that it's meant to.
-- What an invitation shows, how codes are made, that a rematch gets one, what a refused "Race again" says, and that no other request tells a stranger about a race, or tells anyone another's pick.
+- That your recent races are just those that you hosted in the last 24 hours.
+- Which changes to a course clear the picks: those to the grid, a checkpoint or the choice of own routes.
+- How codes are made, and that each race and rematch gets its own and is filed under it.
+- What an invitation shows, what a refused "Race again" says, and that no other request tells a stranger about a race, or tells anyone another's pick.
 - That dealing is random and always finds a route, who is shown as having picked, and what home says of each race.
 - Which square a bee chooses, and that it finishes.
 - Accounts, how names are shown and told apart, simultaneous calls, lost replies, restarts and upgrades. That includes adding the times and places to races that the first release saved.
 
-**Checked as a race is made or changed,** by its type: it has at most six runners, and at least two once it starts. Its host is one of them, and nobody has two seats. Only a person with a seat has a pick, and it's fair. Every runner has a route just if the race has own routes and has started. The store also refuses any change that would give a race two rematches.
+**Checked as a race is made or changed,** by its type: it has at most six runners, and at least two once it starts. Its host is one of them, and nobody has two seats. Only a person with a seat has a pick, and it's fair. Once a race with own routes has started, every runner has a route, and otherwise nobody does. The store also refuses any change that would give a race two rematches.
 
 ## Parts
 The page uses Stet's look, icons, dialog, toasts, tabs, shortcuts, sortable and data_table. It leaves out zoomable and panes, since the whole grid fits on the screen. The turn order and the tunnels are lists and not data tables, since the rules fix their order, and so are the races on home.
