@@ -17,7 +17,7 @@ fn line_on(tab: BrowserTab) -> Text {
   tab.texts(css(".race-again [role=status]")).join("")
 }
 
-fn race_on(tab: BrowserTab) -> Text { Text(tab.address().strip_prefix("/races/") else never) }
+pub fn race_on(tab: BrowserTab) -> Text { Text(tab.address().strip_prefix("/races/") else never) }
 
 test "the first press opens a new lobby, the next takes a seat, and the old results stay" {
   play(() => {
