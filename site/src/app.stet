@@ -2,6 +2,9 @@
 // import that file here.
 import calls { CallError }
 import site
+import widgets/dialog
+import ../../src/lobby
+import ../../src/moves
 import ./layout { Layout }
 import ./account_screen
 import ./home_screen
@@ -11,6 +14,15 @@ import ./people_screen
 import ./race_screen
 import ./reset_screens
 import ./sign_in { SignInForm }
+
+// A press that was meant for the last screen can land on any button of this one. So nothing that
+// starts a race, or ends someone's part in one, is sent without a yes to a question.
+claim before Server.lobby.start { dialog.confirm returned true }
+claim before Server.lobby.leave { dialog.confirm returned true }
+claim before Server.lobby.cancel { dialog.confirm returned true }
+claim before Server.lobby.remove(_, player) { player is :bee(_) or dialog.confirm returned true }
+claim before Server.moves.drop_out { dialog.confirm returned true }
+claim before Server.moves.take_out { dialog.confirm returned true }
 
 // The page's settings, which an ordinary app leaves as they are.
 const config = site.Config {}

@@ -13,19 +13,18 @@ import ./race_board { RaceBoard, StepButtons }
 import ./race_panels { TunnelList, TurnOrder, Verdict }
 import ./wording { describe_course }
 
-const step_keys: List<Command<Direction>> = [
-  Command { id: Direction.up, label: "Step up", keys: "up" },
-  Command { id: Direction.right, label: "Step right", keys: "right" },
-  Command { id: Direction.down, label: "Step down", keys: "down" },
-  Command { id: Direction.left, label: "Step left", keys: "left" },
-]
-
 // `turn` is the seat that moves next.
 pub view RunningView(race: ShownRace, game: Game, turn: Int) {
   live me = game.runners[race.my_seat]
   live is_my_turn = turn == race.my_seat
   live with_say = seats_with_say(game, race.entrants.map(entrant => copy entrant.player))
   live needed = asks_needed(@with_say.size)
+  live step_keys = [
+    Command { id: Direction.up, label: "Step up", keys: "up" },
+    Command { id: Direction.right, label: "Step right", keys: "right" },
+    Command { id: Direction.down, label: "Step down", keys: "down" },
+    Command { id: Direction.left, label: "Step left", keys: "left" },
+  ]
   var listener = shortcuts.Listener()
 
   action step(to: Square) {
@@ -40,7 +39,7 @@ pub view RunningView(race: ShownRace, game: Game, turn: Int) {
   <div
     class="stack race"
     on.keydown={
-      direction = @listener.press(event, step_keys) else return
+      direction = @listener.press(event, @step_keys) else return
       if @is_my_turn and @me.square.toward(direction) is some(to) and race.course.grid.has(to) {
         step(to)
       }
