@@ -16,6 +16,7 @@ None.
 - Before the start, nothing that the server sends tells anyone, even the host, which route another person has picked. A runner sees their own pick, and who else has picked.
 - Nobody makes or changes another person's pick, and a pick that stands at the start is the route they run.
 - A pick stays with its person when seats are reordered, and goes if they leave or are removed. Changing the grid, a checkpoint or the choice of "Own routes" clears every pick, and a request that changes nothing clears none.
+- The page asks before it starts a race or gives up a seat. So pressing "Race again" or "Take a seat" twice never does either, at any pace or width.
 - Nobody moves for another person. A bee's step is saved only along with a runner's change, and a bee never drops out.
 - No one person can take another out of a race. The host has no special say, and can be taken out like anyone else.
 - Only the person whose turn it is can be taken out. Those with a say are the other people who are running or have finished, and bees have none. The runner goes out at once when more than half of them have asked, and at least two.
@@ -46,6 +47,7 @@ None.
 
 ## Other rules that a user would notice
 - A race has two to six runners, and its host is one of them.
+- The question before the start says how many runners there are. If the seats or the course change while it's open, the start is refused.
 - A race keeps its code after a removal. Someone who was removed can come back with a second account, which the host can remove too.
 - The host chooses "Own routes", which is the default, "1, 2, then 3" or "Any order". With the last two, everyone starts on the same square.
 - With own routes, the shared start is hidden and unused, and a route may start on its square. A checkpoint that's put there swaps places with it.

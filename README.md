@@ -61,10 +61,12 @@ Admins give roles, and can demote or disable each other. Staff can invite member
 - Apart from that, opening a race, or trying to, tells you nothing about one that you aren't in. That it never gives you that other race's code is only tested.
 - Before the start, opening a race or an invitation tells you nothing about which route another person has picked, even if you're the host.
 
-**Where the proofs stop.** They say nothing of a call that panics or never ends, and they trust Stet's store and its sign-in to say who is calling. The proofs that keep things secret cover just the requests named above. Those about what's saved cover just what this release saves. For older races, a release checks as it starts that it can replay them, to the times and places that were saved.
+**Proved about the page:** no button or key starts or cancels a race, gives up a seat, removes a person, drops out or asks for a take-out, unless a question that it opened was answered yes. So a second click that was meant for the last screen does none of those. What each question says, and that its buttons aren't under the pointer, is only tested.
+
+**Where the proofs stop.** They say nothing of a call that panics or never ends, and they trust Stet's store and its sign-in to say who is calling. The one about the page trusts Stet's model of pages, which is experimental. The proofs that keep things secret cover just the requests named above. Those about what's saved cover just what this release saves. For older races, a release checks as it starts that it can replay them, to the times and places that were saved.
 
 **Only tested:**
-- All that the page shows, and what its buttons and keys send. It draws from the proved functions, but the drawing and the wording aren't proved.
+- All that the page shows, and otherwise what its buttons and keys send. It draws from the proved functions, but the drawing and the wording aren't proved.
 - That joining, leaving, arranging, removing and starting are accepted when they should be, and that hosting, leaving and arranging do what was asked. That includes a checkpoint's swap with the hidden start.
 - That each of `State.rules` is strict enough, and refuses the changes that it's meant to.
 - That your recent races are just those that you hosted in the last 24 hours.

@@ -176,7 +176,7 @@ test "a friend joins by code, and the host arranges the seats and starts" with t
     host.press("enter")
     wait(2s)
     expect friend.texts(css(".runner-name")) == ["Bo", "Ann"]
-    host.click("Start the race")
+    for target in ["Start the race", "Start now"] { host.click(target) }
     expect ann.send(Server.races.one(id)).is_started
   })
 }
@@ -189,7 +189,7 @@ test "the host can start while their new order of seats is still being saved" wi
     tab.click("Move Bo")
     for key in ["up", "enter"] { tab.press(key) }
     expect tab.texts(css(".runner-name")) == ["Bo", "Ann"]
-    tab.click("Start the race")
+    for target in ["Start the race", "Start now"] { tab.click(target) }
     wait(10s)
     expect ann.send(Server.races.one(id)).is_started and names_in(ann, id) == ["Bo", "Ann"]
   })
@@ -220,10 +220,25 @@ test "with a change still on its way, Start works just if the screen showed that
     }
 
     shown = lineup_on(tab)
-    tab.click("Start the race")
+    for target in ["Start the race", "Start now"] { tab.click(target) }
     wait(10s)
     saved = lineup_on(bo.open_tab("/join/{code_of(bo, id)}"))
     expect bo.send(Server.races.one(id)).is_started == (shown == saved)
+  })
+}
+
+test "the race doesn't start on a no, or with other runners than the question counted"
+    with test_tabs {
+  play(() => {
+    (ann, _, id) = derby()
+    tab = ann.open_tab("/races/{id}")
+    for target in ["Start the race", "Not yet", "Start the race"] { tab.click(target) }
+    _ = joined("Cy").send(Server.invitations.accept(code_of(ann, id)))
+    wait(2s)
+    expect tab.is_visible("Start with 2 runners?")
+    tab.click("Start now")
+    expect tab.has_text(css("body"), "The runners or the course have just changed.")
+    expect not ann.send(Server.races.one(id)).is_started
   })
 }
 
@@ -255,7 +270,9 @@ test "a friend leaves, and then the host cancels" with test_tabs {
   play(() => {
     (ann, bo, id) = derby()
     (host, friend) = (ann.open_tab("/races/{id}"), bo.open_tab("/races/{id}"))
-    friend.click("Leave")
+    for target in ["Leave", "Stay"] { friend.click(target) }
+    expect names_in(ann, id) == ["Ann", "Bo"]
+    for target in ["Leave", "Give it up"] { friend.click(target) }
     expect friend.is_visible("Your races") and names_in(ann, id) == ["Ann"]
     host.click("Cancel the race")
     host.click("Keep it")

@@ -134,7 +134,7 @@ test "races from before own routes keep their results, their rules and their sha
 
     tab.visit("/races/{id_of(runners[0], "Not started")}")
     expect tab.value("Checkpoints") == "numbered" and tab.is_visible(role(:img, "Start on A1"))
-    tab.click("Start the race")
+    for target in ["Start the race", "Start now"] { tab.click(target) }
     expect tab.is_visible(role(:img, "Ann on A1")) and tab.is_visible(role(:img, "Bo on A1"))
   })
 }

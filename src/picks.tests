@@ -204,7 +204,7 @@ test "the host can start while their own pick is still being saved" with test_ta
     (runners, id) = crossing(["Ann", "Bo"])
     tab = runners[0].open_tab("/races/{id}")
     tab.set_network(:late_request(1500ms))
-    for target in ["Pick 1-2-3 from B4", "Start the race"] { tab.click(target) }
+    for target in ["Pick 1-2-3 from B4", "Start the race", "Start now"] { tab.click(target) }
     wait(10s)
     expect routes_in(runners[0], id)[0] == route("1-2-3 from B4")
   })
@@ -240,7 +240,7 @@ test "the lobby says when no length fits, and offers no pick or start" with test
 
     expect tabs[0].is_disabled("Start the race")
     tabs[0].type("Checkpoints", "free")
-    tabs[0].click("Start the race")
+    for target in ["Start the race", "Start now"] { tabs[0].click(target) }
     expect tabs[0].is_visible("Your move at 0 s. Head for checkpoint 1 or 2 or 3.")
   })
 }

@@ -2,7 +2,8 @@
 import test_tabs { BrowserTab, css }
 import server/scenarios { TestClient, wait }
 import ./account { joined }
-import ./invitations { code_of, names_in }
+import ./invitations { code_of, derby_with, names_in }
+import ./lobby
 import ./main { play }
 import ./race_again { race_on }
 import ./races
@@ -38,6 +39,10 @@ test "a second click on Race again neither starts the rematch nor gives up a sea
     expect not runners[1].send(Server.races.one(rematch)).is_started
     click_twice(tabs[0], "Race again", pause)
     expect names_in(runners[1], rematch) == ["Bo", "Bumble", "Ann"]
+
+    for tab in tabs { tab.press("escape") }
+    for target in ["Start the race", "Start now"] { tabs[1].click(target) }
+    expect runners[0].send(Server.races.one(rematch)).is_started
   })
 }
 
@@ -48,5 +53,28 @@ test "a second click on Take a seat keeps the seat" {
     tab = open_at_width(bo, "/join/{code_of(ann, id)}", 1280)
     click_twice(tab, "Take a seat", 650ms)
     expect names_in(ann, id) == ["Ann", "Bo"]
+
+    tab.press("escape")
+    for target in ["Leave", "Give it up"] { tab.click(target) }
+    expect names_in(ann, id) == ["Ann"]
+    tab.type("Invitation code", code_of(ann, id))
+    for target in ["Find the race", "Take a seat"] { tab.click(target) }
+    expect names_in(ann, id) == ["Ann", "Bo"]
+  })
+}
+
+test "a third click misses too, since a question's buttons aren't where the one that asked it is" {
+  set_time_limit(2m)
+  play(() => {
+    (ann, bo, id) = derby_with("Bo", title: each("Derby", "M".repeat(60)))
+    for (runner, asking) in [(ann, "Start the race"), (bo, "Leave")] {
+      tab = runner.open_tab("/races/{id}")
+      tab.click(asking)
+      for (width, height) in [(320, 640), (390, 664), (600, 800), (844, 390), (1280, 800)] {
+        tab.resize(width, height)
+        spot = tab.bounding_box(css("main > header button", text: asking))
+        expect not tab.bounding_boxes(css("dialog button")).any(answer => answer.overlaps(spot))
+      }
+    }
   })
 }

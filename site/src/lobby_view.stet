@@ -21,18 +21,7 @@ pub view LobbyView(race: ShownRace) {
       <h1>{race.title}</h1>
       <p><span class="course">{describe_course(race.course)}</span> " · " <HowToPlayButton/></p>
     </hgroup>
-    if race.is_host {
-      <HostButtons race={race}/>
-    } else {
-      <button
-        on.click={
-          await Server.lobby.leave(race.id)
-          router.push("/")
-        }
-      >
-        "Leave"
-      </button>
-    }
+    if race.is_host { <HostButtons race={race}/> } else { <LeaveButton race_id={race.id}/> }
   </header>
   <div class="arena">
     <div class="stack" class.picking={race.course.order is :own}>
@@ -60,6 +49,24 @@ pub view LobbyView(race: ShownRace) {
   </div>
 }
 
+view LeaveButton(race_id: Text) {
+  <button
+    on.click={
+      if await dialog.confirm(
+        "Give up your seat?",
+        accept: "Give it up",
+        decline: "Stay",
+        is_destructive: true,
+      ) {
+        await Server.lobby.leave(race_id)
+        router.push("/")
+      }
+    }
+  >
+    "Leave"
+  </button>
+}
+
 view HostButtons(race: ShownRace) {
   live lineup = Lineup { course: race.course, players: shown_order(race.id, race.entrants) }
   live lacks_routes = race.course.order is :own and race_length(race.course) is none
@@ -84,7 +91,18 @@ view HostButtons(race: ShownRace) {
     <button
       class="primary"
       disabled={race.entrants.size < min_runners or @lacks_routes}
-      on.click={await Server.lobby.start(race.id, @lineup)}
+      on.click={
+        // The seats may change while the question is open, and the server then has to refuse.
+        asked = copy @lineup
+        if await dialog.confirm(
+          "Start with {asked.players.size} runners?",
+          detail: "Nobody can join after that.",
+          accept: "Start now",
+          decline: "Not yet",
+        ) {
+          await Server.lobby.start(race.id, asked)
+        }
+      }
     >
       "Start the race"
     </button>
