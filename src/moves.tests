@@ -1,6 +1,6 @@
 import tasks
 import server/scenarios { TestClient, kill, start, wait }
-import ../share/course { Marker, Order }
+import ../share/course { Grid, Marker, Order }
 import ../share/game { Game, replay }
 import ../share/square { square }
 import ./account { joined }
@@ -43,15 +43,26 @@ pub fn started_sprint(
   order: Order = :numbered,
   bees: Int = 0,
 ) -> (List<TestClient>, Text) {
+  started_on(names, :spoon, "A1 B1 C1 D1", order, bees)
+}
+
+// `markers` has the start's square, and then each checkpoint's.
+pub fn started_on(
+  names: [Str],
+  grid: Grid,
+  markers: Str,
+  order: Order = :numbered,
+  bees: Int = 0,
+) -> (List<TestClient>, Text) {
   runners = names.map(name => joined(name))
   id = runners[0].send(Server.races.host("Sprint"))
   accepting = Server.invitations.accept(code_of(runners[0], id))
   for friend in runners[1..] { _ = friend.send(accepting) }
   for _ in 0..bees { runners[0].send(Server.lobby.add_bee(id)) }
-  runners[0].send(Server.lobby.set_grid(id, :spoon))
+  runners[0].send(Server.lobby.set_grid(id, grid))
   runners[0].send(Server.lobby.set_order(id, order))
-  for marker in Marker.all {
-    runners[0].send(Server.lobby.place_marker(id, marker, Square(Int(marker), 0)))
+  for at, label in markers.words().list() {
+    runners[0].send(Server.lobby.place_marker(id, Marker.all[at], square(label)))
   }
 
   start_race(runners[0], id)

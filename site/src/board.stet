@@ -31,7 +31,7 @@ pub view Board(
             role="img"
             aria-label="{marker.title} on {square.label()}"
           >
-            {marker.sign}
+            <span class="sign">{marker.sign}</span>
           </span>
         </Spot>
       }
