@@ -1,9 +1,10 @@
 // A small square may have to show a checkpoint's number, a tunnel and a cost, all at once.
+import random
 import test_tabs { BoundingBox, BrowserTab, css }
-import server/scenarios
+import server/scenarios { wait }
 import ../share/course { Grid }
 import ./main { play }
-import ./moves { run_steps, started_on }
+import ./moves { game_of, run_steps, started_on, times_in }
 
 with scenarios, test_tabs
 
@@ -71,5 +72,37 @@ test "on a phone, the checkpoint that you've just left shows its number, cost an
     expect tab.is_visible("Your move at 10 s. Head for checkpoint 2.")
     expect costs_on(tab, ["F6"]) == ["+5"] and tunnel_is_on(tab, "g:not(.cheap)", 5, 5)
     expect_all_readable(tab)
+  })
+}
+
+// The runners wander in the corner that has the checkpoints, and never finish. That brings tunnels
+// of every age and kind onto and beside them, and in the end deadlines of three digits.
+test "on every grid and width, nothing but a runner covers a number, whatever is around it" {
+  set_time_limit(3m)
+  play(() => {
+    grid = each(Grid.spoon, Grid.jar, Grid.pot, Grid.barrel)
+    (runners, id) = started_on(["Ann", "Bo"], grid, "A1 B2 B1 C2", order: :free)
+    tabs = runners.map(runner => runner.open_tab("/races/{id}"))
+    for tab in tabs { tab.set_reduced_motion(true) }
+    var rng = random.new(u64(grid.side))
+    for count in 0..120 {
+      game = game_of(runners[0], id)
+      seat = game.turn() else never
+      if count % 10 == 9 {
+        wait(2s)
+        for width in [320, 360, 390, 480, 1280] {
+          tabs[seat].resize(width, 800)
+          expect_all_readable(tabs[seat])
+        }
+      }
+
+      choices = grid.neighbors(game.runners[seat].square).filter(next => {
+        max(next.column, next.row) <= 2 and next != game.course.checkpoints[seat]
+      })
+
+      run_steps(runners, id, choices[rng.below(choices.size)].label())
+    }
+
+    expect times_in(runners[0], id).all(seconds => seconds > 100)
   })
 }
