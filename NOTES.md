@@ -73,7 +73,8 @@ None.
 - A later press takes the next seat, or is told that the rematch has started or is full. For someone who has a seat there, it just opens the rematch.
 - Until the rematch starts or is canceled, the old results say "Bo wants to race again" to every runner, Bo included, with his name as those results show it.
 - A rematch is a new race, so someone who was removed from the old race's lobby can join it by its code. It can have a rematch of its own.
-- While a checkpoint has a tunnel on it, it's drawn as an outline and its number, so that the tunnel is as plain to see as any other.
+- While a checkpoint has a tunnel on it, it's drawn as an outline and its number, on darker honey, so that the tunnel is plain to see.
+- On every grid, from 320 px up, nothing but a runner covers a checkpoint's number. A step's cost is at the bottom of its square. On a square of under 36 px, the last second of a checkpoint's tunnel is left to the list.
 - On a phone, no cost covers a runner, and there's no bottom bar. The game's name leads home.
 - A race's tab says "Your move" in its title. A hidden tab checks for that every ten seconds.
 - A name is shown without any characters that set the direction of text.

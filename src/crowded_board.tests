@@ -25,7 +25,7 @@ fn covered(box: BoundingBox, others: [BoundingBox]) -> F64 {
 
 fn expect_all_readable(tab: BrowserTab) {
   (costs, deadlines) = (boxes(tab, ".step span"), boxes(tab, ".deadline"))
-  tunnels = boxes(tab, ".tunnels circle")
+  (tunnels, pieces) = (boxes(tab, ".tunnels circle"), boxes(tab, ".piece"))
   for number in boxes(tab, ".marker:not(.start) .sign") {
     expect covered(number, costs + deadlines) == 0.0 and number.height >= 11.0
     for tunnel in tunnels.filter(it => it.overlaps(number)) {
@@ -34,7 +34,7 @@ fn expect_all_readable(tab: BrowserTab) {
   }
 
   for cost in costs {
-    expect covered(cost, deadlines + boxes(tab, ".piece")) < 0.01 and cost.height >= 9.0
+    expect covered(cost, deadlines + pieces) < 0.01 and cost.height >= 9.0
   }
 }
 

@@ -1,5 +1,5 @@
 // What has to be true of every screen about a race, in a real browser.
-import test_tabs { BoundingBox, BrowserTab, css }
+import test_tabs { BoundingBox, BrowserTab, css, in_row }
 import unicode
 import server/scenarios { TestClient, wait }
 import ../share/course { Grid }
@@ -154,21 +154,32 @@ test "on a phone, no cost covers a runner, however many share its square" {
 
       gathered = tab.bounding_boxes(css(".in-reach"))
       for piece in gathered { expect gathered.count(other => overlap(piece, other)) == 1 }
+
+      tab.resize(320, 640)
+      narrow_costs = tab.bounding_boxes(css(".step span"))
+      for piece in tab.bounding_boxes(css(".piece")) {
+        expect not narrow_costs.any(cost => overlap(cost, piece))
+      }
+
       tab.close()
     }
   })
 }
 
-test "on a phone, a tunnel's deadline leaves the middle of its checkpoint clear for the number" {
+test "on a phone, a checkpoint's deadline is clear of its number, or else is left to the list" {
   play(() => {
     (ann, bo, id) = derby()
-    ann.send(Server.lobby.set_grid(id, each(Grid.spoon, Grid.jar, Grid.pot, Grid.barrel)))
+    grid = each(Grid.spoon, Grid.jar, Grid.pot, Grid.barrel)
+    ann.send(Server.lobby.set_grid(id, grid))
     ann.send(Server.lobby.place_marker(id, :start, square("A1")))
     ann.send(Server.lobby.place_marker(id, :first, square("B1")))
     start_race(ann, id)
     run_steps([ann, bo], id, "B1 A2 C1 A3")
     tab = bo.open_tab("/races/{id}")
     tab.resize(360, 640)
+    expect tab.is_visible(in_row("B1", css("div", text: "Ann's, through 13 s")))
+    expect tab.is_visible(css(".on-checkpoint")) == (grid.side <= 7)
+    if grid.side > 7 { return }
     (marker, deadline) = (tab.bounding_box(css(".hollow")), tab.bounding_box(css(".on-checkpoint")))
     expect deadline.y + deadline.height <= marker.y + 0.3 * marker.height
   })

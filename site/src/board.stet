@@ -3,10 +3,11 @@ import ../../share/course { Course, Grid }
 import ../../share/square { Square, column_letter }
 
 // `under` is drawn beneath the markers, and the children above them. A checkpoint on one of the
-// `see_through` squares is just an outline and its number.
+// `see_through` squares is just an outline and its number. Those `in_reach` can make room for a cost.
 pub view Board(
   course: Course,
   see_through: List<Square> = [],
+  in_reach: List<Square> = [],
   under: view() = view() {},
   children: view() = view() {},
 ) {
@@ -28,6 +29,7 @@ pub view Board(
             class="marker"
             class.start={marker is :start}
             class.hollow={marker is not :start and see_through.has(square)}
+            class.may-rise={in_reach.has(square)}
             role="img"
             aria-label="{marker.title} on {square.label()}"
           >

@@ -1,5 +1,5 @@
 // The board during a race, with its tunnels and runners.
-import ../../share/course { Grid }
+import ../../share/course { Course }
 import ../../share/game { Game, tunnel_seconds }
 import ../../share/square { Square }
 import ../../share/tunnels { Tunnel, open_tunnels }
@@ -17,9 +17,13 @@ pub view RaceBoard(
 ) {
   live tunnels = open_tunnels(game, viewer)
 
-  <Board course={game.course} see_through={@tunnels.map(tunnel => tunnel.square)}>
+  <Board
+    course={game.course}
+    see_through={@tunnels.map(tunnel => tunnel.square)}
+    in_reach={game.course.grid.neighbors(game.runners[viewer].square)}
+  >
     view under() {
-      <TunnelDrawing grid={game.course.grid} tunnels={@tunnels}/>
+      <TunnelDrawing course={game.course} tunnels={@tunnels}/>
       if has_trails { <Trails game={game}/> }
       <NextCheckpoint game={game} seat={viewer}/>
     }
@@ -63,8 +67,13 @@ view NextCheckpoint(game: Game, seat: Int) {
 }
 
 // A tunnel narrows as it oozes shut. One unit here is one square.
-view TunnelDrawing(grid: Grid, tunnels: List<Tunnel>) {
-  <svg class="tunnels" viewBox="-0.5 -0.5 {grid.side} {grid.side}" aria-hidden="true">
+view TunnelDrawing(course: Course, tunnels: List<Tunnel>) {
+  <svg class="tunnels" viewBox="-0.5 -0.5 {course.grid.side} {course.grid.side}" aria-hidden="true">
+    // Darker honey sets off a tunnel on a checkpoint, where there may be no deadline to mark it.
+    for tunnel in tunnels if course.checkpoints.has(tunnel.square) {
+      (left, top) = (F64(tunnel.square.column) - 0.5, F64(tunnel.square.row) - 0.5)
+      <rect x={left} y={top} width="1" height="1" rx=".2"/>
+    }
     for tunnel in tunnels.sorted_by(it => it.is_cheap) {
       radius = 0.24 + 0.025 * F64(tunnel.seconds_left)
       (x, y) = (tunnel.square.column, tunnel.square.row)
@@ -113,7 +122,6 @@ pub view StepButtons(game: Game, seat: Int, on.step: Square) {
     <Spot grid={game.course.grid} square={square}>
       <button
         class="plain step"
-        class.occupied={game.runners.any(it => it.is_running() and it.square == square)}
         class.cheap={seconds == tunnel_seconds}
         aria-label="Step to {square.label()}, {seconds} s"
         on.click={on.step(square)}

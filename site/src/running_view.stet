@@ -73,7 +73,7 @@ pub view RunningView(race: ShownRace, game: Game, turn: Int) {
           }
         </RaceBoard>
         <small class="muted hint">
-          "White tunnels are cheap for you, and each shows its last second. Press an outlined square to step, or use the arrow keys."
+          "White tunnels are cheap for you, and each shows its last second if there's room. Press an outlined square to step, or use the arrow keys."
         </small>
       </div>
       <aside class="stack">
