@@ -49,6 +49,46 @@ test "runners with the same name are shown with their seats" with scenarios, tes
   })
 }
 
+// Six people with these names race, and the host reads them in the lobby, the race and the results.
+fn expect_shown(typed: [Str], shown: [Text]) {
+  people = List.filled_by(6, seat => invited("runner{seat}", full_name: typed[seat]).0)
+  id = people[0].send(Server.races.host("Derby"))
+  accepting = Server.invitations.accept(code_of(people[0], id))
+  for friend in people[1..] { _ = friend.send(accepting) }
+  people[0].send(Server.lobby.set_order(id, :numbered))
+  tab = people[0].open_tab("/races/{id}")
+  expect tab.texts(css(".runner-name")) == shown
+  start_race(people[0], id)
+  wait(2s)
+  expect tab.texts(css(".turn-order .runner-name")) == ["{shown[0]} (you)"] + shown[1..]
+  for person in people { person.send(Server.moves.drop_out(id)) }
+  wait(2s)
+  expect tab.texts(css("tbody th, tbody td")).chunks(5).map(row => copy row[0]) == shown
+}
+
+test "spaces, invisible characters and how an accent was typed don't tell two names apart"
+    with scenarios, test_tabs {
+  play(() => {
+    expect_shown(
+      ["Ann Lee", "Ann  Lee", "Jos\u{e9}", "Jose\u{301}", "Ann Lee\u{200b}", "\u{200f}"],
+      [
+        "Ann Lee (seat 1)", "Ann Lee (seat 2)", "José (seat 3)", "José (seat 4)",
+        "Ann Lee (seat 5)", "Nameless",
+      ],
+    )
+  })
+}
+
+test "Nameless counts like any other name, and an accent or a space does tell two apart"
+    with scenarios, test_tabs {
+  play(() => {
+    expect_shown(
+      ["\u{200e}", "\u{200f}", "Jose", "José", "AnnLee", "Ann Lee"],
+      ["Nameless (seat 1)", "Nameless (seat 2)", "Jose", "José", "AnnLee", "Ann Lee"],
+    )
+  })
+}
+
 // The names that every screen gets, in a race of people with these names, and then the bee Bumble.
 fn shown_names(typed: [Text]) -> List<Text> {
   var db = State {}, players = List<Player>()
