@@ -1,3 +1,4 @@
+import sim
 import test_tabs { css, role }
 import server/scenarios { wait }
 import ../share/course { usual_course }
@@ -145,5 +146,83 @@ test "no two runners are shown alike, and a name that's like no other stays" (pe
     } else {
       expect shown[seat] == if person is :controlled { " Ann" } else { person.typed }
     }
+  }
+}
+
+// Part of a name, and what a reader takes it for.
+table Stroke      | typed: Str        | reads: Str {
+  letter          | "e"               | "e"
+  capital         | "E"               | "e"
+  cyrillic        | "\u{435}"         | "\u{435}"
+  full_width      | "\u{ff45}"        | "\u{ff45}"
+  accented        | "\u{e9}"          | "é"
+  accent_after    | "e\u{301}"        | "é"
+  accent_held_off | "e\u{34f}\u{301}" | "é"
+  space           | " "               | " "
+  no_break_space  | "\u{a0}"          | " "
+  form_feed       | "\u{c}"           | " "
+  blank_braille   | "\u{2800}"        | " "
+  zero_width      | "\u{200b}"        | ""
+  joiner          | "\u{200d}"        | ""
+  byte_order_mark | "\u{feff}"        | ""
+  hangul_filler   | "\u{3164}"        | ""
+  control         | "\u{1}"           | ""
+  nameless        | "Nameless"        | "nameless"
+}
+
+type Strokes = List<Stroke> where 1 <= it.size <= 4
+
+fn reading_of(strokes: [Stroke]) -> Text {
+  words = strokes.map(stroke => Text(stroke.reads)).join("").words().list()
+  if words.is_empty() { "nameless" } else { words.join(" ") }
+}
+
+test "two runners get their seats just if their names read the same" (
+  one: Strokes,
+  other: Strokes,
+  is_retyped: Bool,
+) {
+  // Two names that are drawn apart seldom read the same, so half are the first one typed anew.
+  second = if is_retyped {
+    one.map(stroke => sim.one_of(Stroke.all.filter(it => it.reads == stroke.reads)))
+      + other.filter(it => it.reads.is_blank())
+  } else {
+    copy other
+  }
+
+  // A name can't be saved if it's just spaces, so each ends in an invisible mark.
+  shown =
+    shown_names([one, second].map(name => name.map(it => Text(it.typed)).join("") + "\u{200e}"))
+  is_same = reading_of(one) == reading_of(second)
+  expect shown[0].ends_with(" (seat 1)") == is_same and shown[1].ends_with(" (seat 2)") == is_same
+  expect shown[0].contains("Nameless") == reading_of(one).contains("nameless")
+}
+
+pub fn letters_with(property: Str) -> List<Char> {
+  var letters = List<Char>()
+  for range in (unicode.property_ranges(property) else never).chunks(2) {
+    for code in range[0]..=range[1] { letters.push(Char.of(code) else never) }
+  }
+
+  letters
+}
+
+fn count_as_same(one: Str, other: Str) -> Bool {
+  shown_names([Text(one), Text(other)])[1].ends_with(" (seat 2)")
+}
+
+test "no space, invisible character or way of typing an accent in Unicode makes a name new" {
+  for space in letters_with("White_Space") {
+    expect count_as_same("Ann Lee", "Ann{space}Lee") and count_as_same("Ann Lee", "Ann {space}Lee")
+    expect not count_as_same("AnnLee", "Ann{space}Lee")
+  }
+
+  for unseen in letters_with("Default_Ignorable_Code_Point") {
+    expect count_as_same("Ann Lee", "{unseen}A{unseen}nn {unseen} Lee{unseen}")
+    expect shown_names(["{unseen} {unseen}"])[0] == "Nameless"
+  }
+
+  for letter in letters_with("Latin") + letters_with("Greek") {
+    expect count_as_same("{letter}", unicode.nfd("{letter}"))
   }
 }

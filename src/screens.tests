@@ -1,6 +1,5 @@
 // What has to be true of every screen about a race, in a real browser.
 import test_tabs { BoundingBox, BrowserTab, css, in_row }
-import unicode
 import server/scenarios { TestClient, wait }
 import ../share/course { Grid }
 import ../share/route { route }
@@ -12,6 +11,7 @@ import ./main { play }
 import ./own_routes { crossing_of, crossing_steps, start_crossing }
 import ./people { invited }
 import ./moves { game_of, run_steps, started_sprint }
+import ./names { letters_with }
 import ./races
 import ./rematches { again }
 
@@ -71,10 +71,7 @@ fn shows_any(tab: BrowserTab, letters: Str) -> Bool {
 
 test "a name shows all of its letters, and nothing that sets the direction of the text after it" {
   set_time_limit(2m)
-  var controls = ""
-  for range in (unicode.property_ranges("Bidi_Control") else never).chunks(2) {
-    for code in range[0]..=range[1] { controls.push_char(Char.of(code) else never) }
-  }
+  controls = letters_with("Bidi_Control").map(letter => "{letter}").join("")
 
   // Persian and emoji need their joiners, which are invisible too.
   name = "Zoë נועה علی\u{200c}رضا 👩\u{200d}🚀"
