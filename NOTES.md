@@ -12,6 +12,7 @@ None.
 - Nobody is given a seat by someone else, and nobody has two seats in a race.
 - Only the host names the race, lays out the course, orders the seats, adds bees, removes others, and starts or cancels the race.
 - Someone whom the host removes before the start can't join that race again, by its code or by "Race again", even if they left just before the removal arrived.
+- No two runners of a race are shown with the same name. Names count as the same if they differ only in the case of A to Z, in spaces at either end, in the amount or kind of space between words, in invisible characters, or in whether an accent was typed as one character or two. "É" and "é" are different, however they were typed.
 - A race's code is made when it's hosted, and nobody but its host can change or end it.
 - Before the start, nothing that the server sends tells anyone, even the host, which route another person has picked. A runner sees their own pick, and who else has picked.
 - Nobody makes or changes another person's pick, and a pick that stands at the start is the route they run.
@@ -77,6 +78,6 @@ None.
 - On every grid, from 320 px up, nothing but a runner covers a checkpoint's number. A step's cost is at the bottom of its square. On a square of under 36 px, the last second of a checkpoint's tunnel is left to the list.
 - On a phone, no cost covers a runner, and there's no bottom bar. The game's name leads home.
 - A race's tab says "Your move" in its title. A hidden tab checks for that every ten seconds.
-- A name is shown without any characters that set the direction of text.
-- Runners of one race whose shown names are the same, ignoring the case of A to Z and spaces at either end, are each shown with their seat, as in "Ann (seat 1)". Bees count too, and so does a name that was typed to read like one of those. After a drag, the numbers change once the new order is saved.
+- A name is shown without invisible characters, such as those that set the direction of text, apart from the ones that shape letters and emoji. One that has nothing to see is shown as "Nameless", which counts like any other name. What was saved isn't changed.
+- Runners of one race whose names count as the same are each shown with their seat, as in "Ann (seat 1)". Bees count too, and so does a name that was typed to read like one of those. After a drag, the numbers change once the new order is saved.
 - Bees are runners that the server moves, at once and by the same rules.

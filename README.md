@@ -13,6 +13,8 @@ Those need Node 22.15 or later, and test/upgrade.py needs Python 3.9 or later. N
 
 If someone stops playing on their turn, the other people can take them out, when more than half of them ask, and at least two. That has limits. If you're the only other person who is running or has finished, as in a race of two, you can only wait or drop out. And people who act together, or one person with several accounts, can still put a rival out.
 
+Runners whose names read the same are shown with their seats, as in "Ann Lee (seat 2)", whatever spaces, invisible characters or ways of typing an accent they used. That has a limit: letters that merely look alike, such as a Latin and a Cyrillic "A", stay different, so someone can still pass for a friend that way.
+
 Admins give roles, and can demote or disable each other. Staff can invite members and disable them.
 
 ## How sure it is

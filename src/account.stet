@@ -3,28 +3,14 @@ import calls
 import server/backend { Password, Session, User }
 import ../share/joining { anyone_may_join }
 import ./account_mail
+import ./names
 import ./roles { Role }
 import ./state { database, State }
 
 pub type UserName = state.UserName
 
-// Screens put a name in a sentence, where a direction control could have the times after it drawn
-// backward. So those are left out.
 pub fn name_of(db: State, user_id: Str) -> Text {
-  without_direction_controls(db.names.get(user_id) else return "")
-}
-
-fn without_direction_controls(saved: Str) -> Text {
-  var name = ""
-  for letter in saved.chars {
-    if not is_direction_control(letter) { name.push_char(letter) }
-  }
-
-  name
-}
-
-fn is_direction_control(letter: Char) -> Bool {
-  letter is '\u{61c}' | '\u{200e}' | '\u{200f}' | '\u{202a}'..='\u{202e}' | '\u{2066}'..='\u{2069}'
+  names.readable(db.names.get(user_id) else return "")
 }
 
 export query my_name(user: User, db: State) -> Text { name_of(db, user.id) }

@@ -170,6 +170,9 @@ table Stroke      | typed: Str        | reads: Str {
   nameless        | "Nameless"        | "nameless"
 }
 
+// A name that's just spaces, even of no width, is refused unless it has a mark such as this too.
+const saving_mark = "\u{200e}"
+
 type Strokes = List<Stroke> where 1 <= it.size <= 4
 
 fn reading_of(strokes: [Stroke]) -> Text {
@@ -190,9 +193,8 @@ test "two runners get their seats just if their names read the same" (
     copy other
   }
 
-  // A name can't be saved if it's just spaces, so each ends in an invisible mark.
   shown =
-    shown_names([one, second].map(name => name.map(it => Text(it.typed)).join("") + "\u{200e}"))
+    shown_names([one, second].map(name => name.map(it => Text(it.typed)).join("") + saving_mark))
   is_same = reading_of(one) == reading_of(second)
   expect shown[0].ends_with(" (seat 1)") == is_same and shown[1].ends_with(" (seat 2)") == is_same
   expect shown[0].contains("Nameless") == reading_of(one).contains("nameless")
@@ -219,7 +221,7 @@ test "no space, invisible character or way of typing an accent in Unicode makes 
 
   for unseen in letters_with("Default_Ignorable_Code_Point") {
     expect count_as_same("Ann Lee", "{unseen}A{unseen}nn {unseen} Lee{unseen}")
-    expect shown_names(["{unseen} {unseen}"])[0] == "Nameless"
+    expect shown_names(["{unseen} {unseen}{saving_mark}"])[0] == "Nameless"
   }
 
   for letter in letters_with("Latin") + letters_with("Greek") {
