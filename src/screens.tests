@@ -200,3 +200,35 @@ test "the buttons for dropping out and for not waiting look like buttons" {
     expect tab.texts(css("main button:not(.ghost, .link, .plain)")) == ["Stop waiting", "Drop out"]
   })
 }
+
+// The lines of the turn order, none of which may be cut off.
+fn turn_order_at_320(tab: BrowserTab) -> List<Text> {
+  tab.resize(320, 640)
+  expect not tab.overflows_horizontally(css("html, .turn-order, .turn-order *"))
+  tab.texts(css(".turn-order small, .clock"))
+}
+
+test "at 320 px, the turn order gives each last step and place in full" {
+  play(() => {
+    (runners, id) = started_sprint(["Ann", "Bo", "Cy"])
+    run_steps(runners, id, "B1 A2 A2 C1 B2 A3 D1 B1 A4 C1 D1 A5")
+    expect turn_order_at_320(runners[1].open_tab("/races/{id}")) == [
+      "A4 to A5 in 5 s",
+      "20 s",
+      "Finished in 1st place",
+      "15 s",
+      "Finished in 2nd place",
+      "17 s",
+    ]
+  })
+}
+
+test "at 320 px, the turn order gives each route in full" {
+  play(() => {
+    runners = [joined("Ann"), joined("Bo")]
+    id = crossing_of(runners)
+    start_crossing(runners, id)
+    expect turn_order_at_320(runners[1].open_tab("/races/{id}"))
+      == ["1-2-3 from A3", "At the start", "0 s", "3-2-1 from C2", "At the start", "0 s"]
+  })
+}
