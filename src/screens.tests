@@ -1,9 +1,9 @@
 // What has to be true of every screen about a race, in a real browser.
 import test_tabs { BoundingBox, BrowserTab, css, in_row }
 import server/scenarios { TestClient, wait }
-import ../share/course { Grid }
-import ../share/route { route }
-import ../share/square { square }
+import ../share/course { Grid, usual_course }
+import ../share/route { fair_routes, route }
+import ../share/square { Square, square }
 import ./account { joined, signed_in }
 import ./invitations { code_of, derby, derby_with, names_in }
 import ./lobby { lineup_of, start_race }
@@ -230,5 +230,47 @@ test "at 320 px, the turn order gives each route in full" {
     start_crossing(runners, id)
     expect turn_order_at_320(runners[1].open_tab("/races/{id}"))
       == ["1-2-3 from A3", "At the start", "0 s", "3-2-1 from C2", "At the start", "0 s"]
+  })
+}
+
+fn expect_no_text_cut_off(tab: BrowserTab) {
+  for width in [320, 360, 420, 900] {
+    tab.resize(width, 640)
+    for holder in ["h1, h2, p, li, a, small, strong, span", ".results, tbody th, td, th button"] {
+      expect not tab.overflows_horizontally(css("html, main :is({holder}):not(.sr-only, .board *)"))
+    }
+  }
+}
+
+test "from 320 px up, no text is cut off on any screen, from the invitation to the rematch" {
+  set_time_limit(3m)
+  play(() => {
+    (ann, friend, id) = derby_with("W".repeat(100), title: "M".repeat(60))
+    walk_through(ann, friend, id, expect_no_text_cut_off)
+    expect_no_text_cut_off(signed_in("admin").open_tab("/people"))
+  })
+}
+
+test "from 320 px up, the longest route, step, status and time aren't cut off either" {
+  set_time_limit(2m)
+  play(() => {
+    runners = [joined("Ann"), joined("Bo")]
+    id = crossing_of(runners)
+    runners[0].send(Server.lobby.set_grid(id, :barrel))
+    far = fair_routes(usual_course(:barrel, :own)).last_where(it => it.start.row >= 9) else never
+    runners[0].send(Server.lobby.pick_route(id, far))
+    start_race(runners[0], id)
+    runners[1].send(Server.moves.drop_out(id))
+    (here, there) = (far.start.label(), Square(far.start.column, 19 - far.start.row).label())
+    tab = runners[0].open_tab("/races/{id}")
+    for (steps, news) in [
+      ("{there} {here} ".repeat(59), "{there} to {here} in 5 s"),
+      ("{there} {here}", "Stuck when the honey set"),
+    ] {
+      run_steps(runners, id, steps)
+      wait(2s)
+      expect tab.is_visible(css(".turn-order small", text: news))
+      expect_no_text_cut_off(tab)
+    }
   })
 }
