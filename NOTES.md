@@ -55,6 +55,7 @@ None.
 - Two people may pick the same route. A pick can be changed until the start, and the host needn't wait for any.
 - A pick is judged by the course as it is when the pick arrives, so one from an old screen stands only if it's fair now.
 - Once the race starts, every runner sees every route. The turn order shows each runner's checkpoints in their own order, and the board marks your next one.
+- From 320 px up, each row of the turn order gives its route, and its last step, place or status, in full.
 - A runner leaves a square at the time on their clock as they begin the step. The eighth second counts, so a square left at 10 s is cheap from 10 s through 18 s.
 - Runners can share a square. Someone standing on one makes it neither cheaper nor dearer.
 - Equal times share a place. Seat order only decides who moves next.

@@ -24,6 +24,7 @@ fieldset[name=code] { display: contents }
 .token:not(:has(svg))::before { content: attr(data-initial) }
 .token svg { width: 1.1em; height: 1.1em }
 .runner-name { flex: 1; min-width: 0; overflow-wrap: anywhere; font-weight: 550 }
+.list small { white-space: normal; overflow-wrap: anywhere }  /* The look would cut it off. */
 .seated { display: flex; flex: 1; align-items: center; gap: .6rem }
 .invitation-code { padding: 0; background: none; font-size: 1.15rem; font-weight: 600; letter-spacing: .08em; user-select: all }
 
@@ -58,4 +59,8 @@ h1, .banner, .asks, dialog { overflow-wrap: anywhere }  /* These can hold a name
   .results tr > :nth-child(2) { padding-inline-end: .8rem }
   .results th button { margin: 0; padding-inline: 0 }
   .results th:not([aria-sort]) button svg { display: none }
+}
+@media (max-width: 22rem) {
+  .results tr > :is(th, td) { padding-inline: .25rem }
+  .results .route { white-space: normal }
 }

@@ -1,3 +1,7 @@
+/* On a phone, the time goes above the checkpoints, which leaves the words more room. */
+.so-far { display: flex; align-items: center; gap: 0 .75rem }
+@media (max-width: 26rem) { .so-far { flex-direction: column-reverse; align-items: end } }
+
 .clock { min-width: 3.4rem; font-size: 1.15rem; font-variant-numeric: tabular-nums; text-align: end }
 .checkpoints { display: flex; gap: 2px }
 .checkpoints span { display: grid; place-items: center; width: 1.15rem; height: 1.3rem; clip-path: polygon(50% 0, 100% 25%, 100% 75%, 50% 100%, 0 75%, 0 25%); background: var(--muted); color: var(--muted-foreground); font-size: .7rem; font-weight: 700 }

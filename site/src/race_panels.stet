@@ -41,8 +41,10 @@ pub view TurnOrder(game: Game, entrants: List<Entrant>, viewer: Int) {
             if runner.route is some(route) { <small class="route">{route.label()}</small> }
             <small>{latest_news(game, seat)}</small>
           </div>
-          <Progress runner={runner}/>
-          <strong class="clock">"{runner.seconds} s"</strong>
+          <span class="so-far">
+            <Progress runner={runner}/>
+            <strong class="clock">"{runner.seconds} s"</strong>
+          </span>
         </li>
       }
     </ol>
