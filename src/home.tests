@@ -5,6 +5,7 @@ import ./account { joined }
 import ./main { play }
 import ./moves { run_steps, started_sprint }
 import ./own_routes { crossing_of, crossing_steps, start_crossing }
+import ./races
 
 with scenarios, test_tabs
 
@@ -47,5 +48,27 @@ test "a race that everyone dropped out of says that nobody finished" {
     (runners, id) = started_sprint(["Ann", "Bo"])
     for runner in runners { runner.send(Server.moves.drop_out(id)) }
     expect races_on(runners[0].open_tab("/")) == ["Sprint: Nobody finished"]
+  })
+}
+
+// On a phone that's 800 px high, with no scrolling.
+fn expect_on_first_screen(tab: BrowserTab, targets: [Str]) {
+  tab.resize(390, 800)
+  for target in targets {
+    box = tab.bounding_box(target)
+    expect box.y >= 0.0 and box.y + box.height <= 800.0 and box.x + box.width <= 390.0
+  }
+}
+
+const forms: [Str] = ["Name of the race", "Host a race", "Invitation code", "Find the race"]
+
+test "with 30 races, a phone's first screen has both forms, and the race that awaits your move" {
+  play(() => {
+    (runners, _) = started_sprint(["Ann", "Bo"])
+    for heat in 2..=30 { _ = runners[0].send(Server.races.host("Heat {heat}")) }
+    tab = runners[0].open_tab("/")
+    expect_on_first_screen(tab, forms + ["Sprint", css(".my-move")])
+    expect races_on(tab)
+      == ["Sprint: Your move"] + List.filled_by(29, at => "Heat {30 - at}: Not started")
   })
 }
