@@ -2,6 +2,9 @@
 import test_tabs { BrowserTab, css }
 import server/scenarios { wait }
 import ./account { joined }
+import ./hosting { host_many }
+import ./invitations { derby_with }
+import ./lobby { start_race }
 import ./main { play }
 import ./moves { run_steps, started_sprint }
 import ./own_routes { crossing_of, crossing_steps, start_crossing }
@@ -70,5 +73,29 @@ test "with 30 races, a phone's first screen has both forms, and the race that aw
     expect_on_first_screen(tab, forms + ["Sprint", css(".my-move")])
     expect races_on(tab)
       == ["Sprint: Your move"] + List.filled_by(29, at => "Heat {30 - at}: Not started")
+  })
+}
+
+fn places_of_forms(tab: BrowserTab) -> List<F64> {
+  [320, 390, 800, 1280].flat_map(width => {
+    tab.resize(width, 800)
+    forms.map(target => tab.bounding_box(target).y)
+  })
+}
+
+test "no number of races moves the forms at any width, and the tallest race fits below them" {
+  set_time_limit(2m)
+  play(() => {
+    (ann, friend, id) = derby_with("W".repeat(100), title: "M".repeat(60))
+    with_none = places_of_forms(joined("Cy").open_tab("/"))
+    start_race(ann, id)
+    run_steps([ann, friend], id, "B7")
+    tab = ann.open_tab("/")
+    for more in [0, 1, 8, 40] {
+      _ = host_many(ann, more)
+      wait(2s)
+      expect places_of_forms(tab) == with_none
+      expect_on_first_screen(tab, forms + [css(".races li:first-child")])
+    }
   })
 }
