@@ -69,6 +69,7 @@ None.
 - Choosing another size of grid puts the start and the checkpoints back in that size's usual places.
 - An arrow key that's held down keeps stepping while it's your turn.
 - Home says of each race "Not started", "Your move", whom it's waiting for, or, once it's over, who won or that nobody finished. Those that await your move come first, and otherwise the newest does.
+- On a phone, home's forms for hosting and for entering a code come before the races, so that at 390 × 800 both are on the first screen with the first race.
 - How to play is on the sign-in screen and on home, and a button opens it in the lobby and in the race.
 - The replay opens at the end, with each runner's trail in their color and the cheap steps marked. The results show a dash for no place, and each runner's route where they have one.
 - The first press of "Race again" makes the rematch, hosted by whoever pressed, with the old race's name and course and a code of its own. Its host has the first seat, then come the old race's bees in their old order, and nobody has a pick.

@@ -49,6 +49,16 @@ h1, .banner, .asks, dialog { overflow-wrap: anywhere }  /* These can hold a name
 .picking [role=tabpanel] { margin: 0; padding: 0 }
 .picking .board { max-width: max(24rem, 100dvh - 23rem) }
 
+/* Above the races on home, each form has its button beside its field, so that the first race is in sight too. */
+@media (width < 56rem) {
+  .home-forms { gap: .75rem }
+  .home-forms form { display: grid; grid-template-columns: minmax(0, 1fr) auto; gap: .5rem; padding-block: .85rem }
+  .home-forms form > div:has(label) { display: contents }
+  .home-forms form > *, .home-forms form label ~ * { grid-column: 1 / -1; margin: 0 }
+  .home-forms form label { grid-area: 2 / 1 }
+  .home-forms form > button { grid-area: 2 / 2; align-self: end }
+}
+
 /* The results stay a table on a phone, since cards for six runners would fill two screens. */
 .results .route { display: block; font-weight: 400; white-space: nowrap }
 .results tbody :is(th, td):first-child { white-space: normal; overflow-wrap: anywhere }

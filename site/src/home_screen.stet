@@ -8,7 +8,9 @@ view HomeScreen() at "/" in Shell {
   live my_races = await Server.races.mine()
 
   <h1>"Your races"</h1>
-  <div class="arena">
+  <div class="arena home">
+    // The list has no end, so on a phone these come before it.
+    <div class="stack home-forms"><HostForm/><JoinForm/></div>
     <ul class="list races">
       for race in @my_races {
         <li>
@@ -19,7 +21,7 @@ view HomeScreen() at "/" in Shell {
         </li>
       }
     </ul>
-    <aside class="stack"><HostForm/><JoinForm/><HowToPlay class="card"/></aside>
+    <aside><HowToPlay class="card"/></aside>
   </div>
 }
 
