@@ -64,7 +64,7 @@ None.
 - A runner can drop out at any time, and then gets no place. The last one left still has to finish to win.
 - Every runner sees who has asked to take the next mover out, and how many it takes. Where fewer than two have a say, nobody is offered a way to ask.
 - A runner who was taken out gets no place, and is shown as "Taken out", even in an old race whose host did it alone.
-- The honey sets at 600 game seconds. A runner whose clock gets there without finishing is out, so every race has an end.
+- The honey sets at 600 game seconds. A runner whose clock gets there without finishing is out, so every race has an end. A step that finishes a runner's race counts even if it ends past 600 s, so a race can be won in 601 s.
 - Everyone sees a place, and who has won, as soon as it's given, while the rest run on for the other places.
 - Choosing another size of grid puts the start and the checkpoints back in that size's usual places.
 - An arrow key that's held down keeps stepping while it's your turn.

@@ -1,6 +1,6 @@
 # Running Through Honey
 
-A turn-based race for two to six runners, through air as thick as honey. A step into fresh honey takes five game seconds, and one into a rival's tunnel takes one. Whoever has used the least time moves next. The host lays out three checkpoints, invites friends by a code or a link, and can fill seats with bees, which move by themselves.
+A turn-based race for two to six runners, through air as thick as honey. A step into fresh honey takes five game seconds, and one into a rival's tunnel takes one. Whoever has used the least time moves next. A runner who reaches 600 seconds without finishing is out, but a step that finishes their race counts even if it ends past that. The host lays out three checkpoints, invites friends by a code or a link, and can fill seats with bees, which move by themselves.
 
 A new race has own routes. Each person secretly picks a start and an order of the checkpoints, from those that are equally long, and anyone who doesn't is dealt one. The host can instead have everyone share a start, and run "1, 2, then 3" or in any order.
 
@@ -11,7 +11,7 @@ Once a race is over, anyone who ran in it can press "Race again". The first pres
 
 Those need Node 22.15 or later, and test/upgrade.py needs Python 3.9 or later. NOTES.md has the rules. Start reading at share/game.stet, which both the server (src/) and the page (site/) use. A race is saved as its moves, and times and tunnels are worked out from them. Each final time and place is saved too, so that no later release can change it.
 
-If someone stops playing on their turn, the other people can take them out, when more than half of them ask, and at least two. That has limits. If you're the only other person who is running or has finished, as in a race of two, you can only wait or drop out. And people who act together, or one person with several accounts, can still put a rival out.
+If someone stops playing on their turn, the other people can take them out, when more than half of them ask, and at least two. That has limits. If you're the only other person who is running or has finished, as in a race of two, you can only wait or drop out. Finishers keep their say even if they've gone away, so a race can be stuck until enough of them come back to ask. And people who act together, or one person with several accounts, can still put a rival out.
 
 Runners whose names read the same are shown with their seats, as in "Ann Lee (seat 2)", whatever spaces, invisible characters or ways of typing an accent they used. That has a limit: letters that merely look alike, such as a Latin and a Cyrillic "A", stay different, so someone can still pass for a friend that way.
 

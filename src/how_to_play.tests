@@ -14,6 +14,9 @@ fn explains(tab: BrowserTab) -> Bool {
     and tab.is_visible(
       "A square that a rival has left is a tunnel. For 8 game seconds, it takes you just 1."
     )
+    and tab.is_visible(
+      "The honey sets at 600 seconds, and you're out if you haven't finished. A step that finishes your race counts, even if it ends past that."
+    )
 }
 
 test "an invited visitor sees the game's name and how to play, and the race only once signed in" {

@@ -39,6 +39,19 @@ test "if nobody finishes, nobody wins, and the table says what stopped each" {
   })
 }
 
+test "a step that finishes a runner's race counts, even though it ends past 600 s" {
+  play(() => {
+    (runners, id) = started_sprint(["Ann", "Bo"])
+    run_steps(runners, id, "A2 B1 A1")
+    runners[1].send(Server.moves.drop_out(id))
+    run_steps(runners, id, "B1 C1 " + "C2 C1 ".repeat(58))
+    tab = runners[0].open_tab("/races/{id}")
+    expect tab.is_visible("Your move at 596 s. Head for checkpoint 3.")
+    tab.click("Step to D1, 5 s")
+    expect tab.texts(css(".verdict")) == ["Ann wins in 601 s"]
+  })
+}
+
 test "the replay puts each runner where they were after that move" {
   play(() => {
     (runners, id) = started_sprint(["Ann", "Bo"])

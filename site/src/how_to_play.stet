@@ -1,6 +1,6 @@
 // The rules in short, for a newcomer.
 import widgets/dialog
-import ../../share/game { fresh_seconds, tunnel_life, tunnel_seconds }
+import ../../share/game { fresh_seconds, time_limit, tunnel_life, tunnel_seconds }
 
 pub view HowToPlay(...section) {
   <section class="stack how-to-play" ...>
@@ -13,6 +13,9 @@ pub view HowToPlay(...section) {
         "A square that a rival has left is a tunnel. For {tunnel_life} game seconds, it takes you just {tunnel_seconds}."
       </li>
       <li>"Whoever has used the least time moves next. Real time never counts."</li>
+      <li>
+        "The honey sets at {time_limit} seconds, and you're out if you haven't finished. A step that finishes your race counts, even if it ends past that."
+      </li>
       <li>
         "With own routes, you pick your start and your order of checkpoints in secret. All are equally long."
       </li>
