@@ -62,10 +62,11 @@ Admins give roles, and can demote or disable each other. Staff can invite member
 - You're told that a runner wants to race again exactly while they host a rematch of it that hasn't started.
 - Apart from that, opening a race, or trying to, tells you nothing about one that you aren't in. That it never gives you that other race's code is only tested.
 - Before the start, opening a race or an invitation tells you nothing about which route another person has picked, even if you're the host.
+- For those two, a request that's answered is still answered after the change, and in the same way. That takes one thing on trust, which wouldn't prove and is only tested: that the store's lookup of a race's rematch returns on any data that the server would save.
 
 **Proved about the page:** no button or key starts or cancels a race, gives up a seat, removes a person, drops out or asks for a take-out, unless a question that it opened was answered yes. So a second click that was meant for the last screen does none of those. What each question says, and that its buttons aren't under the pointer, is only tested.
 
-**Where the proofs stop.** They say nothing of a call that panics or never ends, and they trust Stet's store and its sign-in to say who is calling. The one about the page trusts Stet's model of pages, which is experimental. The proofs that keep things secret cover just the requests named above. Those about what's saved cover just what this release saves. For older races, a release checks as it starts that it can replay them, to the times and places that were saved.
+**Where the proofs stop.** Apart from those two about secrets, they say nothing of a call that panics or never ends, and they trust Stet's store and its sign-in to say who is calling. The one about the page trusts Stet's model of pages, which is experimental. The proofs that keep things secret cover just the requests named above. Those about what's saved cover just what this release saves. For older races, a release checks as it starts that it can replay them, to the times and places that were saved.
 
 **Only tested:**
 - All that the page shows, and otherwise what its buttons and keys send. It draws from the proved functions, but the drawing and the wording aren't proved.

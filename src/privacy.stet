@@ -1,4 +1,5 @@
 // Proves that asking for a race tells a stranger nothing about it, and tells nobody another's pick.
+// Each second request is made inside `proof_only`, so that it has to be proved to return too.
 // Nothing calls this code.
 import calls { CallError }
 import error
@@ -55,9 +56,8 @@ pub fn hidden_race_changes_no_reply(
 
   before = reply_to(user, db, asked_id)
   if changed is some(race) { db.races.put(hidden_id, race) } else { db.races.remove(hidden_id) }
-  after = reply_to(user, db, asked_id)
-  prove name_same_maker(before, after)
-  proof_only(identical(before, after))
+  suppose_lookup_returns(db, asked_id)
+  proof_only(identical(before, reply_to(user, db, asked_id)))
 }
 
 // Swapping another person's pick for any other changes no reply or refusal about a race or an
@@ -83,34 +83,13 @@ pub fn other_pick_changes_no_reply(
   race.picks[picker_id] = other_pick
   proof filter_same(was.players, player => was.has_pick(player), player => race.has_pick(player))
   db.races.put(race_id, race)
-  after = (reply_to(user, db, asked_id), reply_to_code(user, db, code))
-
-  // Comparing the replies a part at a time keeps this proof quick.
-  prove name_same_maker(before.0, after.0)
-  prove (before.0 is :shown(_)) == (after.0 is :shown(_))
-  prove if before.0 is :shown(one) and after.0 is :shown(other) {
-    identical(one.picked, other.picked)
-  }
-
-  prove if before.0 is :shown(one) and after.0 is :shown(other) {
-    identical(one.entrants, other.entrants)
-  }
-
-  prove if before.0 is :shown(one) and after.0 is :shown(other) { identical(one.code, other.code) }
-  prove if before.0 is :shown(one) and after.0 is :shown(other) { identical(one, other) }
-  prove identical(before.0, after.0)
-  prove identical(before.1, after.1)
-  proof_only(identical(before, after))
+  suppose_lookup_returns(db, asked_id)
+  proof_only(identical(before, (reply_to(user, db, asked_id), reply_to_code(user, db, code))))
 }
 
-// A proof has to be told to compare this part by itself, since it's found by an index.
-spec fn name_same_maker(one: Reply, other: Reply) -> Bool {
-  if one is :shown(first) and other is :shown(second) {
-    first.rematch_maker == second.rematch_maker
-  } else {
-    true
-  }
-}
+// The store's lookup of a race's rematch only panics if there are two, which it refuses to save. The
+// prover can't see that, so these go on just where it has returned, and privacy.tests tries it.
+fn suppose_lookup_returns(db: State, id: Text) { _ = db.races.find(it => it.rematch_of, id) }
 
 // This doesn't use access.stet, or a mistake there would change the rule along with the code.
 fn is_seated(user: User, race: Race?) -> Bool {
