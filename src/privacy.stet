@@ -87,8 +87,8 @@ pub fn other_pick_changes_no_reply(
   proof_only(identical(before, (reply_to(user, db, asked_id), reply_to_code(user, db, code))))
 }
 
-// The store's lookup of a race's rematch only panics if there are two, which it refuses to save. The
-// prover can't see that, so these go on just where it has returned, and privacy.tests tries it.
+// The store's lookup of a race's rematch only panics if there are two, which it refuses to save.
+// The prover can't see that, so these go on just where it has returned, and privacy.tests tries it.
 fn suppose_lookup_returns(db: State, id: Text) { _ = db.races.find(it => it.rematch_of, id) }
 
 // This doesn't use access.stet, or a mistake there would change the rule along with the code.

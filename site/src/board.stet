@@ -3,7 +3,8 @@ import ../../share/course { Course, Grid }
 import ../../share/square { Square, column_letter }
 
 // `under` is drawn beneath the markers, and the children above them. A checkpoint on one of the
-// `see_through` squares is just an outline and its number. Those `in_reach` can make room for a cost.
+// `see_through` squares is just an outline and its number. Those `in_reach` can make room for a
+// cost.
 pub view Board(
   course: Course,
   see_through: List<Square> = [],
