@@ -66,7 +66,7 @@ Admins give roles, and can demote or disable each other. Staff can invite member
 
 **Proved about the page:** no button or key starts or cancels a race, gives up a seat, removes a person, drops out or asks for a take-out, unless a question that it opened was answered yes. So a second click that was meant for the last screen does none of those. What each question says, and that its buttons aren't under the pointer, is only tested.
 
-**Where the proofs stop.** Apart from those two about secrets, they say nothing of a call that panics or never ends, and they trust Stet's store and its sign-in to say who is calling. The one about the page trusts Stet's model of pages, which is experimental. The proofs that keep things secret cover just the requests named above. Those about what's saved cover just what this release saves. For older races, a release checks as it starts that it can replay them, to the times and places that were saved.
+**Where the proofs stop.** Apart from the second request in those two about secrets, they say nothing of a call that panics or never ends. They trust Stet's store and its sign-in to say who is calling. The one about the page trusts Stet's model of pages, which is experimental. The proofs that keep things secret cover just the requests named above. Those about what's saved cover just what this release saves. For older races, a release checks as it starts that it can replay them, to the times and places that were saved.
 
 **Only tested:**
 - All that the page shows, and otherwise what its buttons and keys send. It draws from the proved functions, but the drawing and the wording aren't proved.
