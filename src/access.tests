@@ -4,15 +4,16 @@ import server/two_worlds
 import ../share/course { Marker }
 import ../share/route { Sequence, fair_routes, route }
 import ../share/square { Square }
-import ./account { joined, signed_in }
-import ./invitations { code_of }
-import ./lobby { lineup_of, start_race }
+import ./helpers/accounts { invited, joined, signed_in }
+import ./helpers/requests { again, code_of, lineup_of, run_steps, start_race }
+import ./helpers/setups { crossing, ended_sprint, started_derby }
+import ./invitations
+import ./lobby
 import ./main { play }
-import ./moves { run_steps, started_derby }
-import ./own_routes { crossing }
-import ./people { invited }
+import ./moves
+import ./people
 import ./races
-import ./rematches { again, ended_sprint }
+import ./rematches
 
 // This fails if a user can see or change what's another's, or use what's only for staff. It finds
 // each export by itself. If the app is meant to share something, list that here.

@@ -3,8 +3,9 @@ import random
 import test_tabs { BoundingBox, BrowserTab, css }
 import server/scenarios { wait }
 import ../share/course { Grid }
+import ./helpers/requests { game_of, run_steps, times_in }
+import ./helpers/setups { started_on }
 import ./main { play }
-import ./moves { game_of, run_steps, started_on, times_in }
 
 with scenarios, test_tabs
 

@@ -1,13 +1,11 @@
 // What home says of each race.
 import test_tabs { BrowserTab, css }
 import server/scenarios { wait }
-import ./account { joined }
-import ./hosting { host_many }
-import ./invitations { derby_with }
-import ./lobby { start_race }
+import ./helpers/accounts { joined }
+import ./helpers/requests { host_many, run_steps, start_race }
+import ./helpers/setups { crossing_of, crossing_steps, derby_with, start_crossing, started_sprint }
 import ./main { play }
-import ./moves { run_steps, started_sprint }
-import ./own_routes { crossing_of, crossing_steps, start_crossing }
+import ./moves
 import ./races
 
 with scenarios, test_tabs

@@ -1,21 +1,15 @@
 // How many races one account may host.
 import tasks
 import test_tabs { css }
-import server/scenarios { TestClient, kill, start, wait }
-import ./account { joined }
-import ./invitations { code_of }
+import server/scenarios { kill, start, wait }
+import ./helpers/accounts { joined }
+import ./helpers/requests { code_of, host_many, too_many }
+import ./invitations
 import ./lobby
 import ./main { play }
 import ./races
 
 with scenarios, test_tabs
-
-pub const too_many =
-  "You've hosted 50 races in the last 24 hours. Wait a while, or cancel one that hasn't started."
-
-pub fn host_many(host: TestClient, count: Size) -> List<Text> {
-  List.filled_by(count, _ => host.send(Server.races.host("Heat")))
-}
 
 test "an account hosts 50 races in a day, not counting those that it cancels or joins" {
   play(() => {

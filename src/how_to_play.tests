@@ -1,10 +1,10 @@
 // Where a newcomer is told how to play.
 import test_tabs { BrowserTab, css, open_tab }
 import server/scenarios { wait }
-import ./account { joined, sign_in_by_form }
-import ./invitations { code_of, derby }
+import ./helpers/accounts { joined, sign_in_by_form }
+import ./helpers/requests { code_of, times_in }
+import ./helpers/setups { derby, started_derby }
 import ./main { play }
-import ./moves { started_derby, times_in }
 
 with scenarios, test_tabs
 

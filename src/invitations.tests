@@ -1,37 +1,12 @@
 import tasks
-import server/scenarios { TestClient, anonymous }
-import ./account { joined, signed_in }
-import ./lobby
+import server/scenarios { anonymous }
+import ./helpers/accounts { joined, signed_in }
+import ./helpers/requests { code_of, names_in }
+import ./helpers/setups { derby }
 import ./main { play }
-import ./people { invited }
+import ./races
 
 with scenarios
-
-pub fn code_of(runner: TestClient, id: Str) -> Text {
-  runner.send(Server.races.one(id)).code else panic("it has no code")
-}
-
-pub fn names_in(runner: TestClient, id: Str) -> List<Text> {
-  runner.send(Server.races.one(id)).entrants.map(it => copy it.name)
-}
-
-// Ann hosts a race with a shared start, and Bo joins it.
-pub fn derby() -> (TestClient, TestClient, Text) {
-  (ann, bo) = (joined("Ann"), joined("Bo"))
-  id = ann.send(Server.races.host("Derby"))
-  ann.send(Server.lobby.set_order(id, :numbered))
-  _ = bo.send(Server.invitations.accept(code_of(ann, id)))
-  (ann, bo, id)
-}
-
-// The same, but someone with this name joins it.
-pub fn derby_with(full_name: Str, title: Str = "Derby") -> (TestClient, TestClient, Text) {
-  (ann, (friend, _)) = (joined("Ann"), invited("friend", full_name: full_name))
-  id = ann.send(Server.races.host(title))
-  ann.send(Server.lobby.set_order(id, :numbered))
-  _ = friend.send(Server.invitations.accept(code_of(ann, id)))
-  (ann, friend, id)
-}
 
 test "a code gives one seat, however often and in whatever case it's typed" {
   play(() => {

@@ -1,21 +1,14 @@
 import test_tabs { BrowserTab, css, role }
-import server/scenarios { TestClient, wait }
+import server/scenarios { wait }
 import ../share/square { square }
-import ./account { joined }
-import ./invitations { code_of, derby, names_in }
+import ./helpers/accounts { joined }
+import ./helpers/requests { code_of, lineup_of, names_in, start_race }
+import ./helpers/setups { derby }
+import ./invitations
 import ./main { play }
 import ./races
 
 with scenarios
-
-pub fn lineup_of(runner: TestClient, id: Str) -> Lineup {
-  shown = runner.send(Server.races.one(id))
-  Lineup { course: shown.course, players: shown.entrants.map(it => copy it.player) }
-}
-
-pub fn start_race(host: TestClient, id: Str) {
-  host.send(Server.lobby.start(id, lineup_of(host, id)))
-}
 
 fn host_calls(id: Str, lineup: Lineup) -> List<calls.ExportCall<()>> {
   [

@@ -1,73 +1,14 @@
 import tasks
-import server/scenarios { TestClient, kill, start, wait }
-import ../share/course { Grid, Marker, Order }
-import ../share/game { Game, replay }
+import server/scenarios { kill, start, wait }
 import ../share/square { square }
-import ./account { joined }
-import ./invitations { code_of, derby, names_in }
-import ./lobby { lineup_of, start_race }
+import ./helpers/accounts { joined }
+import ./helpers/requests { game_of, lineup_of, names_in, run_steps, start_race, times_in }
+import ./helpers/setups { derby, started_derby }
+import ./lobby
 import ./main { play }
 import ./races
 
 with scenarios
-
-pub fn game_of(runner: TestClient, id: Str) -> Game {
-  shown = runner.send(Server.races.one(id))
-  replay(shown.course, shown.entrants.size, shown.routes, shown.moves)
-    else panic("a move is against the rules")
-}
-
-pub fn times_in(runner: TestClient, id: Str) -> List<Int> {
-  game_of(runner, id).runners.map(it => it.seconds)
-}
-
-// Has whoever's turn it is step to each of these squares. `runners` is in seat order.
-pub fn run_steps(runners: [TestClient], id: Str, labels: Str) {
-  for label in labels.words() {
-    game = game_of(runners[0], id)
-    runners[game.turn() else never].send(Server.moves.step(id, square(label), game.steps.size))
-  }
-}
-
-// Ann and Bo are both on A7.
-pub fn started_derby() -> (TestClient, TestClient, Text) {
-  (ann, bo, id) = derby()
-  start_race(ann, id)
-  (ann, bo, id)
-}
-
-// Starts a race on the smallest grid, from A1 through B1, C1 and D1. The first name is the host's,
-// and any bees have the last seats.
-pub fn started_sprint(
-  names: [Str],
-  order: Order = :numbered,
-  bees: Int = 0,
-) -> (List<TestClient>, Text) {
-  started_on(names, :spoon, "A1 B1 C1 D1", order, bees)
-}
-
-// `markers` has the start's square, and then each checkpoint's.
-pub fn started_on(
-  names: [Str],
-  grid: Grid,
-  markers: Str,
-  order: Order = :numbered,
-  bees: Int = 0,
-) -> (List<TestClient>, Text) {
-  runners = names.map(name => joined(name))
-  id = runners[0].send(Server.races.host("Sprint"))
-  accepting = Server.invitations.accept(code_of(runners[0], id))
-  for friend in runners[1..] { _ = friend.send(accepting) }
-  for _ in 0..bees { runners[0].send(Server.lobby.add_bee(id)) }
-  runners[0].send(Server.lobby.set_grid(id, grid))
-  runners[0].send(Server.lobby.set_order(id, order))
-  for at, label in markers.words().list() {
-    runners[0].send(Server.lobby.place_marker(id, Marker.all[at], square(label)))
-  }
-
-  start_race(runners[0], id)
-  (runners, id)
-}
 
 test "each step that's against the rules is refused, with the reason" {
   play(() => {

@@ -3,12 +3,13 @@ import test_tabs { css, role }
 import server/scenarios { wait }
 import ../share/course { usual_course }
 import ../share/seats { Player }
-import ./account { joined }
-import ./invitations { code_of }
-import ./lobby { start_race }
+import ./helpers/accounts { invited, joined }
+import ./helpers/letters { letters_with }
+import ./helpers/requests { code_of, run_steps, start_race }
+import ./invitations
+import ./lobby
 import ./main { play }
-import ./moves { run_steps }
-import ./people { invited }
+import ./moves
 import ./race { Race }
 import ./races
 import ./state { State }
@@ -198,15 +199,6 @@ test "two runners get their seats just if their names read the same" (
   is_same = reading_of(one) == reading_of(second)
   expect shown[0].ends_with(" (seat 1)") == is_same and shown[1].ends_with(" (seat 2)") == is_same
   expect shown[0].contains("Nameless") == reading_of(one).contains("nameless")
-}
-
-pub fn letters_with(property: Str) -> List<Char> {
-  var letters = List<Char>()
-  for range in (unicode.property_ranges(property) else never).chunks(2) {
-    for code in range[0]..=range[1] { letters.push(Char.of(code) else never) }
-  }
-
-  letters
 }
 
 fn count_as_same(one: Str, other: Str) -> Bool {

@@ -3,12 +3,11 @@
 import test_tabs { BrowserTab, css, role }
 import server/scenarios { TestClient, anonymous, checkpoint, stored_rows, wait }
 import ../share/course { usual_course }
-import ./account { mailed_code, signed_in }
-import ./invitations { names_in }
+import ./helpers/accounts { mailed_code, signed_in }
+import ./helpers/requests { again, names_in, run_steps }
 import ./main { play_on }
-import ./moves { run_steps }
+import ./moves
 import ./races
-import ./rematches { again }
 import ./reset
 
 with scenarios, test_tabs

@@ -1,38 +1,18 @@
 // Races in which each runner has their own route.
 import test_tabs { css, role }
-import server/scenarios { TestClient, kill, start, wait }
-import ../share/course { Marker, usual_course }
-import ../share/route { Route, fair_routes, race_length }
+import server/scenarios { kill, start, wait }
+import ../share/course { usual_course }
+import ../share/route { fair_routes, race_length }
 import ../share/square { square }
-import ./account { joined }
-import ./invitations { code_of }
-import ./lobby { lineup_of, start_race }
+import ./helpers/accounts { joined }
+import ./helpers/reading { drawn_on }
+import ./helpers/requests { game_of, leave_no_length, lineup_of, routes_in, run_steps, start_race }
+import ./helpers/setups { crossing, crossing_of, crossing_steps, start_crossing }
+import ./lobby
 import ./main { play }
-import ./moves { game_of, run_steps }
-import ./picks { pick }
 import ./races
-import ./running { drawn_on }
 
 with scenarios
-
-// A race with own routes on the usual 5 × 5 course. The first of these people is its host.
-pub fn crossing_of(runners: [TestClient], title: Str = "Crossing") -> Text {
-  id = runners[0].send(Server.races.host(title))
-  accepting = Server.invitations.accept(code_of(runners[0], id))
-  for friend in runners[1..] { _ = friend.send(accepting) }
-  runners[0].send(Server.lobby.set_grid(id, :spoon))
-  id
-}
-
-pub fn crossing(names: [Str]) -> (List<TestClient>, Text) {
-  runners = names.map(name => joined(name))
-  id = crossing_of(runners)
-  (runners, id)
-}
-
-pub fn routes_in(runner: TestClient, id: Str) -> List<Route> {
-  runner.send(Server.races.one(id)).routes
-}
 
 test "a race that has just been hosted has own routes on the 7 × 7 grid, 16 steps long"
     with test_tabs {
@@ -86,12 +66,6 @@ test "a checkpoint swaps places with the hidden start" {
   })
 }
 
-pub fn leave_no_length(host: TestClient, id: Str) {
-  for (marker, label) in [(Marker.first, "A1"), (:second, "A2"), (:third, "D4")] {
-    host.send(Server.lobby.place_marker(id, marker, square(label)))
-  }
-}
-
 test "if no length fits, a race can't start with own routes, but can in any order" {
   play(() => {
     (runners, id) = crossing(["Ann", "Bo"])
@@ -102,16 +76,6 @@ test "if no length fits, a race can't start with own routes, but can in any orde
     expect runners[0].send(Server.races.one(id)).is_started
   })
 }
-
-// Ann runs 1-2-3 from A3, and Bo runs 3-2-1 from C2.
-pub fn start_crossing(runners: [TestClient], id: Str) {
-  pick(runners[0], id, "1-2-3 from A3")
-  pick(runners[1], id, "3-2-1 from C2")
-  start_race(runners[0], id)
-}
-
-// After these, Bo has won in 43 s, and Ann is second in 47 s.
-pub const crossing_steps = "B3 D2 B2 D3 C2 D4 D2 E4 C2 D4 C3 D3 B3 C3 B3 C3 D3 C3 E3 D3 D2 E4"
 
 test "everyone sees each route and its progress, and their own next checkpoint" with test_tabs {
   play(() => {

@@ -3,22 +3,21 @@ import tasks
 import test_tabs { BrowserTab, css, role }
 import server/scenarios { TestClient, kill, start, wait }
 import ../share/course { usual_course }
-import ../share/route { Route, fair_routes, race_length, route }
+import ../share/route { fair_routes, race_length, route }
 import ../share/square { square }
-import ./account { joined }
-import ./invitations { code_of }
-import ./lobby { lineup_of, start_race }
+import ./helpers/accounts { joined }
+import ./helpers/reading { drawn_on }
+import ./helpers/requests {
+  code_of, game_of, leave_no_length, lineup_of, pick, routes_in, start_race,
+}
+import ./helpers/setups { crossing }
+import ./invitations
+import ./lobby
 import ./main { play }
-import ./moves { game_of }
-import ./own_routes { crossing, leave_no_length, routes_in }
+import ./moves
 import ./races
-import ./running { drawn_on }
 
 with scenarios
-
-pub fn pick(runner: TestClient, id: Str, label: Str) {
-  runner.send(Server.lobby.pick_route(id, route(label)))
-}
 
 // What each of them is told that their own pick is.
 fn picks_of(runners: [TestClient], id: Str) -> List<Text> {

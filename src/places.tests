@@ -1,8 +1,10 @@
 // Places that are given while others are still running. Every figure here was worked out by hand.
 import test_tabs { css }
 import server/scenarios { day, wait }
+import ./helpers/requests { game_of, run_steps }
+import ./helpers/setups { started_sprint }
 import ./main { play }
-import ./moves { game_of, run_steps, started_sprint }
+import ./moves
 
 with scenarios, test_tabs
 

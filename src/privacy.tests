@@ -3,12 +3,13 @@
 import server/scenarios { TestClient, kill, start }
 import ../share/course { usual_course }
 import ../share/route { route }
-import ./invitations { code_of }
-import ./lobby { start_race }
+import ./helpers/requests { again, code_of, start_race }
+import ./helpers/setups { crossing_of, ended_sprint }
+import ./invitations
+import ./lobby
 import ./main { play }
 import ./moves
-import ./own_routes { crossing_of }
-import ./rematches { again, ended_sprint }
+import ./races
 
 type Rival = bo | cy
 

@@ -1,14 +1,16 @@
 // The "Race again" button, and the line that says who has pressed it.
 import test_tabs { BrowserTab, css }
 import server/scenarios { wait }
-import ./account { joined }
-import ./invitations { code_of, derby_with, names_in }
-import ./lobby { start_race }
+import ./helpers/accounts { joined }
+import ./helpers/reading { race_on }
+import ./helpers/requests { again, all_drop_out, code_of, names_in, run_steps, start_race }
+import ./helpers/setups {
+  crossing, crossing_steps, derby_with, ended_sprint, start_crossing, started_sprint,
+}
+import ./invitations
+import ./lobby
 import ./main { play }
-import ./moves { run_steps, started_sprint }
-import ./own_routes { crossing, crossing_steps, start_crossing }
 import ./races
-import ./rematches { again, all_drop_out, ended_sprint }
 
 with scenarios, test_tabs
 
@@ -16,8 +18,6 @@ fn line_on(tab: BrowserTab) -> Text {
   wait(2s)
   tab.texts(css(".race-again [role=status]")).join("")
 }
-
-pub fn race_on(tab: BrowserTab) -> Text { Text(tab.address().strip_prefix("/races/") else never) }
 
 test "the first press opens a new lobby, the next takes a seat, and the old results stay" {
   play(() => {

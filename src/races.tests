@@ -1,6 +1,6 @@
 import test_tabs { css }
 import server/scenarios { anonymous, wait }
-import ./account { joined }
+import ./helpers/accounts { joined }
 import ./main { play }
 
 test "a code that's just a dot is refused with a message" with scenarios, test_tabs {

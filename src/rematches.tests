@@ -1,30 +1,22 @@
 // Who gets which seat by racing again.
 import tasks
-import server/scenarios { TestClient, kill, start, stored_rows }
+import server/scenarios { kill, start, stored_rows }
 import ../share/course { Marker, usual_course }
 import ../share/seats { Player }
 import ../share/square { square }
-import ./account { joined, signed_in }
-import ./hosting { host_many, too_many }
-import ./invitations { code_of, derby, names_in }
-import ./lobby { lineup_of, start_race }
+import ./helpers/accounts { joined, signed_in }
+import ./helpers/requests {
+  again, all_drop_out, code_of, game_of, host_many, lineup_of, names_in, run_steps, start_race,
+  too_many,
+}
+import ./helpers/setups { derby, ended_sprint, started_sprint }
+import ./invitations
+import ./lobby
 import ./main { play }
-import ./moves { game_of, run_steps, started_sprint }
+import ./moves
+import ./races
 
 with scenarios
-
-pub fn again(runner: TestClient, id: Str) -> Text { runner.send(Server.rematches.race_again(id)) }
-
-// Any bees then run on to the finish.
-pub fn all_drop_out(runners: [TestClient], id: Str) {
-  for runner in runners { runner.send(Server.moves.drop_out(id)) }
-}
-
-pub fn ended_sprint(names: [Str], bees: Int = 0) -> (List<TestClient>, Text) {
-  (runners, id) = started_sprint(names, bees: bees)
-  all_drop_out(runners, id)
-  (runners, id)
-}
 
 test "a rematch has the old course, and seats its host, the bees in their order, and the rest" {
   play(() => {

@@ -1,11 +1,12 @@
 // The screen of a race that's over. Every figure here was worked out by hand.
 import test_tabs { BrowserTab, css }
 import server/scenarios
-import ./main { play }
-import ./moves { run_steps, started_sprint }
-import ./own_routes { crossing, crossing_steps, start_crossing }
-import ./running { drawn_on }
+import ./helpers/reading { drawn_on }
+import ./helpers/requests { run_steps }
+import ./helpers/setups { crossing, crossing_steps, start_crossing, started_sprint }
 import ./lobby
+import ./main { play }
+import ./moves
 
 with scenarios, test_tabs
 

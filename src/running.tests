@@ -1,11 +1,13 @@
 // The screen of a race that's under way. Every figure here was worked out by hand.
-import test_tabs { BrowserTab, css, role }
+import test_tabs { css, role }
 import server/scenarios { wait }
-import ./invitations { derby, derby_with }
-import ./lobby { start_race }
+import ./helpers/reading { drawn_on }
+import ./helpers/requests { game_of, run_steps, start_race, times_in }
+import ./helpers/setups {
+  crossing, crossing_steps, derby, derby_with, start_crossing, started_derby, started_sprint,
+}
 import ./main { play }
-import ./moves { game_of, run_steps, started_derby, started_sprint, times_in }
-import ./own_routes { crossing, crossing_steps, start_crossing }
+import ./moves
 import ./races
 
 with scenarios, test_tabs
@@ -36,14 +38,6 @@ test "each runner sees the turn order, the tunnels, and what they would pay" {
     expect hers.attribute(css("g.cheap circle"), "cx") == "0"
       and hers.attribute(css("g.cheap circle"), "cy") == "5"
   })
-}
-
-// The square of a five by five grid that something is drawn on, going by where it's placed.
-pub fn drawn_on(tab: BrowserTab, selector: Str) -> Text {
-  style = tab.attribute(css(".spot:has({selector})"), "style") else ""
-  column = [0, 1, 2, 3, 4].find_where(at => style.contains("left: {20 * at}%")) else return style
-  row = [0, 1, 2, 3, 4].find_where(at => style.contains("top: {20 * at}%")) else return style
-  "{"ABCDE"[column..column + 1]}{row + 1}"
 }
 
 // U+202E has a browser write the rest of the line from right to left, so that 13 would read as 31.

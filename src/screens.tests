@@ -4,16 +4,17 @@ import server/scenarios { TestClient, wait }
 import ../share/course { Grid, usual_course }
 import ../share/route { fair_routes, route }
 import ../share/square { Square, square }
-import ./account { joined, signed_in }
-import ./invitations { code_of, derby, derby_with, names_in }
-import ./lobby { lineup_of, start_race }
+import ./helpers/accounts { invited, joined, signed_in }
+import ./helpers/letters { letters_with }
+import ./helpers/requests { again, code_of, game_of, names_in, run_steps, start_race }
+import ./helpers/setups {
+  crossing_of, crossing_steps, derby, derby_with, start_crossing, started_sprint,
+}
+import ./invitations
+import ./lobby
 import ./main { play }
-import ./own_routes { crossing_of, crossing_steps, start_crossing }
-import ./people { invited }
-import ./moves { game_of, run_steps, started_sprint }
-import ./names { letters_with }
+import ./moves
 import ./races
-import ./rematches { again }
 
 with scenarios, test_tabs
 

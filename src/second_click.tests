@@ -1,13 +1,12 @@
 // A second press on the same spot lands on whatever the next screen has there.
 import test_tabs { BrowserTab, css }
 import server/scenarios { TestClient, wait }
-import ./account { joined }
-import ./invitations { code_of, derby_with, names_in }
-import ./lobby
+import ./helpers/accounts { joined }
+import ./helpers/reading { race_on }
+import ./helpers/requests { code_of, names_in }
+import ./helpers/setups { derby_with, ended_sprint }
 import ./main { play }
-import ./race_again { race_on }
 import ./races
-import ./rematches { ended_sprint }
 
 with scenarios, test_tabs
 

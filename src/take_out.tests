@@ -3,9 +3,10 @@ import tasks
 import test_tabs { css }
 import server/scenarios { TestClient, kill, start, wait }
 import ../share/square { square }
-import ./invitations { derby }
+import ./helpers/requests { game_of, run_steps }
+import ./helpers/setups { derby, started_sprint }
 import ./main { play }
-import ./moves { game_of, run_steps, started_sprint }
+import ./moves
 import ./races
 
 with scenarios, test_tabs

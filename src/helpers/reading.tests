@@ -1,0 +1,13 @@
+// What a tab shows.
+import test_tabs { BrowserTab, css }
+
+// The id of the race that it has open.
+pub fn race_on(tab: BrowserTab) -> Text { Text(tab.address().strip_prefix("/races/") else never) }
+
+// The square of a five by five grid that something is drawn on, going by where it's placed.
+pub fn drawn_on(tab: BrowserTab, selector: Str) -> Text {
+  style = tab.attribute(css(".spot:has({selector})"), "style") else ""
+  column = [0, 1, 2, 3, 4].find_where(at => style.contains("left: {20 * at}%")) else return style
+  row = [0, 1, 2, 3, 4].find_where(at => style.contains("top: {20 * at}%")) else return style
+  "{"ABCDE"[column..column + 1]}{row + 1}"
+}
