@@ -2,7 +2,7 @@
 import test_tabs { BrowserTab, css }
 import server/scenarios { wait }
 import ./helpers/accounts { joined }
-import ./helpers/requests { host_many, run_steps, start_race }
+import ./helpers/requests { all_drop_out, host_many, run_steps, start_race }
 import ./helpers/setups { crossing_of, crossing_steps, derby_with, start_crossing, started_sprint }
 import ./main { play }
 import ./moves
@@ -47,7 +47,7 @@ test "a race is waiting until it's over, even once it has winners" {
 test "a race that everyone dropped out of says that nobody finished" {
   play(() => {
     (runners, id) = started_sprint(["Ann", "Bo"])
-    for runner in runners { runner.send(Server.moves.drop_out(id)) }
+    all_drop_out(runners, id)
     expect races_on(runners[0].open_tab("/")) == ["Sprint: Nobody finished"]
   })
 }

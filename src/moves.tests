@@ -3,10 +3,9 @@ import server/scenarios { kill, start, wait }
 import ../share/square { square }
 import ./helpers/accounts { joined }
 import ./helpers/requests { game_of, lineup_of, names_in, run_steps, start_race, times_in }
-import ./helpers/setups { derby, started_derby }
+import ./helpers/setups { derby, derby_of, started_derby }
 import ./lobby
 import ./main { play }
-import ./races
 
 with scenarios
 
@@ -68,8 +67,7 @@ test "a step is saved once, even if the server crashes or its disk fails" {
 test "a bee moves whenever it's its turn, from the start to the finish" {
   play(() => {
     ann = joined("Ann")
-    id = ann.send(Server.races.host("Practice"))
-    ann.send(Server.lobby.set_order(id, :numbered))
+    id = derby_of([ann], "Practice")
     ann.send(Server.lobby.add_bee(id))
     ann.send(Server.lobby.order_seats(id, lineup_of(ann, id).players.reversed()))
     start_race(ann, id)

@@ -5,8 +5,9 @@ import ../share/course { usual_course }
 import ../share/seats { Player }
 import ./helpers/accounts { invited, joined }
 import ./helpers/letters { letters_with }
-import ./helpers/requests { code_of, run_steps, start_race }
-import ./invitations
+import ./helpers/reading { names_in_results }
+import ./helpers/requests { all_drop_out, code_of, run_steps, start_race }
+import ./helpers/setups { derby_of }
 import ./lobby
 import ./main { play }
 import ./moves
@@ -17,10 +18,8 @@ import ./state { State }
 test "runners with the same name are shown with their seats" with scenarios, test_tabs {
   play(() => {
     people = [joined("Ann"), invited("other", full_name: "ann").0, joined("Bumble"), joined("Bo")]
-    id = people[0].send(Server.races.host("Derby"))
-    people[0].send(Server.lobby.set_order(id, :numbered))
+    id = derby_of(people[..3])
     code = code_of(people[0], id)
-    for friend in people[1..3] { _ = friend.send(Server.invitations.accept(code)) }
     people[0].send(Server.lobby.add_bee(id))
     names: List<Text> = ["Ann (seat 1)", "ann (seat 2)", "Bumble (seat 3)", "Bumble (seat 4)", "Bo"]
     (host, tab) = (people[0].open_tab("/races/{id}"), people[3].open_tab("/join/{code}"))
@@ -43,29 +42,25 @@ test "runners with the same name are shown with their seats" with scenarios, tes
     expect tab.is_visible(role(:img, "Ann (seat 1) on B7"))
     expect tab.texts(css(".tunnel-list div")) == ["Ann (seat 1)'s, through 8 s"]
 
-    for person in people { person.send(Server.moves.drop_out(id)) }
+    all_drop_out(people, id)
     wait(2s)
     expect tab.texts(css(".verdict")) == ["Bumble (seat 4) wins in 90 s"]
-    expect tab.texts(css("tbody th, tbody td")).chunks(5).map(row => copy row[0])
-      == [3, 1, 2, 4, 0].map(seat => copy names[seat])
+    expect names_in_results(tab) == [3, 1, 2, 4, 0].map(seat => copy names[seat])
   })
 }
 
 // Six people with these names race, and the host reads them in the lobby, the race and the results.
 fn expect_shown(typed: [Str], shown: [Text]) {
   people = List.filled_by(6, seat => invited("runner{seat}", full_name: typed[seat]).0)
-  id = people[0].send(Server.races.host("Derby"))
-  accepting = Server.invitations.accept(code_of(people[0], id))
-  for friend in people[1..] { _ = friend.send(accepting) }
-  people[0].send(Server.lobby.set_order(id, :numbered))
+  id = derby_of(people)
   tab = people[0].open_tab("/races/{id}")
   expect tab.texts(css(".runner-name")) == shown
   start_race(people[0], id)
   wait(2s)
   expect tab.texts(css(".turn-order .runner-name")) == ["{shown[0]} (you)"] + shown[1..]
-  for person in people { person.send(Server.moves.drop_out(id)) }
+  all_drop_out(people, id)
   wait(2s)
-  expect tab.texts(css("tbody th, tbody td")).chunks(5).map(row => copy row[0]) == shown
+  expect names_in_results(tab) == shown
 }
 
 test "spaces, invisible characters and how an accent was typed don't tell two names apart"

@@ -8,13 +8,12 @@ import ../share/square { square }
 import ./helpers/accounts { joined }
 import ./helpers/reading { drawn_on }
 import ./helpers/requests {
-  code_of, game_of, leave_no_length, lineup_of, pick, routes_in, start_race,
+  all_drop_out, code_of, game_of, leave_no_length, lineup_of, pick, routes_in, start_race,
 }
 import ./helpers/setups { crossing }
 import ./invitations
 import ./lobby
 import ./main { play }
-import ./moves
 import ./races
 
 with scenarios
@@ -134,7 +133,7 @@ test "two people can pick the same route, and the rest are dealt other orders" {
     kill()
     start([])
     expect routes_in(runners[2], id) == routes
-    for runner in runners { runner.send(Server.moves.drop_out(id)) }
+    all_drop_out(runners, id)
     expect game_of(runners[0], id).runners[3..].all(it => it.status is :finished)
   })
 }

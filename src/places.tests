@@ -1,6 +1,7 @@
 // Places that are given while others are still running. Every figure here was worked out by hand.
 import test_tabs { css }
 import server/scenarios { day, wait }
+import ./helpers/reading { results_on }
 import ./helpers/requests { game_of, run_steps }
 import ./helpers/setups { started_sprint }
 import ./main { play }
@@ -22,8 +23,7 @@ test "a finisher who can't be caught has won, while the other runs on" {
     run_steps(runners, id, "B2 C2 C1 D1")
     wait(2s)
     expect tabs[0].texts(css(".verdict")) == ["Bo wins in 15 s"]
-    expect tabs[0].texts(css("tbody th, tbody td")).chunks(5).map(row => row.join(", "))
-      == ["Bo, 1, 15 s, 3, 0", "Ann, 2, 35 s, 7, 0"]
+    expect results_on(tabs[0]) == ["Bo, 1, 15 s, 3, 0", "Ann, 2, 35 s, 7, 0"]
   })
 }
 

@@ -2,7 +2,7 @@
 import test_tabs { BrowserTab, css }
 import server/scenarios { wait }
 import ./helpers/accounts { joined }
-import ./helpers/reading { race_on }
+import ./helpers/reading { race_on, results_on }
 import ./helpers/requests { again, all_drop_out, code_of, names_in, run_steps, start_race }
 import ./helpers/setups {
   crossing, crossing_steps, derby_with, ended_sprint, start_crossing, started_sprint,
@@ -41,7 +41,7 @@ test "the first press opens a new lobby, the next takes a seat, and the old resu
     expect hers.is_visible("You have a seat. The host will start the race.")
     hers.back()
     expect line_on(hers) == "Bo wants to race again"
-    expect hers.texts(css("tbody th, tbody td")).chunks(5).map(row => row.join(", "))
+    expect results_on(hers)
       == ["Bo 3-2-1 from C2, 1, 43 s, 11, 3", "Ann 1-2-3 from A3, 2, 47 s, 11, 2"]
   })
 }

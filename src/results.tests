@@ -1,8 +1,8 @@
 // The screen of a race that's over. Every figure here was worked out by hand.
 import test_tabs { BrowserTab, css }
 import server/scenarios
-import ./helpers/reading { drawn_on }
-import ./helpers/requests { run_steps }
+import ./helpers/reading { drawn_on, places_in_results, results_on }
+import ./helpers/requests { all_drop_out, run_steps }
 import ./helpers/setups { crossing, crossing_steps, start_crossing, started_sprint }
 import ./lobby
 import ./main { play }
@@ -10,16 +10,13 @@ import ./moves
 
 with scenarios, test_tabs
 
-const cells = "tbody th, tbody td"
-
 test "runners who tie share the win, and the next is third" {
   play(() => {
     (runners, id) = started_sprint(["Ann", "Bo", "Cy"])
     run_steps(runners, id, "A2 B1 B1 A1 C1 C1 B1 C1 D1 D1 D1")
     tab = runners[0].open_tab("/races/{id}")
     expect tab.texts(css(".verdict")) == ["Bo and Cy share the win in 15 s"]
-    expect tab.texts(css(cells)).chunks(5).map(row => row.join(", "))
-      == ["Bo, 1, 15 s, 3, 0", "Cy, 1, 15 s, 3, 0", "Ann, 3, 17 s, 5, 2"]
+    expect results_on(tab) == ["Bo, 1, 15 s, 3, 0", "Cy, 1, 15 s, 3, 0", "Ann, 3, 17 s, 5, 2"]
   })
 }
 
@@ -32,7 +29,7 @@ test "if nobody finishes, nobody wins, and the table says what stopped each" {
     run_steps(runners, id, "A3 A2 ".repeat(59) + "A3")
     tab = runners[0].open_tab("/races/{id}")
     expect tab.texts(css(".verdict")) == ["Nobody finished. The honey wins."]
-    expect tab.texts(css(cells)).chunks(5).map(row => row.join(", ")) == [
+    expect results_on(tab) == [
       "Bo, –, Taken out, 0, 0",
       "Cy, –, Dropped out, 0, 0",
       "Ann, –, Stuck when the honey set, 120, 0",
@@ -107,7 +104,7 @@ test "the results have each runner's route" {
     (runners, id) = crossing(["Ann", "Bo"])
     start_crossing(runners, id)
     run_steps(runners, id, crossing_steps)
-    expect runners[0].open_tab("/races/{id}").texts(css(cells)).chunks(5).map(row => row.join(", "))
+    expect results_on(runners[0].open_tab("/races/{id}"))
       == ["Bo 3-2-1 from C2, 1, 43 s, 11, 3", "Ann 1-2-3 from A3, 2, 47 s, 11, 2"]
   })
 }
@@ -117,13 +114,13 @@ test "on a phone, six runners' results take a short row each, and no place sorts
     (runners, id) = crossing(["Ann", "Bo"])
     for _ in 0..4 { runners[0].send(Server.lobby.add_bee(id)) }
     start_crossing(runners, id)
-    for runner in runners { runner.send(Server.moves.drop_out(id)) }
+    all_drop_out(runners, id)
     tab = runners[0].open_tab("/races/{id}")
     tab.resize(360, 640)
     table = tab.bounding_box(css("table"))
     expect table.height < 400.0 and table.x + table.width <= 360.0
     tab.click("Place")
-    expect tab.texts(css(cells)).chunks(5).map(row => row[1] == "–")
+    expect places_in_results(tab).map(place => place == "–")
       == [false, false, false, false, true, true]
   })
 }

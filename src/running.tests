@@ -1,7 +1,7 @@
 // The screen of a race that's under way. Every figure here was worked out by hand.
 import test_tabs { css, role }
 import server/scenarios { wait }
-import ./helpers/reading { drawn_on }
+import ./helpers/reading { drawn_on, results_on }
 import ./helpers/requests { game_of, run_steps, start_race, times_in }
 import ./helpers/setups {
   crossing, crossing_steps, derby, derby_with, start_crossing, started_derby, started_sprint,
@@ -317,8 +317,7 @@ test "the results name the winner, and the replay goes back through the race" {
     run_steps([ann, bo], id, "C7 D7 E7 E6 E5 E4 E3 D3 C3 B3 B4 C4 D4 E4 F4 F5 F6")
     tab = ann.open_tab("/races/{id}")
     expect tab.is_visible("Bo wins in 92 s")
-    expect tab.texts(css("tbody td, tbody th"))
-      == ["Bo", "1", "92 s", "20", "2", "Ann", "–", "Dropped out", "2", "0"]
+    expect results_on(tab) == ["Bo, 1, 92 s, 20, 2", "Ann, –, Dropped out, 2, 0"]
     tab.type("Replay, move by move", "4")
     expect tab.texts(css(".clock")) == ["6 s", "10 s"]
   })

@@ -8,13 +8,12 @@ import ./helpers/accounts { invited, joined, signed_in }
 import ./helpers/letters { letters_with }
 import ./helpers/requests { again, code_of, game_of, names_in, run_steps, start_race }
 import ./helpers/setups {
-  crossing_of, crossing_steps, derby, derby_with, start_crossing, started_sprint,
+  crossing_of, crossing_steps, derby, derby_of, derby_with, start_crossing, started_sprint,
 }
 import ./invitations
 import ./lobby
 import ./main { play }
 import ./moves
-import ./races
 
 with scenarios, test_tabs
 
@@ -131,10 +130,7 @@ test "on a phone, no cost covers a runner, however many share its square" {
   set_time_limit(2m)
   play(() => {
     runners = ["Ann", "Bo", "Cy", "Di", "Ed", "Flo"].map(name => joined(name))
-    id = runners[0].send(Server.races.host("Crowd"))
-    accepting = Server.invitations.accept(code_of(runners[0], id))
-    for friend in runners[1..] { _ = friend.send(accepting) }
-    runners[0].send(Server.lobby.set_order(id, :numbered))
+    id = derby_of(runners, "Crowd")
     runners[0].send(Server.lobby.set_grid(id, each(Grid.spoon, Grid.jar, Grid.barrel)))
     start_race(runners[0], id)
 

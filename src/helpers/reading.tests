@@ -11,3 +11,17 @@ pub fn drawn_on(tab: BrowserTab, selector: Str) -> Text {
   row = [0, 1, 2, 3, 4].find_where(at => style.contains("top: {20 * at}%")) else return style
   "{"ABCDE"[column..column + 1]}{row + 1}"
 }
+
+// The cells of each row of the results: the runner, the place, the time, the steps and the tunnels.
+fn result_cells(tab: BrowserTab) -> List<List<Text>> {
+  tab.texts(css("tbody th, tbody td")).chunks(5).map(row => row.list())
+}
+
+// Each row of the results, such as "Bo, 2, 17 s, 5, 2".
+pub fn results_on(tab: BrowserTab) -> List<Text> { result_cells(tab).map(row => row.join(", ")) }
+
+pub fn names_in_results(tab: BrowserTab) -> List<Text> { result_cells(tab).map(row => copy row[0]) }
+
+pub fn places_in_results(tab: BrowserTab) -> List<Text> {
+  result_cells(tab).map(row => copy row[1])
+}

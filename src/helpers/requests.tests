@@ -4,6 +4,7 @@ import ../../share/course { Marker }
 import ../../share/game { Game, replay }
 import ../../share/route { Route, route }
 import ../../share/square { square }
+import ../invitations
 import ../lobby { Lineup }
 import ../moves
 import ../races
@@ -39,6 +40,14 @@ pub fn times_in(runner: TestClient, id: Str) -> List<Int> {
 }
 
 // ## Before the start
+
+// The first of these people hosts a race, and the rest take their seats in order. Returns its id.
+pub fn lobby_of(runners: [TestClient], title: Str = "Derby") -> Text {
+  id = runners[0].send(Server.races.host(title))
+  accepting = Server.invitations.accept(code_of(runners[0], id))
+  for friend in runners[1..] { _ = friend.send(accepting) }
+  id
+}
 
 pub fn host_many(host: TestClient, count: Size) -> List<Text> {
   List.filled_by(count, _ => host.send(Server.races.host("Heat")))

@@ -2,29 +2,30 @@
 import server/scenarios { TestClient }
 import ../../share/course { Grid, Marker, Order }
 import ../../share/square { square }
-import ../invitations
 import ../lobby
-import ../races
 import ./accounts { invited, joined }
-import ./requests { all_drop_out, code_of, pick, start_race }
+import ./requests { all_drop_out, lobby_of, pick, start_race }
 
 // ## The derby, which is the usual 7 × 7 course in "1, 2, then 3"
 
-// Ann hosts a race with a shared start, and Bo joins it.
+// The first of these people is its host.
+pub fn derby_of(runners: [TestClient], title: Str = "Derby") -> Text {
+  id = lobby_of(runners, title)
+  runners[0].send(Server.lobby.set_order(id, :numbered))
+  id
+}
+
+// Ann hosts it, and Bo joins it.
 pub fn derby() -> (TestClient, TestClient, Text) {
   (ann, bo) = (joined("Ann"), joined("Bo"))
-  id = ann.send(Server.races.host("Derby"))
-  ann.send(Server.lobby.set_order(id, :numbered))
-  _ = bo.send(Server.invitations.accept(code_of(ann, id)))
+  id = derby_of([ann, bo])
   (ann, bo, id)
 }
 
 // The same, but someone with this name joins it.
 pub fn derby_with(full_name: Str, title: Str = "Derby") -> (TestClient, TestClient, Text) {
   (ann, (friend, _)) = (joined("Ann"), invited("friend", full_name: full_name))
-  id = ann.send(Server.races.host(title))
-  ann.send(Server.lobby.set_order(id, :numbered))
-  _ = friend.send(Server.invitations.accept(code_of(ann, id)))
+  id = derby_of([ann, friend], title)
   (ann, friend, id)
 }
 
@@ -62,9 +63,7 @@ pub fn started_on(
   bees: Int = 0,
 ) -> (List<TestClient>, Text) {
   runners = names.map(name => joined(name))
-  id = runners[0].send(Server.races.host("Sprint"))
-  accepting = Server.invitations.accept(code_of(runners[0], id))
-  for friend in runners[1..] { _ = friend.send(accepting) }
+  id = lobby_of(runners, "Sprint")
   for _ in 0..bees { runners[0].send(Server.lobby.add_bee(id)) }
   runners[0].send(Server.lobby.set_grid(id, grid))
   runners[0].send(Server.lobby.set_order(id, order))
@@ -80,9 +79,7 @@ pub fn started_on(
 
 // A race with own routes on the usual 5 × 5 course. The first of these people is its host.
 pub fn crossing_of(runners: [TestClient], title: Str = "Crossing") -> Text {
-  id = runners[0].send(Server.races.host(title))
-  accepting = Server.invitations.accept(code_of(runners[0], id))
-  for friend in runners[1..] { _ = friend.send(accepting) }
+  id = lobby_of(runners, title)
   runners[0].send(Server.lobby.set_grid(id, :spoon))
   id
 }
