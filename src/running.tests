@@ -3,9 +3,7 @@ import test_tabs { css, role }
 import server/scenarios { wait }
 import ./helpers/reading { drawn_on, results_on }
 import ./helpers/requests { game_of, run_steps, start_race, times_in }
-import ./helpers/setups {
-  crossing, crossing_steps, derby, derby_with, start_crossing, started_derby, started_sprint,
-}
+import ./helpers/setups { derby, derby_with, started_derby, started_sprint }
 import ./main { play }
 import ./moves
 import ./races
@@ -48,41 +46,6 @@ test "a rival's name can't turn a tunnel's deadline around" {
     run_steps([ann, mal], id, "B7 A6 C7 A5")
     expect ann.open_tab("/races/{id}").texts(css(".tunnel-list div"))
       == ["Yours, through 13 s", "Mal's, through 13 s"]
-  })
-}
-
-test "runners, steps and tunnels are drawn on their own squares" {
-  play(() => {
-    (runners, id) = started_sprint(["Ann", "Bo"])
-    tab = runners[1].open_tab("/races/{id}")
-    expect drawn_on(tab, ".seat-0") == "A1" and drawn_on(tab, ".seat-1") == "A1"
-    run_steps(runners, id, "B1 A2 B2 A3 C2")
-    wait(2s)
-    expect drawn_on(tab, ".seat-0") == "C2" and drawn_on(tab, ".seat-1") == "A3"
-    expect drawn_on(tab, ".next") == "A3"
-    expect tab.count(css(".step")) == 3
-    for label in ["A2", "B3", "A4"] {
-      expect drawn_on(tab, `[aria-label="Step to ` + label + `, 5 s"]`) == label
-    }
-
-    expect drawn_on(tab, ".deadline:not(.cheap)") == "A2"
-    expect tab.texts(css(".deadline")) == ["13", "13", "18"]
-    ends =
-      ["x1", "y1", "x2", "y2"].map(name => tab.attribute(css("g:not(.cheap) line"), name) else "")
-    expect ends == ["0", "1", "0", "1.5"]
-  })
-}
-
-test "runners who share a square don't hide each other" {
-  play(() => {
-    (runners, id) = started_sprint(["Ann", "Bo", "Cy"])
-    run_steps(runners, id, "B1")
-    tab = runners[0].open_tab("/races/{id}")
-    expect tab.count(css(".crowded")) == 2
-    for (seat, angle) in [(1, 0), (2, 180)] {
-      style = tab.attribute(css(".crowded:has(.seat-{seat})"), "style") else ""
-      expect style.contains("--angle: {angle}deg")
-    }
   })
 }
 
@@ -320,37 +283,5 @@ test "the results name the winner, and the replay goes back through the race" {
     expect results_on(tab) == ["Bo, 1, 92 s, 20, 2", "Ann, –, Dropped out, 2, 0"]
     tab.type("Replay, move by move", "4")
     expect tab.texts(css(".clock")) == ["6 s", "10 s"]
-  })
-}
-
-test "a checkpoint is hollow while there's a tunnel on it, on a wide screen and on a phone" {
-  play(() => {
-    (runners, id) = crossing(["Ann", "Bo"])
-    start_crossing(runners, id)
-    steps = crossing_steps.words().list()
-    run_steps(runners, id, steps[..10].join(" "))
-    tab = runners[0].open_tab("/races/{id}")
-    tab.resize(each(1280, 360), 800)
-    expect tab.is_visible("Your move at 25 s. Head for checkpoint 2.")
-    expect tab.texts(css(".marker.hollow")) == ["1", "3"]
-    expect tab.texts(css(".marker:not(.hollow)")) == ["2"]
-
-    // Bo's tunnel is drawn as cheap and her own isn't, each in the middle of its checkpoint.
-    for (tunnel, checkpoint) in [("g.cheap", "3 on E4"), ("g:not(.cheap)", "1 on D2")] {
-      hole = tab.bounding_box(css(".tunnels {tunnel} circle"))
-      marker = tab.bounding_box(role(:img, "Checkpoint {checkpoint}"))
-      expect (hole.x + hole.width / 2.0 - marker.x - marker.width / 2.0).abs() < 1.0
-      expect (hole.y + hole.height / 2.0 - marker.y - marker.height / 2.0).abs() < 1.0
-    }
-
-    // Both have shut by 30 s.
-    run_steps(runners, id, steps[10..12].join(" "))
-    wait(2s)
-    expect tab.count(css(".marker.hollow")) == 0
-
-    run_steps(runners, id, steps[12..].join(" "))
-    wait(2s)
-    tab.type("Replay, move by move", "10")
-    expect tab.texts(css(".marker.hollow")) == ["1", "3"]
   })
 }

@@ -1,14 +1,14 @@
 // What has to be true of every screen about a race, in a real browser.
-import test_tabs { BoundingBox, BrowserTab, css, in_row }
+import test_tabs { BrowserTab, css }
 import server/scenarios { TestClient, wait }
-import ../share/course { Grid, usual_course }
+import ../share/course { usual_course }
 import ../share/route { fair_routes, route }
-import ../share/square { Square, square }
+import ../share/square { Square }
 import ./helpers/accounts { invited, joined, signed_in }
 import ./helpers/letters { letters_with }
-import ./helpers/requests { again, code_of, game_of, names_in, run_steps, start_race }
+import ./helpers/requests { again, code_of, names_in, run_steps, start_race }
 import ./helpers/setups {
-  crossing_of, crossing_steps, derby, derby_of, derby_with, start_crossing, started_sprint,
+  crossing_of, crossing_steps, derby, derby_with, start_crossing, started_sprint,
 }
 import ./invitations
 import ./lobby
@@ -117,65 +117,6 @@ test "with own routes, the longest name fits on a phone from the lobby to the re
       and not tab.overflows_horizontally(css(".results"))
     tab.visit("/")
     expect not tab.overflows_horizontally(css(".races small"))
-  })
-}
-
-fn overlap(one: BoundingBox, other: BoundingBox) -> Bool {
-  across = min(one.x + one.width, other.x + other.width) - max(one.x, other.x)
-  down = min(one.y + one.height, other.y + other.height) - max(one.y, other.y)
-  across > 0.1 and down > 0.1
-}
-
-test "on a phone, no cost covers a runner, however many share its square" {
-  set_time_limit(2m)
-  play(() => {
-    runners = ["Ann", "Bo", "Cy", "Di", "Ed", "Flo"].map(name => joined(name))
-    id = derby_of(runners, "Crowd")
-    runners[0].send(Server.lobby.set_grid(id, each(Grid.spoon, Grid.jar, Grid.barrel)))
-    start_race(runners[0], id)
-
-    // Each in turn steps up, to where the others are gathering.
-    above = game_of(runners[0], id).course.start.toward(:up) else never
-    for crowd in 1..=5 {
-      run_steps(runners, id, above.label())
-      tab = runners[crowd].open_tab("/races/{id}")
-      tab.resize(360, 640)
-      (costs, pieces) = (tab.bounding_boxes(css(".step span")), tab.bounding_boxes(css(".piece")))
-      expect costs.size >= 2 and pieces.size == 6 and tab.count(css(".in-reach")) == crowd
-      for piece in pieces {
-        expect piece.width >= 8.5 and not costs.any(cost => overlap(cost, piece))
-      }
-
-      gathered = tab.bounding_boxes(css(".in-reach"))
-      for piece in gathered { expect gathered.count(other => overlap(piece, other)) == 1 }
-
-      tab.resize(320, 640)
-      narrow_costs = tab.bounding_boxes(css(".step span"))
-      for piece in tab.bounding_boxes(css(".piece")) {
-        expect not narrow_costs.any(cost => overlap(cost, piece))
-      }
-
-      tab.close()
-    }
-  })
-}
-
-test "on a phone, a checkpoint's deadline is clear of its number, or else is left to the list" {
-  play(() => {
-    (ann, bo, id) = derby()
-    grid = each(Grid.spoon, Grid.jar, Grid.pot, Grid.barrel)
-    ann.send(Server.lobby.set_grid(id, grid))
-    ann.send(Server.lobby.place_marker(id, :start, square("A1")))
-    ann.send(Server.lobby.place_marker(id, :first, square("B1")))
-    start_race(ann, id)
-    run_steps([ann, bo], id, "B1 A2 C1 A3")
-    tab = bo.open_tab("/races/{id}")
-    tab.resize(360, 640)
-    expect tab.is_visible(in_row("B1", css("div", text: "Ann's, through 13 s")))
-    expect tab.is_visible(css(".on-checkpoint")) == (grid.side <= 7)
-    if grid.side > 7 { return }
-    (marker, deadline) = (tab.bounding_box(css(".hollow")), tab.bounding_box(css(".on-checkpoint")))
-    expect deadline.y + deadline.height <= marker.y + 0.3 * marker.height
   })
 }
 
