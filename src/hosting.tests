@@ -1,8 +1,9 @@
-// How many races one account may host.
+// How many races one account may host, and what it may call them.
 import tasks
 import test_tabs { css }
 import server/scenarios { kill, start, wait }
 import ./helpers/accounts { joined }
+import ./helpers/reading { race_on }
 import ./helpers/requests { code_of, host_many, too_many }
 import ./invitations
 import ./lobby
@@ -45,5 +46,23 @@ test "of races that are hosted at once, just those within the limit are made, ev
     expect replies.count(it => it.status() == 200) == 2
     expect replies.count(it => it.contains(too_many)) == 3
     expect ann.send(Server.races.mine()).size == 50
+  })
+}
+
+test "a race's name has up to 60 characters, however many bytes they take, and isn't blank" {
+  play(() => {
+    ann = joined("Ann")
+    (tab, longest) = (ann.open_tab("/"), "\u{e9}".repeat(60))
+    for title in [longest + "\u{e9}", "   "] {
+      tab.type("Name of the race", title)
+      tab.click("Host a race")
+      expect tab.is_visible("Give the race a name of up to 60 characters.")
+      tab.reload()  // so that this message isn't taken for the next
+    }
+
+    tab.type("Name of the race", longest)
+    tab.click("Host a race")
+    expect tab.texts(css("h1")) == [longest] and tab.is_visible("Start the race")
+    expect ann.send(Server.races.mine()).map(it => copy it.id) == [race_on(tab)]
   })
 }

@@ -2,7 +2,7 @@ import test_tabs { BrowserTab, css, role }
 import server/scenarios { wait }
 import ../share/square { square }
 import ./helpers/accounts { joined }
-import ./helpers/requests { code_of, lineup_of, names_in, start_race }
+import ./helpers/requests { code_of, lineup_of, lobby_of, names_in, start_race }
 import ./helpers/setups { derby }
 import ./invitations
 import ./main { play }
@@ -273,6 +273,33 @@ test "a friend leaves, and then the host cancels" with test_tabs {
     host.click("Cancel the race")
     host.click("Cancel it")
     expect host.is_visible("Your races") and ann.send(Server.races.mine()).is_empty()
+  })
+}
+
+test "an open lobby says so when its race is canceled, or its reader is removed" with test_tabs {
+  play(() => {
+    (ann, bo, id) = derby()
+    _ = bo.send(Server.races.host("His own"))
+    tab = bo.open_tab("/races/{id}")
+    ann.send(each(Server.lobby.cancel(id), Server.lobby.remove(id, lineup_of(ann, id).players[1])))
+    wait(2s)
+    expect tab.is_visible("You aren't in that race, or its host has canceled it.")
+    tab.click("Go to your races")
+    expect tab.texts(css(".races a")) == ["His own"]
+  })
+}
+
+test "a host who is alone is told to find a rival, and a removed bee's name is used again"
+    with test_tabs {
+  play(() => {
+    ann = joined("Ann")
+    tab = ann.open_tab("/races/{lobby_of([ann])}")
+    expect tab.is_visible("You need a rival. Invite a friend, or add a bee, which moves by itself.")
+    for target in ["Add a bee", "Add a bee", "Add a bee", "Remove Clover", "Add a bee"] {
+      tab.click(target)
+    }
+
+    expect tab.texts(css(".runner-name")) == ["Ann", "Bumble", "Nectar", "Clover"]
   })
 }
 

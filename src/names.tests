@@ -1,5 +1,5 @@
 import sim
-import test_tabs { css, role }
+import test_tabs { css, in_row, role }
 import server/scenarios { wait }
 import ../share/course { usual_course }
 import ../share/seats { Player }
@@ -7,7 +7,7 @@ import ./helpers/accounts { invited, joined }
 import ./helpers/letters { letters_with }
 import ./helpers/reading { names_in_results }
 import ./helpers/requests { all_drop_out, code_of, run_steps, start_race }
-import ./helpers/setups { derby_of }
+import ./helpers/setups { derby_of, derby_with }
 import ./lobby
 import ./main { play }
 import ./moves
@@ -46,6 +46,22 @@ test "runners with the same name are shown with their seats" with scenarios, tes
     wait(2s)
     expect tab.texts(css(".verdict")) == ["Bumble (seat 4) wins in 90 s"]
     expect names_in_results(tab) == [3, 1, 2, 4, 0].map(seat => copy names[seat])
+  })
+}
+
+test "the seat in a name follows a new order, and goes once the other has left"
+    with scenarios, test_tabs {
+  play(() => {
+    (ann, friend, id) = derby_with("Ann")
+    tab = ann.open_tab("/races/{id}")
+    expect tab.texts(in_row("Host", css(".runner-name"))) == ["Ann (seat 1)"]
+    tab.click("Move Ann (seat 2)")
+    for key in ["up", "enter"] { tab.press(key) }
+    wait(2s)
+    expect tab.texts(in_row("Host", css(".runner-name"))) == ["Ann (seat 2)"]
+    friend.send(Server.lobby.leave(id))
+    wait(2s)
+    expect tab.texts(css(".runner-name")) == ["Ann"]
   })
 }
 

@@ -1,5 +1,5 @@
 // Places that are given while others are still running. Every figure here was worked out by hand.
-import test_tabs { css }
+import test_tabs { css, in_row }
 import server/scenarios { day, wait }
 import ./helpers/reading { results_on }
 import ./helpers/requests { game_of, run_steps }
@@ -51,6 +51,17 @@ test "each place is shown once it's safe, and not a second before" {
     wait(2s)
     expect tab.texts(css(".turn-order small"))[3] == "Finished in 3rd place"
     expect tab.is_visible("Your move at 20 s. Head for checkpoint 1.")
+  })
+}
+
+test "three share the win, and the next is fourth, while a fifth runs on" {
+  play(() => {
+    (runners, id) = started_sprint(["Ann", "Bo", "Cy", "Di", "Ed"])
+    run_steps(runners, id, "B1 B1 B1 A2 A2 C1 C1 C1 A1 A3 B1 C1 D1 D1 D1 A4 D1 A5")
+    tab = runners[3].open_tab("/races/{id}")
+    expect tab.texts(css(".verdict")) == ["Ann and Bo and Cy share the win in 15 s"]
+    expect tab.texts(css(".banner")) == ["Waiting for Ed, at 20 s."]
+    expect tab.texts(in_row("Di (you)", css("small, .clock"))) == ["Finished in 4th place", "17 s"]
   })
 }
 

@@ -8,8 +8,8 @@ import ../share/square { square }
 import ./helpers/accounts { joined, signed_in }
 import ./helpers/reading { race_on, results_on }
 import ./helpers/requests {
-  again, all_drop_out, code_of, game_of, host_many, lineup_of, names_in, run_steps, start_race,
-  too_many,
+  again, all_drop_out, code_of, game_of, host_many, lineup_of, lobby_of, names_in, run_steps,
+  start_race, too_many,
 }
 import ./helpers/setups {
   crossing, crossing_steps, derby, derby_with, ended_sprint, start_crossing, started_sprint,
@@ -297,5 +297,25 @@ test "the line tells apart two runners of the same name, as the results do" with
     all_drop_out([ann, other], id)
     expect names_in(other, again(other, id)) == ["Ann"]
     expect line_on(ann.open_tab("/races/{id}")) == "Ann (seat 2) wants to race again"
+  })
+}
+
+test "someone who was removed from a race can join its rematch by code, and gets no more than that"
+    with test_tabs {
+  play(() => {
+    (ann, bo, cy) = (joined("Ann"), joined("Bo"), joined("Cy"))
+    id = lobby_of([ann, bo, cy])
+    ann.send(Server.lobby.remove(id, lineup_of(ann, id).players[2]))
+    start_race(ann, id)
+    all_drop_out([ann, bo], id)
+    his = bo.open_tab("/races/{id}")
+    his.click("Race again")
+    tab = cy.open_tab("/join/{code_of(bo, race_on(his))}")
+    tab.click("Take a seat")
+    expect race_on(tab) == race_on(his) and tab.texts(css(".runner-name")) == ["Bo", "Cy"]
+
+    tab.visit("/races/{id}")
+    expect tab.is_visible("You aren't in that race, or its host has canceled it.")
+    expect again(cy, id) fails e and e.kind is :not_found
   })
 }

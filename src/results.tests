@@ -50,6 +50,18 @@ test "a step that finishes a runner's race counts, even though it ends past 600 
   })
 }
 
+test "the results sort by a column either way, and each runner keeps their place" {
+  play(() => {
+    (runners, id) = started_sprint(["Ann", "Bo"])
+    run_steps(runners, id, "B1 A2 C1 A1 B1 C1 D1 D1")
+    tab = runners[0].open_tab("/races/{id}")
+    tab.click("Tunnels")
+    expect results_on(tab) == ["Ann, 1, 15 s, 3, 0", "Bo, 2, 17 s, 5, 2"]
+    tab.click("Tunnels")
+    expect results_on(tab) == ["Bo, 2, 17 s, 5, 2", "Ann, 1, 15 s, 3, 0"]
+  })
+}
+
 test "the replay puts each runner where they were after that move" {
   play(() => {
     (runners, id) = started_sprint(["Ann", "Bo"])

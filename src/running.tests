@@ -38,6 +38,23 @@ test "each runner sees the turn order, the tunnels, and what they would pay" {
   })
 }
 
+test "no tunnel is open before the first step, and dropping out opens none" {
+  play(() => {
+    (runners, id) = started_sprint(["Ann", "Bo"])
+    tab = runners[1].open_tab("/races/{id}")
+    expect tab.is_visible(
+      "None are open. Each square that a runner leaves stays open for 8 game seconds."
+    )
+
+    run_steps(runners, id, "B1")
+    runners[0].send(Server.moves.drop_out(id))
+    wait(2s)
+    expect tab.texts(css(".tunnel-list strong, .tunnel-list div")) == ["A1", "Ann's, through 8 s"]
+    tab.click("Step to B1, 5 s")
+    expect times_in(runners[1], id) == [5, 5]
+  })
+}
+
 // U+202E has a browser write the rest of the line from right to left, so that 13 would read as 31.
 test "a rival's name can't turn a tunnel's deadline around" {
   play(() => {
