@@ -200,12 +200,12 @@ test "on a phone, no cost covers a runner, however many share its square" {
       tab = runners[crowd].open_tab("/races/{id}")
       tab.resize(360, 640)
       (costs, pieces) = (tab.bounding_boxes(css(".step span")), tab.bounding_boxes(css(".piece")))
-      expect costs.size >= 2 and pieces.size == 6 and tab.count(css(".in-reach")) == crowd
+      expect costs.size >= 2 and pieces.size == 6 and tab.count(css(".piece.in-reach")) == crowd
       for piece in pieces {
         expect piece.width >= 8.5 and not costs.any(cost => cost.overlaps(piece))
       }
 
-      gathered = tab.bounding_boxes(css(".in-reach"))
+      gathered = tab.bounding_boxes(css(".piece.in-reach"))
       for piece in gathered { expect gathered.count(other => piece.overlaps(other)) == 1 }
 
       tab.resize(320, 640)

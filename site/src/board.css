@@ -19,16 +19,6 @@
 .spot { position: absolute; width: var(--square); height: var(--square); container-type: size; display: grid; place-items: center; pointer-events: none }
 .marker { display: grid; place-items: center; width: 74%; height: 82%; clip-path: polygon(50% 0, 100% 25%, 100% 75%, 50% 100%, 0 75%, 0 25%); background: var(--treacle); color: var(--cream); font-size: max(38cqw, 11px); font-weight: 700; line-height: 1 }
 .marker.start { background: #7a3e0038; color: var(--treacle) }
-.marker.hollow { position: relative; background: none; color: var(--treacle) }
-
-/* The marker's own clip is the outside of this outline, and the hole is a smaller hexagon. */
-.marker.hollow::before { content: ""; position: absolute; inset: 0; background: var(--treacle); clip-path: polygon(evenodd, 0 0, 100% 0, 100% 100%, 0 100%, 0 0, 50% 5%, 95% 27.5%, 95% 72.5%, 50% 95%, 5% 72.5%, 5% 27.5%, 50% 5%) }
-
-/* The bottom of a square that you can step to is for its cost, which on a small one needs more room. */
-.honey:has(:global(.step)) .may-rise { translate: 0 min(0px, 40cqw - 12.5px) }
-
-/* In a replay, trails run behind the number. */
-.honey:has(:global(.trails)) .hollow { -webkit-text-stroke: .2em var(--cream); paint-order: stroke }
 
 @media (prefers-reduced-motion: no-preference) {
   .spot { transition: left .4s ease-in-out, top .4s ease-in-out }

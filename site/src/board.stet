@@ -1,15 +1,14 @@
 // The grid of honey, with its start and checkpoints. Each screen draws its own things on top.
-import ../../share/course { Course, Grid }
+import ../../share/course { Course, Grid, Marker }
 import ../../share/square { Square, column_letter }
 
-// `under` is drawn beneath the markers, and the children above them. A checkpoint on one of the
-// `see_through` squares is just an outline and its number. Those `in_reach` can make room for a
-// cost.
+// `under` is drawn beneath the markers, and the children above them. `tile` draws each marker.
 pub view Board(
   course: Course,
-  see_through: List<Square> = [],
-  in_reach: List<Square> = [],
   under: view() = view() {},
+  tile: view(Marker, Square) = view(marker, square) {
+    <MarkerTile marker={marker} square={square}/>
+  },
   children: view() = view() {},
 ) {
   live side = course.grid.side
@@ -25,22 +24,23 @@ pub view Board(
       under()
       for marker in course.markers() key marker {
         square = course.square_of(marker)
-        <Spot grid={course.grid} square={square}>
-          <span
-            class="marker"
-            class.start={marker is :start}
-            class.hollow={marker is not :start and see_through.has(square)}
-            class.may-rise={in_reach.has(square)}
-            role="img"
-            aria-label="{marker.title} on {square.label()}"
-          >
-            <span class="sign">{marker.sign}</span>
-          </span>
-        </Spot>
+        <Spot grid={course.grid} square={square}>tile(marker, square)</Spot>
       }
       children()
     </div>
   </div>
+}
+
+pub view MarkerTile(marker: Marker, square: Square, ...span) {
+  <span
+    class="marker"
+    class.start={marker is :start}
+    role="img"
+    aria-label="{marker.title} on {square.label()}"
+    ...
+  >
+    <span class="sign">{marker.sign}</span>
+  </span>
 }
 
 // Puts its children on one square of a Board, and slides them when that changes.

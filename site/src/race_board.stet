@@ -1,38 +1,57 @@
-// The board during a race, with its tunnels and runners.
-import ../../share/course { Course }
+// The board during a race, with its tunnels, its runners and the steps that you can make.
+import ../../share/course { Grid }
 import ../../share/game { Game, tunnel_seconds }
 import ../../share/square { Square }
 import ../../share/tunnels { Tunnel, open_tunnels }
 import ../../src/races { Entrant }
-import ./board { Board, Spot }
+import ./board { Board, MarkerTile, Spot }
 import ./token { Token }
 import ./trails { Trails }
 
+// `can_step` offers the viewer a step, so it's only for their turn.
 pub view RaceBoard(
   game: Game,
   entrants: List<Entrant>,
   viewer: Int,
+  can_step: Bool = false,
   has_trails: Bool = false,
-  children: view() = view() {},
+  on.step: Square,
 ) {
+  live grid = game.course.grid
   live tunnels = open_tunnels(game, viewer)
 
-  <Board
-    course={game.course}
-    see_through={@tunnels.map(tunnel => tunnel.square)}
-    in_reach={game.course.grid.neighbors(game.runners[viewer].square)}
-  >
+  // Each of these squares shows a step's cost, and any marker or runner on it makes room for that.
+  live in_reach: List<Square> = if can_step {
+    @grid.neighbors(game.runners[viewer].square)
+  } else {
+    []
+  }
+
+  // Each of these is hollow and on darker honey, and has its deadline clear of its number.
+  live tunneled_checkpoints =
+    game.course.checkpoints.filter(square => @tunnels.any(tunnel => tunnel.square == square))
+
+  <Board course={game.course}>
     view under() {
-      <TunnelDrawing course={game.course} tunnels={@tunnels}/>
+      <TunnelDrawing grid={@grid} tunnels={@tunnels} darkened={@tunneled_checkpoints}/>
       if has_trails { <Trails game={game}/> }
       <NextCheckpoint game={game} seat={viewer}/>
     }
+    view tile(marker, square) {
+      <MarkerTile
+        marker={marker}
+        square={square}
+        class.hollow={@tunneled_checkpoints.has(square)}
+        class.in-reach={@in_reach.has(square)}
+        class.over-trails={has_trails}
+      />
+    }
     for tunnel in @tunnels {
-      <Spot grid={game.course.grid} square={tunnel.square}>
+      <Spot grid={@grid} square={tunnel.square}>
         <span
           class="deadline"
           class.cheap={tunnel.is_cheap}
-          class.on-checkpoint={game.course.checkpoints.has(tunnel.square)}
+          class.on-checkpoint={@tunneled_checkpoints.has(tunnel.square)}
           aria-hidden="true"
         >
           "{tunnel.open_through}"
@@ -41,12 +60,21 @@ pub view RaceBoard(
     }
     for seat, runner in game.runners key seat {
       if runner.is_running() {
-        <Spot grid={game.course.grid} square={runner.square}>
-          <Piece game={game} seat={seat} entrant={entrants[seat]}/>
+        <Spot grid={@grid} square={runner.square}>
+          <Piece
+            game={game}
+            seat={seat}
+            entrant={entrants[seat]}
+            is_in_reach={@in_reach.has(runner.square)}
+          />
         </Spot>
       }
     }
-    children()
+    for square in @in_reach key square {
+      <Spot grid={@grid} square={square}>
+        <StepButton to={square} seconds={game.cost(viewer, square)} on.step={on.step(square)}/>
+      </Spot>
+    }
   </Board>
 }
 
@@ -67,11 +95,11 @@ view NextCheckpoint(game: Game, seat: Int) {
 }
 
 // A tunnel narrows as it oozes shut. One unit here is one square.
-view TunnelDrawing(course: Course, tunnels: List<Tunnel>) {
-  <svg class="tunnels" viewBox="-0.5 -0.5 {course.grid.side} {course.grid.side}" aria-hidden="true">
+view TunnelDrawing(grid: Grid, tunnels: List<Tunnel>, darkened: List<Square>) {
+  <svg class="tunnels" viewBox="-0.5 -0.5 {grid.side} {grid.side}" aria-hidden="true">
     // Darker honey sets off a tunnel on a checkpoint, where there may be no deadline to mark it.
-    for tunnel in tunnels if course.checkpoints.has(tunnel.square) {
-      (left, top) = (F64(tunnel.square.column) - 0.5, F64(tunnel.square.row) - 0.5)
+    for square in darkened key square {
+      (left, top) = (F64(square.column) - 0.5, F64(square.row) - 0.5)
       <rect x={left} y={top} width="1" height="1" rx=".2"/>
     }
     for tunnel in tunnels.sorted_by(it => it.is_cheap) {
@@ -92,17 +120,16 @@ view TunnelDrawing(course: Course, tunnels: List<Tunnel>) {
 }
 
 // Runners who share a square stand in a ring, or in rows if it has to show what a step there costs.
-view Piece(game: Game, seat: Int, entrant: Entrant) {
+view Piece(game: Game, seat: Int, entrant: Entrant, is_in_reach: Bool) {
   live square = game.runners[seat].square
   live crowd = game.runners.count(it => it.is_running() and it.square == @square)
   live position = game.runners[..seat].count(it => it.is_running() and it.square == @square)
-  live is_in_reach = game.turn() is some(next) and game.runners[next].square.distance(@square) == 1
 
   <span
     class="piece"
     class.crowded={@crowd > 1}
     class.packed={@crowd > 3}
-    class.in-reach={@is_in_reach}
+    class.in-reach={is_in_reach}
     class.next={game.turn() == seat}
     style.--angle="{360 * @position / max(@crowd, 1)}deg"
     style.--across={min(@crowd, 3)}
@@ -115,19 +142,13 @@ view Piece(game: Game, seat: Int, entrant: Entrant) {
   </span>
 }
 
-// A button on each square that the runner can step to, with what it would cost.
-pub view StepButtons(game: Game, seat: Int, on.step: Square) {
-  for square in game.course.grid.neighbors(game.runners[seat].square) key square {
-    seconds = game.cost(seat, square)
-    <Spot grid={game.course.grid} square={square}>
-      <button
-        class="plain step"
-        class.cheap={seconds == tunnel_seconds}
-        aria-label="Step to {square.label()}, {seconds} s"
-        on.click={on.step(square)}
-      >
-        <span>"+{seconds}"</span>
-      </button>
-    </Spot>
-  }
+view StepButton(to: Square, seconds: Int, on.step) {
+  <button
+    class="plain step"
+    class.cheap={seconds == tunnel_seconds}
+    aria-label="Step to {to.label()}, {seconds} s"
+    on.click={on.step()}
+  >
+    <span>"+{seconds}"</span>
+  </button>
 }

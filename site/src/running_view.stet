@@ -9,7 +9,7 @@ import ../../share/standings { winners }
 import ../../src/moves
 import ../../src/races { ShownRace }
 import ./how_to_play { HowToPlayButton }
-import ./race_board { RaceBoard, StepButtons }
+import ./race_board { RaceBoard }
 import ./race_panels { TunnelList, TurnOrder, Verdict }
 import ./wording { describe_course }
 
@@ -67,11 +67,13 @@ pub view RunningView(race: ShownRace, game: Game, turn: Int) {
             "Waiting for {race.entrants[turn].name}, at {game.runners[turn].seconds} s."
           }
         </p>
-        <RaceBoard game={game} entrants={race.entrants} viewer={race.my_seat}>
-          if @is_my_turn {
-            <StepButtons game={game} seat={turn} on.step={step(value)}/>
-          }
-        </RaceBoard>
+        <RaceBoard
+          game={game}
+          entrants={race.entrants}
+          viewer={race.my_seat}
+          can_step={@is_my_turn}
+          on.step={step(value)}
+        />
         <small class="muted hint">
           "White tunnels are cheap for you, and each shows its last second if there's room. Press an outlined square to step, or use the arrow keys."
         </small>
