@@ -91,160 +91,172 @@ pub State is saved_state.Stored {
 
   // This runs after every change, whichever mutation, job or sign-up made it. If a rule is broken,
   // nothing is saved, and each `proved require` shows that none of them can break it. To add a
-  // rule, copy one of these, and test it in state.tests.
+  // rule, copy one in the group where it belongs, and test it in state.tests.
   fn rules(before: State, after: State, edit tx: saved_state.Tx) {
-    // A new table won't compile until it's listed here. Give it a rule, or write `name: _`.
-    State { names, races, invitations } = after
+    // A new table won't compile until it's listed here. Give it a rule first.
+    State { names, races: _, invitations: _ } = after
 
-    only_own_name = names.all_changes(before.names, (member_id, _, _) => member_id == tx.user_id)
-    kept_names = tx.keeps_rule(
+    // This one has to stay here. If `rules` had no `proved require` of its own, the groups' would
+    // have to be proved for any two States, and not just for the changes that the server makes.
+    names_are_own = tx.keeps_rule(
       "only staff can set someone else's name",
-      only_own_name or tx.role >= Role.staff.rank(),
+      names.all_changes(before.names, (member_id, _, _) => member_id == tx.user_id)
+        or tx.role >= Role.staff.rank(),
     )
-    proved require kept_names
+    proved require names_are_own
 
-    is_host = races.all_new_values(before.races, race => race.host_id, id => id == tx.user_id)
-    kept_hosts = tx.keeps_rule("nobody is made a host by someone else", is_host)
-    proved require kept_hosts
-
-    // Races are added one at a time, or several could share the last of the 50.
-    is_in_quota = races.size() <= before.races.size() + 1
-      and races.all_changes(before.races, (_, old_race, new_race) => {
-        race = new_race else return true
-        old_race is not none
-          or (race.created == tx.now
-            and before.recent_races(race.host_id, tx.now) < max_recent_races)
-      })
-
-    kept_quota = tx.keeps_rule("nobody hosts more than 50 races in 24 hours", is_in_quota)
-    proved require kept_quota
-
-    seats_are_chosen = races.all_changes(before.races, (_, old_race, new_race) => {
-      race_rules.seats_only_self(tx.user_id, old_race, new_race)
-    })
-
-    kept_seats_are_chosen =
-      tx.keeps_rule("nobody is given a seat by someone else", seats_are_chosen)
-    proved require kept_seats_are_chosen
-
-    host_decides = races.all_changes(before.races, (_, old_race, new_race) => {
-      race_rules.only_host_arranges(tx.user_id, old_race, new_race)
-    })
-
-    kept_host_decides =
-      tx.keeps_rule("only the host arranges, starts or cancels a race", host_decides)
-    proved require kept_host_decides
-
-    removed_stay_out = races.all_changes(before.races, (_, old_race, new_race) => {
-      race_rules.removed_stay_out(tx.user_id, old_race, new_race)
-    })
-
-    kept_removed_stay_out =
-      tx.keeps_rule("someone whom the host has removed stays out", removed_stay_out)
-    proved require kept_removed_stay_out
-
-    // Anyone who could set a race's code could let themselves in.
-    host_invites = invitations.all_changes(before.invitations, (id, _, _) => {
-      (before.races.get(id) else races.get(id)) is some(race) and race.host_id == tx.user_id
-    })
-
-    kept_host_invites =
-      tx.keeps_rule("only the host makes, changes or ends an invitation", host_invites)
-    proved require kept_host_invites
-
-    start_is_final = races.all_changes(before.races, (_, old_race, new_race) => {
-      race_rules.start_is_final(old_race, new_race)
-    })
-
-    kept_start_is_final =
-      tx.keeps_rule("a race that has started keeps its course, seats and routes", start_is_final)
-    proved require kept_start_is_final
-
-    picks_are_own = races.all_changes(before.races, (_, old_race, new_race) => {
-      race_rules.picks_only_for_self(tx.user_id, old_race, new_race)
-    })
-
-    kept_picks_are_own =
-      tx.keeps_rule("nobody makes or changes another person's pick", picks_are_own)
-    proved require kept_picks_are_own
-
-    picks_stand = races.all_changes(before.races, (_, old_race, new_race) => {
-      race_rules.keeps_picks(old_race, new_race)
-    })
-
-    kept_picks_stand = tx.keeps_rule("a pick is run, unless the course changes first", picks_stand)
-    proved require kept_picks_stand
-
-    routes_are_fair = races.all_changes(before.races, (_, old_race, new_race) => {
-      race_rules.sets_fair_routes(old_race, new_race)
-    })
-
-    kept_routes_are_fair = tx.keeps_rule("every runner's route is fair", routes_are_fair)
-    proved require kept_routes_are_fair
-
-    moves_stay = races.all_changes(before.races, (_, old_race, new_race) => {
-      race_rules.keeps_moves(old_race, new_race)
-    })
-
-    kept_moves_stay = tx.keeps_rule("a move is never changed or taken back", moves_stay)
-    proved require kept_moves_stay
-
-    moves_are_own = races.all_changes(before.races, (_, old_race, new_race) => {
-      race_rules.moves_only_self(tx.user_id, old_race, new_race)
-    })
-
-    kept_moves_are_own = tx.keeps_rule("nobody moves for another person", moves_are_own)
-    proved require kept_moves_are_own
-
-    asks_are_own = races.all_changes(before.races, (_, old_race, new_race) => {
-      race_rules.asks_only_for_self(tx.user_id, old_race, new_race)
-    })
-
-    kept_asks_are_own =
-      tx.keeps_rule("nobody asks for another, and only a move clears the asks", asks_are_own)
-    proved require kept_asks_are_own
-
-    takes_two = races.all_changes(before.races, (_, old_race, new_race) => {
-      race_rules.nobody_takes_out_alone(tx.user_id, old_race, new_race)
-    })
-
-    kept_takes_two = tx.keeps_rule("no one person takes another out of a race", takes_two)
-    proved require kept_takes_two
-
-    scores_are_saved = races.all_changes(before.races, (_, old_race, new_race) => {
-      race_rules.saves_scores(old_race, new_race)
-    })
-
-    kept_scores_are_saved = tx.keeps_rule("each final time and place is saved", scores_are_saved)
-    proved require kept_scores_are_saved
-
-    rematches_are_earned = races.all_changes(before.races, (_, old_race, new_race) => {
-      if old_race is not none { return race_rules.keeps_rematch_of(old_race, new_race) }
-      raced_id = new_race?.rematch_of else return true
-      race_rules.may_race_again(tx.user_id, before.races.get(raced_id))
-    })
-
-    kept_rematches_are_earned = tx.keeps_rule(
-      "a rematch is made by a runner of a race that's over, and stays that race's",
-      rematches_are_earned,
-    )
-    proved require kept_rematches_are_earned
+    keep_hosting_rules(before, after, edit tx)
+    keep_lobby_rules(before, after, edit tx)
+    keep_route_rules(before, after, edit tx)
+    keep_move_rules(before, after, edit tx)
+    keep_take_out_rules(before, after, edit tx)
+    keep_rematch_rules(before, after, edit tx)
   }
 
   // A release tests this on the rows that others have saved, and doesn't start if it's false. So
   // one that changes the rules of the race has to keep the old rules for the old races.
   fn invariants(before: State, after: State, edit checks: saved_state.Checks) {
-    moves_are_fair =
-      after.races.all_changes(before.races, (_, _, race) => race_rules.has_fair_moves(race))
-    kept_moves_are_fair =
-      checks.keeps_rule("every move follows the rules of the race", moves_are_fair)
-    proved require kept_moves_are_fair
+    moves_are_fair = checks.keeps_rule(
+      "every move follows the rules of the race",
+      all_races(before, after, (_, now) => race_rules.moves_are_fair(now)),
+    )
+    proved require moves_are_fair
 
-    scores_are_true = after.races.all_changes(before.races, (_, old_race, new_race) => {
-      race_rules.has_true_scores(old_race, new_race)
-    })
-
-    kept_scores_are_true = checks.keeps_rule("a race keeps its times and places", scores_are_true)
-    proved require kept_scores_are_true
+    scores_are_true = checks.keeps_rule(
+      "a race keeps its times and places",
+      all_races(before, after, race_rules.scores_are_true),
+    )
+    proved require scores_are_true
   }
+}
+
+// Whether each race that has changed passes a test, which is given it as it was and as it is.
+inline fn all_races(before: State, after: State, passes: fn(Race?, Race?) -> Bool) -> Bool {
+  after.races.all_changes(before.races, (_, was, now) => passes(was, now))
+}
+
+fn keep_hosting_rules(before: State, after: State, edit tx: saved_state.Tx) {
+  hosting_is_chosen = tx.keeps_rule(
+    "nobody is made a host by someone else",
+    after.races.all_new_values(before.races, race => race.host_id, id => id == tx.user_id),
+  )
+  proved require hosting_is_chosen
+
+  // Races are added one at a time, or several could share the last of the 50.
+  hosting_is_limited = tx.keeps_rule(
+    "nobody hosts more than 50 races in 24 hours",
+    after.races.size() <= before.races.size() + 1 and all_races(before, after, (was, now) => {
+      race = now else return true
+      was is not none
+        or (race.created == tx.now and before.recent_races(race.host_id, tx.now) < max_recent_races)
+    }),
+  )
+  proved require hosting_is_limited
+
+  // Anyone who could set a race's code could let themselves in.
+  only_host_invites = tx.keeps_rule(
+    "only the host makes, changes or ends an invitation",
+    after.invitations.all_changes(before.invitations, (id, _, _) => {
+      (before.races.get(id) else after.races.get(id)) is some(race) and race.host_id == tx.user_id
+    }),
+  )
+  proved require only_host_invites
+}
+
+fn keep_lobby_rules(before: State, after: State, edit tx: saved_state.Tx) {
+  seats_are_chosen = tx.keeps_rule(
+    "nobody is given a seat by someone else",
+    all_races(before, after, (was, now) => race_rules.seats_are_chosen(tx.user_id, was, now)),
+  )
+  proved require seats_are_chosen
+
+  only_host_arranges = tx.keeps_rule(
+    "only the host arranges, starts or cancels a race",
+    all_races(before, after, (was, now) => race_rules.only_host_arranges(tx.user_id, was, now)),
+  )
+  proved require only_host_arranges
+
+  removed_stay_out = tx.keeps_rule(
+    "someone whom the host has removed stays out",
+    all_races(before, after, (was, now) => race_rules.removed_stay_out(tx.user_id, was, now)),
+  )
+  proved require removed_stay_out
+
+  start_is_final = tx.keeps_rule(
+    "a race that has started keeps its course, seats and routes",
+    all_races(before, after, race_rules.start_is_final),
+  )
+  proved require start_is_final
+}
+
+fn keep_route_rules(before: State, after: State, edit tx: saved_state.Tx) {
+  picks_are_own = tx.keeps_rule(
+    "nobody makes or changes another person's pick",
+    all_races(before, after, (was, now) => race_rules.picks_are_own(tx.user_id, was, now)),
+  )
+  proved require picks_are_own
+
+  picks_stand = tx.keeps_rule(
+    "a pick is run, unless the course changes first",
+    all_races(before, after, race_rules.picks_stand),
+  )
+  proved require picks_stand
+
+  routes_are_fair = tx.keeps_rule(
+    "every runner's route is fair",
+    all_races(before, after, race_rules.routes_are_fair),
+  )
+  proved require routes_are_fair
+}
+
+fn keep_move_rules(before: State, after: State, edit tx: saved_state.Tx) {
+  moves_stay = tx.keeps_rule(
+    "a move is never changed or taken back",
+    all_races(before, after, race_rules.moves_stay),
+  )
+  proved require moves_stay
+
+  moves_are_own = tx.keeps_rule(
+    "nobody moves for another person",
+    all_races(before, after, (was, now) => race_rules.moves_are_own(tx.user_id, was, now)),
+  )
+  proved require moves_are_own
+
+  scores_are_saved = tx.keeps_rule(
+    "each final time and place is saved",
+    all_races(before, after, race_rules.scores_are_saved),
+  )
+  proved require scores_are_saved
+}
+
+fn keep_take_out_rules(before: State, after: State, edit tx: saved_state.Tx) {
+  asks_are_own = tx.keeps_rule(
+    "nobody asks for another, and only a move clears the asks",
+    all_races(before, after, (was, now) => race_rules.asks_are_own(tx.user_id, was, now)),
+  )
+  proved require asks_are_own
+
+  take_outs_are_agreed = tx.keeps_rule(
+    "a take-out needs more than half of those with a say, and one of them to send it",
+    all_races(before, after, (was, now) => race_rules.take_outs_are_agreed(tx.user_id, was, now)),
+  )
+  proved require take_outs_are_agreed
+
+  nobody_takes_out_alone = tx.keeps_rule(
+    "no one person takes another out of a race",
+    all_races(before, after, (was, now) => race_rules.nobody_takes_out_alone(tx.user_id, was, now)),
+  )
+  proved require nobody_takes_out_alone
+}
+
+fn keep_rematch_rules(before: State, after: State, edit tx: saved_state.Tx) {
+  rematches_are_earned = tx.keeps_rule(
+    "a rematch is made by a runner of a race that's over, and stays that race's",
+    all_races(
+      before,
+      after,
+      (was, now) => race_rules.rematches_are_earned(tx.user_id, before, was, now),
+    ),
+  )
+  proved require rematches_are_earned
 }
