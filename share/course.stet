@@ -8,6 +8,8 @@ pub table Grid | side: Int | title: Str {
   barrel       | 11        | "Barrel"
 }
 
+// The kind of race, which `course.order` holds. It isn't an order of the checkpoints, which is a
+// Sequence, as in `route.order`. Saved races and requests use these names, so they stay.
 pub table Order | title: Str {
   numbered      | "1, 2, then 3"
   free          | "Any order"

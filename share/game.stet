@@ -27,11 +27,11 @@ pub data Runner {
 
 pub fn Runner.is_running(self) -> Bool { @status is :running }
 
-pub fn Runner.order(self) -> Sequence { @route?.order else :one_two_three }
+pub fn Runner.sequence(self) -> Sequence { @route?.order else :one_two_three }
 
 // The first in their order that they haven't reached.
 pub fn Runner.next_checkpoint(self) -> Int? {
-  @order().checkpoints().first_where(it => not @reached[it])
+  @sequence().checkpoints().first_where(it => not @reached[it])
 }
 
 // Whether stepping on this checkpoint would count.

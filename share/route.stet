@@ -23,6 +23,8 @@ claim every one: Sequence {
     and every other: Sequence { one == other or one.checkpoints() != other.checkpoints() }
 }
 
+// `order` is a Sequence, and isn't the kind of race, as `course.order` is. Saved races and requests
+// use that name, so it stays.
 pub data Route { order: Sequence, start: Square }
 
 // A name such as "3-1-2 from C1".
@@ -57,7 +59,7 @@ pub fn race_length(course: Course) -> Int? {
   longest_leg = 2 * (course.grid.side - 1)
   for length in reverse 0..=checkpoint_count * longest_leg {
     if Sequence.all.all(
-      order => starts.any(start => Route { order, start }.length(course) == length)
+      sequence => starts.any(start => Route { order: sequence, start }.length(course) == length)
     ) {
       return length
     }
@@ -82,7 +84,7 @@ pub fn fair_routes(course: Course) -> List<Route> {
 
   length = race_length(course) else return []
   starts = starts_of(course)
-  routes = Sequence.all.flat_map(order => starts.map(start => Route { order, start }))
+  routes = Sequence.all.flat_map(sequence => starts.map(start => Route { order: sequence, start }))
   prove every route: Route { routes.has(route) == starts.has(route.start) } by {
     prove Sequence.all.has(route.order)
     prove starts.map(start => Route { order: route.order, start }).has(route)

@@ -39,7 +39,8 @@ pub RaceIndexes is store.Indexes<Text, Race> {
   }
 }
 
-// A code is all that it takes to get a seat, so these rows are private. Their owner is the race.
+// An invitation to a race. Its code is all that it takes to get a seat, so these rows are private.
+// Their owner is the race.
 pub data Invitation { code: Text }
 
 pub data InvitationIndexes { code_hash: store.Index<[u8; 32]> }

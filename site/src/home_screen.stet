@@ -10,7 +10,7 @@ view HomeScreen() at "/" in Shell {
   <h1>"Your races"</h1>
   <div class="arena home">
     // The list has no end, so on a phone these come before it.
-    <div class="stack home-forms"><HostForm/><JoinForm/></div>
+    <div class="stack home-forms"><HostForm/><FindRaceForm/></div>
     <ul class="list races">
       for race in @my_races {
         <li>
@@ -65,7 +65,7 @@ fn looks_like_code(text: Str) -> Bool {
   not text.is_empty() and text.bytes.all(letter => letter is '0'..='9' | 'A'..='Z' | 'a'..='z')
 }
 
-view JoinForm() {
+view FindRaceForm() {
   fn find_race(code: TypedCode) { router.push("/join/{code.trim()}") }
 
   <form class="card" on.submit={find_race(form)}>

@@ -72,7 +72,7 @@ view Progress(runner: Runner) {
     role="img"
     aria-label="{runner.reached.count(it => it)} of 3 checkpoints"
   >
-    for at in runner.order().checkpoints() key at {
+    for at in runner.sequence().checkpoints() key at {
       <span class.reached={runner.reached[at]}>"{at + 1}"</span>
     }
   </span>

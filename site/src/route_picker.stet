@@ -47,7 +47,7 @@ pub view HostBoards(race: ShownRace) {
 }
 
 pub view RoutePicker(race: ShownRace) {
-  var order: Sequence = race.my_pick?.order else :one_two_three
+  var sequence: Sequence = race.my_pick?.order else :one_two_three
   live fair = fair_routes(race.course)
   live my_pick = Server.lobby.pick_route.pending_for(race.id)?.route else race.my_pick
 
@@ -63,16 +63,16 @@ pub view RoutePicker(race: ShownRace) {
   <div class="segmented orders" role="group" aria-label="Order of checkpoints">
     for choice in Sequence.all key choice {
       <button
-        aria-pressed={@order == choice}
+        aria-pressed={@sequence == choice}
         disabled={@fair.is_empty()}
-        on.click={@order = choice}
+        on.click={@sequence = choice}
       >
         {choice.label()}
       </button>
     }
   </div>
   <Board course={race.course}>
-    for route in @fair.filter(it => it.order == @order) key route.start {
+    for route in @fair.filter(it => it.order == @sequence) key route.start {
       <Spot grid={race.course.grid} square={route.start}>
         <button
           class="plain fair-start"

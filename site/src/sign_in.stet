@@ -10,7 +10,7 @@ pub view SignInForm() {
   <div class="card stack sign-in">
     <h1>"Welcome to Running Through Honey"</h1>
     if @is_joining {
-      <JoinForm/>
+      <CreateAccountForm/>
     } else {
       <form on.submit={await Server.account.sign_in(form)}>
         <Field label="Email" name="email" type="email" required autocomplete="username"/>
@@ -35,7 +35,7 @@ pub view SignInForm() {
 }
 
 // The server first answers by mailing a code. The form is then sent again with that.
-view JoinForm() {
+view CreateAccountForm() {
   var needs_code = false
 
   action join(name: account.UserName, email: Text, password: Text, code: Text?) {
