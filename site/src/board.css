@@ -10,9 +10,9 @@
   aspect-ratio: 1;
   border-radius: 1rem;
   background:
-    linear-gradient(to left, #7a3e0030 1px, transparent 1px) 0 0 / var(--square) var(--square),
-    linear-gradient(to top, #7a3e0030 1px, transparent 1px) 0 0 / var(--square) var(--square),
-    radial-gradient(circle at 28% 18%, #ffd45e, #f5ac22 55%, #dd8a0c);
+    linear-gradient(to left, var(--grid-line) 1px, transparent 1px) 0 0 / var(--square) var(--square),
+    linear-gradient(to top, var(--grid-line) 1px, transparent 1px) 0 0 / var(--square) var(--square),
+    radial-gradient(circle at 28% 18%, var(--sunlit-honey), var(--honey) 55%, #dd8a0c);
   box-shadow: inset 0 0 2.5rem #b3600066, 0 .6rem 1.6rem -.6rem #8a4a00aa;
 }
 

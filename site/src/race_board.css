@@ -1,5 +1,5 @@
 .tunnels { position: absolute; inset: 0; width: 100%; height: 100% }
-.tunnels g { color: #fbd985 }
+.tunnels g { color: var(--thin-honey) }
 .tunnels g.cheap { color: var(--cream) }
 .tunnels rect { fill: #d4820a }
 .tunnels line { stroke: currentColor; stroke-linecap: round }
@@ -14,8 +14,8 @@
 /* In a replay, trails run behind the number. */
 .marker.hollow.over-trails { -webkit-text-stroke: .2em var(--cream); paint-order: stroke }
 
-.deadline { position: absolute; z-index: 1; top: 3%; right: 3%; padding: .15em .35em; border-radius: 1em; background: #fbd985; color: var(--treacle); font-size: max(16cqw, 9px); font-weight: 600; line-height: 1 }
-.deadline.cheap { background: #fff; color: #0b6646; box-shadow: 0 0 0 1px #0b664655 }
+.deadline { position: absolute; z-index: 1; top: 3%; right: 3%; padding: .15em .35em; border-radius: 1em; background: var(--thin-honey); color: var(--treacle); font-size: max(16cqw, 9px); font-weight: 600; line-height: 1 }
+.deadline.cheap { background: #fff; color: var(--cheap-text); box-shadow: 0 0 0 1px color-mix(in srgb, var(--cheap-text) 33.33%, transparent) }
 .deadline.on-checkpoint { top: 0; padding-block: .05em }  /* clear of the number */
 
 .goal { position: absolute; inset: -4%; border: max(7cqw, 3px) solid var(--seat); border-radius: 50%; box-shadow: 0 0 0 2px #fff, inset 0 0 0 2px #fff }
@@ -46,11 +46,11 @@
   transform: translate(var(--right), var(--down));
 }
 
-.step { width: 94%; height: 94%; min-height: 0; padding: 0; border: 2px dashed #42230a99; border-radius: 20%; pointer-events: auto; cursor: pointer }
-.step:hover { background: #fff5 }
+.step { width: 94%; height: 94%; min-height: 0; padding: 0; border: 2px dashed color-mix(in srgb, var(--treacle) 60%, transparent); border-radius: 20%; pointer-events: auto; cursor: pointer }
+.step:hover { background: var(--square-hover) }
 .step span { position: absolute; bottom: 0; left: 50%; translate: -50%; padding: 0 .4em; border-radius: 1em; background: var(--treacle); color: var(--cream); box-shadow: 0 0 0 1px var(--cream); font-size: clamp(var(--least-cost-height), 22cqw, max(18cqw, 10px)); font-weight: 700; line-height: max(26cqw, var(--least-cost-height)) }
-.step.cheap { border: 3px solid #0b7a55 }
-.step.cheap span { background: #0b7a55 }
+.step.cheap { border: 3px solid var(--cheap) }
+.step.cheap span { background: var(--cheap) }
 
 /* A square this small can't hold everything, so a checkpoint's deadline is left to the list. */
 @container (width < 36px) {

@@ -1,0 +1,1 @@
+.signed-out { visibility: hidden }

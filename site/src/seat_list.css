@@ -1,0 +1,1 @@
+.seated { display: flex; flex: 1; align-items: center; gap: .6rem }
