@@ -59,7 +59,7 @@ pub fn race_length(course: Course) -> Int? {
   longest_leg = 2 * (course.grid.side - 1)
   for length in reverse 0..=checkpoint_count * longest_leg {
     if Sequence.all.all(
-      sequence => starts.any(start => Route { order: sequence, start }.length(course) == length)
+      order => starts.any(start => Route { order, start }.length(course) == length)
     ) {
       return length
     }
@@ -84,7 +84,7 @@ pub fn fair_routes(course: Course) -> List<Route> {
 
   length = race_length(course) else return []
   starts = starts_of(course)
-  routes = Sequence.all.flat_map(sequence => starts.map(start => Route { order: sequence, start }))
+  routes = Sequence.all.flat_map(order => starts.map(start => Route { order, start }))
   prove every route: Route { routes.has(route) == starts.has(route.start) } by {
     prove Sequence.all.has(route.order)
     prove starts.map(start => Route { order: route.order, start }).has(route)
