@@ -5,3 +5,5 @@ pub type Player = person(id: Text) | bee(name: Text)
 
 pub const min_runners = 2
 pub const max_runners = 6
+
+pub const no_seat_is_free = "Every seat in this race is taken."

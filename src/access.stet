@@ -43,21 +43,19 @@ pub fn as_host(db: State, user: User, id: Str) -> Race {
 // Returns a race whose course and seats the user may still change.
 pub fn to_arrange(db: State, user: User, id: Str) -> Race {
   race = as_host(db, user, id)
-  if race.is_started { fail calls.forbidden(already_started) }
+  check_not_started(race)
   race
 }
 
 // Returns a race in which the user may still pick their route.
 pub fn to_pick_in(db: State, user: User, id: Str) -> Race {
   (race, _) = as_runner(db, user, id)
-  if race.is_started { fail calls.forbidden(already_started) }
+  check_not_started(race)
   race
 }
 
 // Not even the host is told anyone else's.
 pub fn own_pick(user: User, race: Race) -> Route? { race.picks.get(user.id) }
-
-const already_started = "That race has already started."
 
 // Refuses a runner who can't ask to take the next mover out.
 pub fn check_may_ask(game: Game, race: Race, seat: Int) {
@@ -140,5 +138,9 @@ fn check_welcome(user: User, race: Race, called: Str = "race") {
     fail calls.forbidden("The host has removed you from that {called}.")
   }
 
+  check_not_started(race, called)
+}
+
+fn check_not_started(race: Race, called: Str = "race") {
   if race.is_started { fail calls.forbidden("That {called} has already started.") }
 }

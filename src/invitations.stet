@@ -3,7 +3,9 @@ import calls
 import server/backend { User }
 import server/private_rows { Private }
 import ../share/course { Course }
+import ../share/seats { no_seat_is_free }
 import ./access
+import ./race { Race }
 import ./races { Entrant }
 import ./state { Invitation, State }
 
@@ -52,8 +54,14 @@ export mutation accept(user: User, edit db: State, code: Text) -> Text {
   }
 
   (id, race) = access.by_code(db, user, code)
-  if access.seat_of(user, race) is not none { return id }
-  if race.is_full() { fail calls.invalid("Every seat in this race is taken.") }
-  db.races.put(id, race.with_seat_for(user.id))
+  take_seat(edit db, user, id, race, no_seat_is_free)
   id
+}
+
+// Gives the user the next seat, unless they have one. Get the race from access.stet, which says
+// whether they're welcome in it.
+pub fn take_seat(edit db: State, user: User, id: Str, take race: Race, refusal_if_full: Str) {
+  if access.seat_of(user, race) is not none { return }
+  if race.is_full() { fail calls.invalid(refusal_if_full) }
+  db.races.put(id, race.with_seat_for(user.id))
 }

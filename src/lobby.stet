@@ -4,7 +4,7 @@ import random
 import server/backend { After, Tx, User }
 import ../share/course { Course, Grid, Marker, Order, usual_course }
 import ../share/route { Route, no_length_fits, race_length }
-import ../share/seats { Player, min_runners }
+import ../share/seats { Player, min_runners, no_seat_is_free }
 import ../share/square { Square }
 import ./access
 import ./bees
@@ -43,7 +43,7 @@ export mutation order_seats(user: User, edit db: State, id: Text, players: List<
 
 export mutation add_bee(user: User, edit db: State, id: Text) {
   race = access.to_arrange(db, user, id)
-  if race.is_full() { fail calls.invalid("Every seat in this race is taken.") }
+  if race.is_full() { fail calls.invalid(no_seat_is_free) }
   name = bees.names.first_where(it => not race.players.has(:bee(it)))
     else panic("there's a name for every seat but the host's")
   db.races.put(id, Race { ..race, players: race.players + [:bee(name)] })

@@ -51,9 +51,7 @@ RaceAgain is backend.Change {
     old_race = access.to_race_again(db, user, @old_id)
     (id, rematch) = access.rematch_to_join(db, user, @old_id)
       else return races.add(edit db, edit tx, old_race.rematch(@old_id, user.id, tx.now), @code)
-    if access.seat_of(user, rematch) is not none { return id }
-    if rematch.is_full() { fail calls.invalid("That rematch is full.") }
-    db.races.put(id, rematch.with_seat_for(user.id))
+    invitations.take_seat(edit db, user, id, rematch, "That rematch is full.")
     id
   }
 }

@@ -1,5 +1,6 @@
 // What an invitation's link or code leads to.
 import router
+import ../../share/seats { no_seat_is_free }
 import ../../src/invitations
 import ./board { Board }
 import ./layout { Shell }
@@ -18,7 +19,7 @@ view InvitationScreen(code: Text) at "/join/{code}" in Shell {
     if @race.has_seat {
       <a class="button primary" href="/races/{@race.race_id}">"Go to the race"</a>
     } else if @race.is_full {
-      <p class="alert warning">"Every seat in this race is taken."</p>
+      <p class="alert warning">{no_seat_is_free}</p>
     } else {
       <button
         class="primary"
