@@ -10,17 +10,13 @@ import ../../src/lobby { Lineup }
 import ../../src/races { ShownRace }
 import ./board { Board }
 import ./course_editor { CourseEditor, CourseSettings }
-import ./how_to_play { HowToPlayButton }
+import ./race_heading { RaceHeading }
 import ./route_picker { HostBoards, RaceLength, RoutePicker }
 import ./seat_list { SeatEditor, SeatList, shown_order }
-import ./wording { describe_course }
 
 pub view LobbyView(race: ShownRace) {
   <header>
-    <hgroup>
-      <h1>{race.title}</h1>
-      <p><span class="course">{describe_course(race.course)}</span> " · " <HowToPlayButton/></p>
-    </hgroup>
+    <RaceHeading title={race.title} course={race.course}/>
     if race.is_host { <HostButtons race={race}/> } else { <LeaveButton race_id={race.id}/> }
   </header>
   <div class="arena">

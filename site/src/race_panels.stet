@@ -1,6 +1,7 @@
 // The verdict above the board, and the lists beside it.
 import icons { Icon }
-import ../../share/game { Game, Runner, Status }
+import ../../share/course { checkpoint_count }
+import ../../share/game { Game, Runner, Status, tunnel_life }
 import ../../share/standings { finishing_order, place, turn_order, winners }
 import ../../share/tunnels { open_tunnels }
 import ../../src/races { Entrant }
@@ -70,7 +71,7 @@ view Progress(runner: Runner) {
   <span
     class="checkpoints"
     role="img"
-    aria-label="{runner.reached.count(it => it)} of 3 checkpoints"
+    aria-label="{runner.reached.count(it => it)} of {checkpoint_count} checkpoints"
   >
     for at in runner.sequence().checkpoints() key at {
       <span class.reached={runner.reached[at]}>"{at + 1}"</span>
@@ -85,7 +86,7 @@ pub view TunnelList(game: Game, entrants: List<Entrant>, viewer: Int) {
     <h2>"Open tunnels"</h2>
     if @tunnels.is_empty() {
       <p class="muted">
-        "None are open. Each square that a runner leaves stays open for 8 game seconds."
+        "None are open. Each square that a runner leaves stays open for {tunnel_life} game seconds."
       </p>
     } else {
       <ul class="list tunnel-list">

@@ -8,10 +8,9 @@ import ../../share/square { Direction, Square }
 import ../../share/standings { winners }
 import ../../src/moves
 import ../../src/races { ShownRace }
-import ./how_to_play { HowToPlayButton }
 import ./race_board { RaceBoard }
+import ./race_heading { RaceHeading }
 import ./race_panels { TunnelList, TurnOrder, Verdict }
-import ./wording { describe_course }
 
 // `turn` is the seat that moves next.
 pub view RunningView(race: ShownRace, game: Game, turn: Int) {
@@ -19,6 +18,9 @@ pub view RunningView(race: ShownRace, game: Game, turn: Int) {
   live is_my_turn = turn == race.my_seat
   live with_say = seats_with_say(game, race.entrants.map(entrant => copy entrant.player))
   live needed = asks_needed(@with_say.size)
+
+  // This never changes. But if it were a constant, the proofs of app.stet's claims would fail,
+  // since they can't show that a constant's keys are valid.
   live step_keys = [
     Command { id: Direction.up, label: "Step up", keys: "up" },
     Command { id: Direction.right, label: "Step right", keys: "right" },
@@ -46,10 +48,7 @@ pub view RunningView(race: ShownRace, game: Game, turn: Int) {
     }
   >
     <header class="row">
-      <hgroup>
-        <h1>{race.title}</h1>
-        <p><span class="course">{describe_course(race.course)}</span> " · " <HowToPlayButton/></p>
-      </hgroup>
+      <RaceHeading title={race.title} course={race.course}/>
       <div class="row">
         if @with_say.has(race.my_seat) and @with_say.size >= @needed {
           <TakeOutButton race={race} seat={turn} steps_seen={game.steps.size} needed={@needed}/>
