@@ -1,23 +1,61 @@
 # Running Through Honey
 
-A turn-based race for two to six runners, through air as thick as honey. A step into fresh honey takes five game seconds, and one into a rival's tunnel takes one. Whoever has used the least time moves next. A runner who reaches 600 seconds without finishing is out, but a step that finishes their race counts even if it ends past that. The host lays out three checkpoints, invites friends by a code or a link, and can fill seats with bees, which move by themselves.
+Running Through Honey is a web app in which two to six runners race across a grid of air as thick as honey. Friends sign in and take turns, so they needn't be online at the same time. The one who gets through three checkpoints in the least game time wins, and equal times share a place.
 
-A new race has own routes. Each person secretly picks a start and an order of the checkpoints, from those that are equally long, and anyone who doesn't is dealt one. The host can instead have everyone share a start, and run "1, 2, then 3" or in any order.
+A step into fresh honey takes five game seconds. A square that a rival has left in the last eight is a tunnel, and a step into it takes one. Whoever has used the least time moves next. A runner who reaches 600 seconds without finishing is out, but a step that finishes their race counts even if it ends past that.
 
-Once a race is over, anyone who ran in it can press "Race again". The first press makes a rematch with the same course and bees, and the others take their seats in it with no code.
+The host lays out the checkpoints and invites friends by a code or a link. The host can also fill seats with bees, which are runners that move by themselves. A new race has own routes. That means that each person secretly picks a start and an order of the checkpoints, from those that are equally long, and anyone who doesn't is dealt one. The host can instead have everyone share a start, and run "1, 2, then 3" or in any order.
 
-    stet run --watch    # serves it at http://127.0.0.1:8081, and prints the mailed code to sign up with
+If someone stops playing on their turn, the other people can ask to take them out of the race. That happens when more than half of them ask, and at least two. Once a race is over, anyone who ran in it can press "Race again". The first press makes a rematch with the same course and bees, and the others take their seats in it with no code.
+
+## Your first race
+You need Stet, and Node 22.15 or later. Start the server from this folder:
+
+    stet run --watch
+
+1. Open http://127.0.0.1:8081, and press "Create an account".
+2. Enter the email `ann@example.com`, the name `Ann` and the password `a-long-password`, and press "Join".
+3. No mail is sent from your own machine, so the server prints it in the terminal instead. It has a code that looks like `xxxx-xxxx-xxxx`. Type yours into "Code", and press "Join" again.
+4. Type `First race` as the name of the race, and press "Host a race".
+5. Press "Add a bee", which gives you a rival called Bumble. Under "Grid" choose "Spoon, 5 × 5", and under "Checkpoints" choose "1, 2, then 3".
+6. Press "Start the race", and then "Start now". You both start on A5, at the bottom left.
+7. Press these squares in turn. Each is outlined when you can step to it, and Bumble moves in between.
+   - A4, A3, A2, B2, C2 and D2 take you to checkpoint 1.
+   - D3, C3 and B3 take you to checkpoint 2. D3 takes just one second, since Bumble has left a tunnel there.
+   - C3, D3, E3 and E4 take you to checkpoint 3, which ends your race.
+
+The results then say "Bumble wins in 57 s", and there's a replay below them.
+
+| Runner | Place | Time | Steps | Tunnels |
+|-|-|-|-|-|
+| Bumble | 1 | 57 s | 13 | 2 |
+| Ann | 2 | 61 s | 13 | 1 |
+
+To race a friend, send them the code or the link under "Invite friends" before you start. Someone on another machine can only join once the app is online, which the last section covers.
+
+## Limits
+- A race can get stuck when someone stops playing. If you're the only other person who is running or has finished, as in a race of two, you can only wait or drop out. Finishers keep their say even if they've gone away, so a race can be stuck until enough of them come back to ask.
+- People who act together, or one person with several accounts, can put a rival out.
+- Whoever first presses "Race again" controls that rematch. They're its host, so nobody else can start it or cancel it, and they can remove the others. The way around that is to host a new race.
+- Runners whose names read the same are shown with their seats, as in "Ann Lee (seat 2)". But letters that merely look alike, such as a Latin and a Cyrillic "A", stay different, so someone can still pass for a friend that way. "É" and "é" stay different too.
+- Someone named "Ann (you)" reads like Ann's own row in her turn order.
+
+## Working on it
+This command runs every proof and every test. One of those, test/upgrade.py, needs Python 3.9 or later.
+
     stet prove --thorough && stet test --thorough --scripts
 
-Those need Node 22.15 or later, and test/upgrade.py needs Python 3.9 or later. NOTES.md has the rules. Start reading at share/game.stet, which both the server (src/) and the page (site/) use. A race is saved as its moves, and times and tunnels are worked out from them. Each final time and place is saved too, so that no later release can change it.
-
-If someone stops playing on their turn, the other people can take them out, when more than half of them ask, and at least two. That has limits. If you're the only other person who is running or has finished, as in a race of two, you can only wait or drop out. Finishers keep their say even if they've gone away, so a race can be stuck until enough of them come back to ask. And people who act together, or one person with several accounts, can still put a rival out.
-
-Runners whose names read the same are shown with their seats, as in "Ann Lee (seat 2)", whatever spaces, invisible characters or ways of typing an accent they used. That has a limit: letters that merely look alike, such as a Latin and a Cyrillic "A", stay different, so someone can still pass for a friend that way.
-
-Admins give roles, and can demote or disable each other. Staff can invite members and disable them.
+NOTES.md has the rules, and AGENTS.md says how to work here. Start reading at share/game.stet, which both the server (src/) and the page (site/) use. A race is saved as its moves, and times and tunnels are worked out from them. Each final time and place is saved too, so that no later release can change it.
 
 ## How sure it is
+Some of what the app does is proved, which means that a program has checked it for every possible case. The rest is tested, which means that it has been tried on examples.
+
+It's proved that the server accepts a step only from the runner whose turn it is, and gives it the right number of seconds. It's proved that nobody can step for another person or change a move that has been made, and that the winners are those who finished in the least time. It's also proved that only the people in a race can open it, and that opening it before the start doesn't tell them which route anyone else has chosen.
+
+Everything that you see on the screen is only tested. So are signing in, the way that bees play, and what happens when a connection drops or the server restarts. The proofs take it on trust that Stet stores the data properly and knows who is signed in, and they don't promise that every request gets an answer.
+
+The rest of this section gives the details.
+
 **Proved about the race,** in share/, which both the server and the page run:
 - A step is accepted exactly when its runner is the unfinished one with the lowest time, with ties in seat order, and it goes to a neighboring square of the grid.
 - It takes one second if another runner left that square within the previous eight game seconds, and otherwise five. It's recorded with the square and the time that its runner really left, and changes no other runner.
@@ -94,5 +132,7 @@ For a hosting service, run `stet release --verify --target x86_64-linux-gnu` and
 - DATA is the folder that it saves in, which has to be on a disk that lasts. After the first start, set DATA_THERE=1, so that it won't start empty if that disk is missing. Back it up with `out/backup --from FOLDER --to NEW_FOLDER`, and never with cp.
 - ADMIN_EMAIL and ADMIN_PASSWORD add an admin. Use an address that's yours, since its mail can reset the password. If no admin can sign in, a new address adds another.
 - SMTP is the mail relay's HOST:PORT, and SMTP_LOGIN is user:password@HOST if it needs a login. MAIL_FROM is the sender's address, and SITE_URL is where a mail's links lead.
+
+Admins give roles, and can demote or disable each other. Staff can invite members and disable them.
 
 A release that changes the rules of the race has to keep the old rules for old races, or it won't start on them. The first start after the first release adds each old race's times and places. Going back to that release then means dropping those and any asks (`stet doc STORE-MIGRATIONS.back`). Once a race has been saved by a release that has own routes, going back to one without them takes a backup. Going back to the release before rematches works until one is made, and then means dropping which race each is a rematch of.
